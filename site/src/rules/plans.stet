@@ -1,0 +1,43 @@
+// The three plans, and which features each one has.
+import ./money { Price }
+
+pub type Tier = low | middle | top
+
+pub fn Tier.is_at_most(self, other: Tier) -> Bool { Int(self) <= Int(other) }
+
+pub data Plan { name: Text, price: Price }
+
+pub data Plans { low: Plan, middle: Plan, top: Plan } where low.price < middle.price < top.price
+
+pub fn Plans.at(self, tier: Tier) -> read Plan {
+  match tier {
+    :low => @low
+    :middle => @middle
+    :top => @top
+  }
+}
+
+pub fn Plans.price(self, tier: Tier) -> Price { @at(tier).price }
+
+pub type FeatureId = Int
+
+// The lowest plan that has each feature. A feature that isn't here is undecided. No plan has a list
+// of its own, so there's no way to give a feature to one plan and forget those above it.
+pub type Verdicts = Map<FeatureId, Tier>
+
+pub fn includes(verdicts: Verdicts, tier: Tier, feature: FeatureId) -> Bool {
+  claim if verdicts.get(feature) == tier { result }
+  claim if not verdicts.has(feature) { not result }
+
+  verdicts.get(feature) is some(lowest) and lowest.is_at_most(tier)
+}
+
+pub proof fn dearer_plans_include_cheaper_ones(plans: Plans, verdicts: Verdicts, id: FeatureId) {
+  claim every cheaper: Tier {
+    every dearer: Tier {
+      if plans.price(cheaper) <= plans.price(dearer) and includes(verdicts, cheaper, id) {
+        includes(verdicts, dearer, id)
+      }
+    }
+  }
+}
