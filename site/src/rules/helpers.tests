@@ -1,6 +1,6 @@
 import ./choice { Prospect }
 import ./money { Price }
-import ./plans { FeatureId, Plan, Plans }
+import ./plans { FeatureId, Plan, Plans, Tier, Verdicts }
 
 pub const three_plans = Plans {
   low: Plan { name: "Starter", price: 10 },
@@ -10,4 +10,41 @@ pub const three_plans = Plans {
 
 pub fn prospect(budget: Price, needs: List<FeatureId>) -> Prospect {
   Prospect { id: 0, name: "Ada", budget, needs }
+}
+
+// With only four features and a few budgets, generated prospects often want the same things.
+pub type SmallId = Int where 0 <= it <= 3
+pub type Purse = under_low | at_low | at_middle | under_top | at_top
+pub data Sketch { purse: Purse, needs: List<SmallId> }
+
+table budget_of(purse: Purse) -> Price {
+  :under_low => 9.99
+  :at_low    => 10
+  :at_middle => 30
+  :under_top => 99.99
+  :at_top    => 100
+}
+
+pub fn prospects_from(sketches: [Sketch]) -> List<Prospect> {
+  List.filled_by(sketches.size, id => Prospect {
+    id,
+    name: "Prospect {id}",
+    budget: budget_of(sketches[id].purse),
+    needs: sketches[id].needs.map(need => Int(need)),
+  })
+}
+
+// Each way to decide those of the four features that `verdicts` leaves open.
+pub fn every_ending(verdicts: Verdicts) -> List<Verdicts> {
+  var endings: List<Verdicts> = [verdicts]
+  for id in 0..=3 {
+    if verdicts.has(id) { continue }
+    endings = endings.flat_map(ending => Tier.all.map(tier => {
+      var longer = copy ending
+      longer[id] = tier
+      longer
+    }))
+  }
+
+  endings
 }
