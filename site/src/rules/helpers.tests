@@ -1,6 +1,7 @@
 import ./choice { Prospect }
 import ./money { Price }
 import ./plans { FeatureId, Plan, Plans, Tier, Verdicts }
+import ./study { Interview, Study }
 
 pub const three_plans = Plans {
   low: Plan { name: "Starter", price: 10 },
@@ -47,4 +48,19 @@ pub fn every_ending(verdicts: Verdicts) -> List<Verdicts> {
   }
 
   endings
+}
+
+// A study of prospects who are given as a name, a budget and a list of needs such as "SSO, API".
+pub fn study_of(notes: [(Str, Price, Str)]) -> Study {
+  var study = Study(three_plans)
+  for (name, budget, needs) in notes {
+    listed = needs.split_text(", ").list().filter(need => not need.is_empty())
+    study.record(Interview { name, budget, needs: listed.map(need => Text(need)) })
+  }
+
+  study
+}
+
+pub fn id_of(study: Study, name: Str) -> FeatureId {
+  study.feature_named(name)?.id else panic("the study has that feature")
 }

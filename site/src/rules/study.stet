@@ -1,0 +1,140 @@
+// Everything that the founders have entered or decided, and each way that it can change.
+import unicode
+import ./choice { Prospect }
+import ./money { Price }
+import ./plans { FeatureId, Plans, Tier, Verdicts }
+
+pub data Feature { key id: FeatureId, name: Text, summary: Text = "" }
+
+// A prospect as people write one down, with needs by name.
+pub data Interview {
+  name: Text,
+  company: Text = "",
+  quote: Text = "",
+  budget: Price,
+  needs: List<Text>,
+}
+
+pub data NameTaken {}
+
+pub type Study {
+  pub plans: Plans,
+  // The features that a plan adds are shown in this order.
+  pub readonly features: List<Feature> = [],
+  pub readonly prospects: List<Prospect> = [],
+  pub readonly verdicts: Verdicts = Map(),
+  // The features that were sent to the back of the queue, earliest first.
+  pub readonly postponed: List<FeatureId> = [],
+  next_id: Int = 1,
+}
+  // Every need is a listed feature, so the queue gets round to it.
+  claim every prospect in @prospects {
+    every need in prospect.needs { @features.any(feature => feature.id == need) }
+  }
+  // An id is never used twice, so a new feature can't inherit a verdict.
+  claim every feature in @features { feature.id < @next_id }
+  claim every prospect in @prospects { prospect.id < @next_id }
+  claim every id, _ in @verdicts { id < @next_id }
+  claim every i in 0..@features.size {
+    every j in 0..i { @features[i].id != @features[j].id }
+  }
+  claim every i in 0..@prospects.size {
+    every j in 0..i { @prospects[i].id != @prospects[j].id }
+  }
+
+pub fn Study.new(plans: Plans) -> Study { Study { plans } }
+
+pub fn Study.feature(self, id: FeatureId) -> read Feature? {
+  @features.first_where(feature => feature.id == id)
+}
+
+// Names that differ only in case or spacing are the same feature.
+pub fn Study.feature_named(self, name: Str) -> read Feature? {
+  wanted = unicode.name_key(name)
+  @features.first_where(feature => unicode.name_key(feature.name) == wanted)
+}
+
+// Gives a feature to a plan, where it's listed just before another feature, or else last.
+pub fn Study.place(edit self, id: FeatureId, tier: Tier, before: FeatureId? = none) {
+  claim if old @features.any(feature => feature.id == id) { @verdicts.get(id) == tier }
+  claim every other: FeatureId {
+    other == id or @verdicts.get(other) == (old @verdicts).get(other)
+  }
+
+  claim identical(@prospects, old @prospects) and is_permutation(@features, old @features)
+
+  from = @features.find_where(feature => feature.id == id) else return
+  moved = @features.remove(from)
+  to = @features.find_where(feature => feature.id == before) else @features.size
+  @features.insert(to, moved)
+  @verdicts[id] = tier
+  @postponed.retain(other => other != id)
+}
+
+pub fn Study.reopen(edit self, id: FeatureId) { _ = @verdicts.swap_remove(id) }
+
+pub fn Study.reopen_all(edit self) {
+  @verdicts.clear()
+  @postponed.clear()
+}
+
+pub fn Study.postpone(edit self, id: FeatureId) {
+  @postponed.retain(other => other != id)
+  @postponed.push(id)
+}
+
+pub fn Study.add_feature(edit self, name: Str, summary: Str) {
+  if @feature_named(name) is not none { fail NameTaken {} }
+  _ = @list_feature(name, summary)
+}
+
+pub fn Study.revise_feature(edit self, id: FeatureId, name: Str, summary: Str) {
+  if @feature_named(name) is some(namesake) and namesake.id != id { fail NameTaken {} }
+  at = @features.find_where(feature => feature.id == id) else return
+  @features[at] = Feature { id, name, summary }
+}
+
+// The feature is also taken off everyone's needs.
+pub fn Study.remove_feature(edit self, id: FeatureId) {
+  for edit prospect in @prospects { prospect.needs.retain(need => need != id) }
+  @features.retain(feature => feature.id != id)
+  @postponed.retain(other => other != id)
+  _ = @verdicts.swap_remove(id)
+}
+
+// Adds a prospect, or rewrites the one who has this id. A need that's new joins the queue.
+pub fn Study.record(edit self, interview: Interview, replacing: Int? = none) {
+  needs = @ids_for(interview.needs)
+  Interview { name, company, quote, budget, .. } = interview
+  if @prospects.find_where(prospect => prospect.id == replacing) is some(at) {
+    @prospects[at] = Prospect { id: @prospects[at].id, name, company, quote, budget, needs }
+  } else {
+    @prospects.push(Prospect { id: @next_id, name, company, quote, budget, needs })
+    @next_id += 1
+  }
+}
+
+pub fn Study.remove_prospect(edit self, id: Int) {
+  @prospects.retain(prospect => prospect.id != id)
+}
+
+pub fn Study.needs_of(self, prospect: Prospect) -> List<Feature> {
+  prospect.needs.filter_map(need => @feature(need))
+}
+
+fn Study.ids_for(edit self, names: [Text]) -> List<FeatureId> {
+  var ids = List<FeatureId>()
+  for name in names {
+    id = @feature_named(name)?.id else @list_feature(name, "")
+    if not ids.has(id) { ids.push(id) }
+  }
+
+  ids
+}
+
+fn Study.list_feature(edit self, name: Str, summary: Str) -> FeatureId {
+  id = @next_id
+  @features.push(Feature { id, name, summary })
+  @next_id += 1
+  id
+}
