@@ -1,0 +1,22 @@
+// How amounts and lists are put into words.
+import ./forecast { Forecast }
+import ./money { Money }
+
+// Cents are left out when there are none.
+pub fn dollars(amount: Money) -> Text {
+  (whole, cents) = (amount.units.abs() / 100, amount.units.abs() % 100)
+  sign = if amount < 0 { "−" } else { "" }
+  if cents == 0 {
+    "{sign}${whole.with_commas()}"
+  } else {
+    "{sign}${whole.with_commas()}.{cents.zero_pad(2)}"
+  }
+}
+
+// Revenue is only ever one figure when it's certain.
+pub fn revenue_text(revenue: Forecast) -> Text {
+  claim (result == dollars(revenue.least)) == (revenue.least == revenue.most)
+
+  if revenue.is_certain() { return dollars(revenue.least) }
+  "{dollars(revenue.least)}–{dollars(revenue.most)}"
+}

@@ -1,0 +1,6 @@
+expect dollars(0) == "$0"
+expect dollars(1234.05) == "$1,234.05"
+expect dollars(-0.50) == "−$0.50"
+
+expect revenue_text(Forecast { least: 10, likely: 10, most: 40 }) == "$10–$40"
+expect revenue_text(Forecast { least: 40, likely: 40, most: 40 }) == "$40"

@@ -1,0 +1,10 @@
+import ../session
+import ./card { FeatureCard }
+import ./revenue { RevenueMeter }
+
+pub view QueueScreen() {
+  <div class="queue">
+    if session.cards.first() is some(card) { <FeatureCard card={card}/> }
+    <div class="panel effects"><RevenueMeter/></div>
+  </div>
+}

@@ -1,0 +1,45 @@
+import ../rules/forecast { Forecast, forecast }
+import ../rules/money { Money }
+import ../rules/words { dollars, revenue_text }
+import ../session
+
+// Revenue is drawn by this view wherever it appears, so what's uncertain always looks it.
+pub view Revenue(revenue: Forecast) {
+  <span class="revenue" class.uncertain={not revenue.is_certain()}>{revenue_text(revenue)}</span>
+}
+
+// The headline figure, over a bar that's solid for what's certain and striped for what isn't.
+pub view RevenueMeter() {
+  // The bar's scale is the range before any verdict, so that it holds still while the range
+  // narrows.
+  live full = forecast(session.study.plans, Map(), session.study.prospects).most
+  revenue = session.revenue
+
+  <section class="meter" aria-label="Expected revenue">
+    <header>
+      <p class="headline"><Revenue revenue={revenue}/>" " <small>"a month"</small></p>
+      if revenue.is_certain() {
+        <span class="badge success">"Settled"</span>
+      } else {
+        <span class="badge warning">"Uncertain"</span>
+      }
+    </header>
+    <div class="bar" aria-hidden="true">
+      <div class="at-stake stripes" style.width="{percent(revenue.most, @full)}%"></div>
+      <div class="secured" style.width="{percent(revenue.least, @full)}%"></div>
+    </div>
+    <p class="legend">
+      <span><i class="secured"></i>"{dollars(revenue.least)} secured"</span>
+      if not revenue.is_certain() {
+        <span>
+          <i class="stripes"></i>
+          "up to {dollars(revenue.most - revenue.least)} more depends on undecided features"
+        </span>
+      }
+    </p>
+  </section>
+}
+
+fn percent(part: Money, whole: Money) -> F64 {
+  if whole == 0 { 0.0 } else { F64(part.units * 1000 / whole.units) / 10.0 }
+}
