@@ -4,12 +4,17 @@
 
 :root {
   --font-heading: "Iowan Old Style", "Palatino Linotype", Charter, Georgia, "Liberation Serif", serif;
+  --font-size: 15px;
   --paper: light-dark(#f6f2ea, #151412);
   --ease: cubic-bezier(0.2, 0.8, 0.2, 1);
   --lifted: 0 1px 2px rgb(40 30 10 / 0.06), 0 8px 24px -10px rgb(40 30 10 / 0.22);
 }
 
-body { background: var(--paper) }
+:root, body { background: var(--paper) }
+
+/* Every layout here spaces its parts with a gap. */
+h1, h2, h3, p { margin: 0 }
+h2 { font-family: var(--font-heading) }
 
 /* Each plan has one color, wherever it appears. */
 .tier-low { --tier: light-dark(#0b7261, #5fd0b8) }

@@ -20,3 +20,10 @@ pub fn revenue_text(revenue: Forecast) -> Text {
   if revenue.is_certain() { return dollars(revenue.least) }
   "{dollars(revenue.least)}–{dollars(revenue.most)}"
 }
+
+// A long list is cut short, as in "Ada, Bo, Cy and 2 others".
+pub fn listed(names: [Text]) -> Text {
+  if names.size > 4 { return "{names[..3].join(", ")} and {names.size - 3} others" }
+  last = names.last() else return ""
+  if names.size == 1 { last } else { "{names[..names.size - 1].join(", ")} and {last}" }
+}

@@ -4,3 +4,7 @@ expect dollars(-0.50) == "−$0.50"
 
 expect revenue_text(Forecast { least: 10, likely: 10, most: 40 }) == "$10–$40"
 expect revenue_text(Forecast { least: 40, likely: 40, most: 40 }) == "$40"
+
+expect listed(["Ada"]) == "Ada"
+expect listed(["Ada", "Bo", "Cy", "Di"]) == "Ada, Bo, Cy and Di"
+expect listed(["Ada", "Bo", "Cy", "Di", "Ed"]) == "Ada, Bo, Cy and 2 others"

@@ -1,0 +1,20 @@
+// Where every prospect stands, for the picture beside the queue.
+import ./choice { Choice, Prospect }
+import ./forecast { Outlook, highest_affordable, outlook }
+import ./study { Study }
+
+// Walking away is the ground, and each plan is a rung above it.
+pub fn rung(choice: Choice) -> Int {
+  if choice is some(tier) { Int(tier) + 1 } else { 0 }
+}
+
+pub data Standing { prospect: Prospect, outlook: Outlook, can_afford: Choice }
+
+// The biggest spender comes first.
+pub fn standings(study: Study) -> List<Standing> {
+  study.prospects.sorted_by(prospect => -prospect.budget.units).map(prospect => Standing {
+    prospect,
+    outlook: outlook(study.plans, study.verdicts, prospect),
+    can_afford: highest_affordable(study.plans, prospect),
+  })
+}

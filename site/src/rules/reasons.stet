@@ -1,0 +1,28 @@
+// Why a prospect chooses as they do, in a sentence.
+import ./ladder { Standing }
+import ./study { Study }
+import ./words { dollars, listed }
+
+// Such as "Likely takes Team", or "Walks away".
+pub fn stance(study: Study, standing: Standing) -> Text {
+  tier = standing.outlook.likely else return "Walks away"
+  verb = if standing.outlook.is_settled() { "Takes" } else { "Likely takes" }
+  "{verb} {study.plans.at(tier).name}"
+}
+
+pub fn reason(study: Study, standing: Standing) -> Text {
+  prospect = standing.prospect
+  fit = prospect.lowest_fit(study.verdicts)
+  plan = study.plans.at(fit)
+  causes = study.needs_of(prospect).filter(need => study.verdicts.get(need.id) == fit)
+  names = listed(causes.map(need => need.name))
+  if standing.outlook.likely is none {
+    over = "{dollars(plan.price - prospect.budget)} over their budget"
+    if fit == :low { return "Even {plan.name} is {over}." }
+    return "They'd need {plan.name} for {names}, and it's {over}."
+  }
+
+  if fit != :low { return "They need {plan.name} for {names}." }
+  if prospect.is_decided(study.verdicts) { return "{plan.name} has all that they need." }
+  "Nothing that's decided so far takes them past {plan.name}."
+}

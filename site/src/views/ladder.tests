@@ -1,0 +1,35 @@
+import test_tabs { css, open_tab, role }
+
+with test_tabs
+
+test "everyone starts on Starter, with the biggest spender first" {
+  tab = open_tab("/")
+  expect tab.texts(css(".column small"))[..4] == ["$320", "$260", "$220", "$200"]
+  expect tab.count(css(".token.tier-low")) == 12 and tab.count(css(".token.settled")) == 0
+  expect tab.texts(css(".needs-it .name")) == ["Ingrid", "Marcus", "Priya", "Wen"]
+  expect tab.attribute(css(".climber:nth-child(4) .reach"), "style") == "--rung: 3;"
+  expect tab.attribute(css(".climber:nth-child(5) .reach"), "style") == "--rung: 2;"
+}
+
+test "a verdict lifts those who can afford it, and drops the one who can't" {
+  tab = open_tab("/")
+  tab.click("Put it in Business")
+  expect tab.texts(css(".rungs li"))
+    == ["Business 3 at $199", "Team 0 at $79", "Starter 8 at $29", "Walks away 1 of 12"]
+  expect tab.texts(css(".token.settled.tier-top")) == ["I", "M", "P"]
+  expect tab.attribute(css(".climber:nth-child(1) .token"), "style") == "--rung: 3;"
+  expect tab.attribute(css(".climber:nth-child(4) .token"), "style") == "--rung: 1;"
+  expect tab.attribute(css(".climber:nth-child(5) .token"), "style") == "--rung: 0;"
+  expect tab.count(role(:button, "Tomas: Likely takes Starter")) == 1
+}
+
+test "a prospect's column opens their notes" {
+  tab = open_tab("/")
+  tab.click("Put it in Business")
+  tab.click("Wen: Walks away")
+  expect tab.texts(css(".notes .tag"))[..2]
+    == ["Multiple locations Business", "Labor cost reports undecided"]
+  expect tab.texts(css(".notes .why")) == [
+    "Would pay $140. Walks away. They'd need Business for Multiple locations, and it's $59 over their budget.",
+  ]
+}

@@ -1,0 +1,22 @@
+// Small things that several screens show.
+import ../rules/choice { Choice }
+import ../rules/study { Feature }
+import ../session
+
+// What follows "tier-" in the class that gives something its plan's color.
+pub table tier_name(choice: Choice) -> Literal {
+  none          => "none"
+  some(:low)    => "low"
+  some(:middle) => "middle"
+  some(:top)    => "top"
+}
+
+// A feature's name, in the color of the plan that it starts in.
+pub view FeatureTag(feature: Feature) {
+  verdict = session.study.verdicts.get(feature.id)
+  place = if verdict is some(tier) { session.study.plans.at(tier).name } else { "undecided" }
+
+  <span class="tag tier-{tier_name(verdict)}" class.undecided={verdict is none}>
+    "{feature.name} " <small>{place}</small>
+  </span>
+}
