@@ -59,3 +59,6 @@
 .option:hover { box-shadow: 0 0 0 2px var(--tier); translate: 2px 0 }
 .plan { color: var(--muted-foreground); overflow-wrap: anywhere }
 .plan b { color: var(--tier); font-size: 1.05rem }
+.outcome { font-size: 0.9rem; font-weight: 600 }
+.movers { grid-column: 1 / -1; display: flex; flex-wrap: wrap; gap: 0 0.75rem; font-size: 0.82rem; font-weight: 400 }
+.ask { display: flex; justify-content: space-between; padding-inline: 0.85rem }

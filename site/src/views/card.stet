@@ -1,8 +1,13 @@
 // The feature that's being decided, and the plans that it could go in.
+import ../preview
+import ../rules/forecast { forecast }
+import ../rules/moves { moves, supposing }
 import ../rules/plans { Tier }
 import ../rules/queue { Card, Demand, Share, big_spender_line }
 import ../rules/words { dollars }
 import ../session
+import ./parts { Moves }
+import ./revenue { Revenue }
 
 pub view FeatureCard(card: Card) {
   total = session.study.features.size
@@ -17,6 +22,7 @@ pub view FeatureCard(card: Card) {
       </article>
     </div>
     <div class="options" role="group" aria-label="Which plan gets it?">
+      <p class="eyebrow ask"><span>"Which plan gets it?"</span><span>"Revenue then"</span></p>
       for tier in Tier.all.reversed() key tier { <PlanOption card={card} tier={tier}/> }
     </div>
     <button
@@ -63,13 +69,29 @@ fn reading(demand: Demand) -> Str {
 }
 
 view PlanOption(card: Card, tier: Tier) {
+  live imagined = supposing(session.study, card.feature.id, tier)
   plan = session.study.plans.at(tier)
 
   <button
     class="plain option tier-{tier.name}"
     aria-label="Put it in {plan.name}"
-    on.click={session.place(card.feature.id, tier)}
+    aria-describedby="range-{tier.name} moves-{tier.name}"
+    on.pointerenter={preview.show(card.feature.id, tier)}
+    on.focus={preview.show(card.feature.id, tier)}
+    on.pointerleave={preview.hide()}
+    on.blur={preview.hide()}
+    on.click={
+      // The second half of a double click would place a feature that nobody has read yet.
+      if event.click_count < 2 { session.place(card.feature.id, tier) }
+      preview.hide()
+    }
   >
     <span class="plan"><b>{plan.name}</b>" {dollars(plan.price)}"</span>
+    <span class="outcome" id="range-{tier.name}">
+      <Revenue revenue={forecast(@imagined.plans, @imagined.verdicts, @imagined.prospects)}/>
+    </span>
+    <span class="movers" id="moves-{tier.name}">
+      <Moves moves={moves(session.study, @imagined)}/>
+    </span>
   </button>
 }

@@ -41,7 +41,7 @@ li { margin: 0 }
   transition: height 0.5s var(--ease);
 }
 
-.token {
+.token, .ghost-token {
   bottom: calc((var(--rung) + 0.5) * var(--step) - var(--token) / 2);
   display: grid;
   place-items: center;
@@ -57,6 +57,22 @@ li { margin: 0 }
   transition: bottom 0.6s cubic-bezier(0.3, 1.25, 0.5, 1), background 0.4s, color 0.4s, border-color 0.4s;
 }
 .token.settled { border-style: solid; background: var(--tier); color: var(--card) }
+
+.ghost-token { border: 2px solid var(--tier); background: color-mix(in oklab, var(--tier) 25%, var(--card)); animation: appear 0.2s }
+
+/* A trail is thin where the move began, and wide where it ends. */
+.trail {
+  bottom: calc((var(--rung) + 0.5) * var(--step));
+  width: calc(var(--token) * 0.6);
+  height: calc(var(--span) * var(--step));
+  background: var(--success-mark);
+  opacity: 0.45;
+  clip-path: polygon(0 0, 100% 0, 55% 100%, 45% 100%);
+  animation: appear 0.5s;
+}
+.trail.down, .trail.away { background: var(--warning-mark); scale: 1 -1 }
+.trail.away { background: var(--destructive) }
+@keyframes appear { from { opacity: 0 } }
 
 .dot, .needs-it .token::after { width: 0.6rem; height: 0.6rem; border-radius: 50%; background: var(--foreground) }
 .needs-it .token::after { content: ""; position: absolute; top: -0.25rem; right: -0.25rem; box-shadow: 0 0 0 2px var(--card) }

@@ -2,8 +2,10 @@
 // climbs to the plan they'd take.
 import unicode
 import widgets/menus
+import ../preview
 import ../rules/choice { Choice }
 import ../rules/ladder { Standing, rung }
+import ../rules/moves { Move }
 import ../rules/plans { Tier }
 import ../rules/reasons { reason, stance }
 import ../rules/words { dollars }
@@ -58,6 +60,7 @@ view Climber(standing: Standing) {
       view label() {
         <span class="shaft">
           <span class="reach" style.--rung={rung(standing.can_afford)}></span>
+          <Trails prospect_id={prospect.id}/>
           <span
             class="token tier-{tier_name(standing.outlook.likely)}"
             class.settled={standing.outlook.is_settled()}
@@ -72,6 +75,26 @@ view Climber(standing: Standing) {
       <Notes standing={standing}/>
     </menus.Popover>
   </li>
+}
+
+// A line shows the way that someone has just come, and a ghost where they'd go next.
+view Trails(prospect_id: Int) {
+  if preview.foreseen.first_where(move => move.prospect_id == prospect_id) is some(move) {
+    <Trail move={move}/>
+    <span class="ghost-token tier-{tier_name(move.to)}" style.--rung={rung(move.to)}></span>
+  } else if session.news is some(news) {
+    for move in news.moves if move.prospect_id == prospect_id { <Trail move={move}/> }
+  }
+}
+
+view Trail(move: Move) {
+  (from, to) = (rung(move.from), rung(move.to))
+
+  <span
+    class="trail {move.direction().name}"
+    style.--rung={min(from, to)}
+    style.--span={(to - from).abs()}
+  ></span>
 }
 
 fn initial(name: Str) -> Text {

@@ -1,5 +1,7 @@
 // Small things that several screens show.
+import icons { Icon }
 import ../rules/choice { Choice }
+import ../rules/moves { Move, reports }
 import ../rules/study { Feature }
 import ../session
 
@@ -19,4 +21,19 @@ pub view FeatureTag(feature: Feature) {
   <span class="tag tier-{tier_name(verdict)}" class.undecided={verdict is none}>
     "{feature.name} " <small>{place}</small>
   </span>
+}
+
+pub view Moves(moves: [Move]) {
+  if moves.is_empty() { <span class="move">"Nobody moves"</span> }
+  for report in reports(moves) {
+    <span class="move {report.direction.name}">
+      match report.direction {
+        :up => <Icon name={icons.arrow_up}/>
+        :back => <Icon name={icons.log_in}/>
+        :down => <Icon name={icons.arrow_down}/>
+        :away => <Icon name={icons.log_out}/>
+      }
+      {report.text}
+    </span>
+  }
 }

@@ -1,0 +1,21 @@
+import ./helpers { id_of, study_of }
+
+fn told(before: Study, after: Study) -> List<Text> {
+  reports(moves(before, after)).map(report => report.text)
+}
+
+test "people move in each of the four directions" {
+  study = study_of([("Ada", 100, "API"), ("Bo", 150, "API"), ("Cy", 30, "API"), ("Di", 500, "")])
+  api = id_of(study, "API")
+  on_top = supposing(study, api, :top)
+  expect told(study, on_top) == ["Ada and Bo move up", "Cy walks away"]
+  expect told(on_top, supposing(study, api, :middle)) == ["Cy comes back", "Ada and Bo move down"]
+  expect told(study, supposing(study, api, :low)).is_empty()
+}
+
+test "removing one prospect doesn't move the next" {
+  before = study_of([("Ada", 5, ""), ("Bo", 50, "")])
+  var after = copy before
+  after.remove_prospect(before.prospects[0].id)
+  expect told(before, after).is_empty() and told(after, before).is_empty()
+}
