@@ -32,6 +32,8 @@ h2 { font-family: var(--font-heading) }
 
 .top { display: flex; flex-wrap: wrap; align-items: center; gap: 0.5rem 2rem; padding-block: 0.9rem }
 .top h1 { font-size: 1.4rem }
+.tools { display: flex; gap: 0.15rem; margin-inline-start: auto }
+.page > .alert { margin-block-end: 1rem }
 
 .panel { padding: 1.1rem 1.25rem; border: 1px solid var(--border); border-radius: 1rem; background: var(--card) }
 

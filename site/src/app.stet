@@ -1,8 +1,44 @@
+import icons { Icon }
+import widgets/tooltips
+import ./keys
+import ./session
 import ./views/queue_screen { QueueScreen }
 
 view Page() {
-  <div class="page">
-    <header class="top"><h1>"Which Plan Gets It"</h1></header>
+  <div class="page" on.keydown={keys.press(event)}>
+    <header class="top">
+      <h1>"Which Plan Gets It"</h1>
+      <Tools/>
+    </header>
+    if session.is_unreadable {
+      <p class="alert warning" role="alert">
+        "The study that was saved in this browser couldn't be read, so this is the example."
+      </p>
+    }
     <main><QueueScreen/></main>
+    <tooltips.Tooltips/>
+  </div>
+}
+
+view Tools() {
+  <div class="tools">
+    <button
+      class="ghost icon"
+      aria-label="Undo"
+      data-tip="Undo"
+      disabled={not session.can_undo}
+      on.click={session.step_back()}
+    >
+      <Icon name={icons.undo_2}/>
+    </button>
+    <button
+      class="ghost icon"
+      aria-label="Redo"
+      data-tip="Redo"
+      disabled={not session.can_redo}
+      on.click={session.step_forward()}
+    >
+      <Icon name={icons.redo_2}/>
+    </button>
   </div>
 }

@@ -1,4 +1,6 @@
 // The study that's open, and what follows from it.
+import storage
+import extra/undo
 import ./rules/example { example }
 import ./rules/forecast { forecast }
 import ./rules/ladder { standings }
@@ -10,19 +12,49 @@ import ./rules/study { Study }
 // What was done last, and who it moved.
 pub data News { headline: Text, moves: List<Move> }
 
-pub var study = example()
 pub var news: News? = none
+var history = undo.History<Study>.new(max_steps: 200)
+
+live saved = storage.slot("study", example(), on.outside_change: forget_history())
+
+pub live study = @saved.value
+pub live is_unreadable = @saved.is_unreadable
+pub live can_undo = @history.can_undo()
+pub live can_redo = @history.can_redo()
 
 pub live cards = queue(@study)
 pub live ladder = standings(@study)
 pub live revenue = forecast(@study.plans, @study.verdicts, @study.prospects)
 
-// Every change to the study goes through here.
-fn change(headline: Str, make_change: fn(edit Study)) {
+// Once another tab has changed the study, Undo here would erase that tab's work.
+fn forget_history() {
+  @history.clear()
+  @news = none
+}
+
+// Every change to the study goes through here, and is one step to undo.
+fn change<E>(headline: Str, make_change: fn(edit Study) fails E) fails E {
+  @saved.read_again()
   var changed = copy @study
   make_change(edit changed)
+  if changed == @study { return }
+  @history.record(@study)
+  save(changed, headline)
+}
+
+fn save(changed: Study, headline: Str) {
   @news = News { headline, moves: moves(@study, changed) }
-  @study = changed
+  @saved.set(changed)
+}
+
+pub fn step_back() {
+  var earlier = copy @study
+  if @history.undo(edit earlier) { save(earlier, "Undone.") }
+}
+
+pub fn step_forward() {
+  var later = copy @study
+  if @history.redo(edit later) { save(later, "Redone.") }
 }
 
 fn name_of(id: FeatureId) -> Text { @study.feature(id)?.name else "" }

@@ -1,4 +1,5 @@
 // Everything that the founders have entered or decided, and each way that it can change.
+import json { Json }
 import unicode
 import ./choice { Prospect }
 import ./money { Price }
@@ -41,6 +42,8 @@ pub type Study {
   claim every i in 0..@prospects.size {
     every j in 0..i { @prospects[i].id != @prospects[j].id }
   }
+
+pub Study is Json
 
 pub fn Study.new(plans: Plans) -> Study { Study { plans } }
 

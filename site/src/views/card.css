@@ -62,3 +62,4 @@
 .outcome { font-size: 0.9rem; font-weight: 600 }
 .movers { grid-column: 1 / -1; display: flex; flex-wrap: wrap; gap: 0 0.75rem; font-size: 0.82rem; font-weight: 400 }
 .ask { display: flex; justify-content: space-between; padding-inline: 0.85rem }
+.plan kbd { margin-inline-end: 0.5rem; vertical-align: 0.1em }

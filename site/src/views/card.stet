@@ -86,7 +86,9 @@ view PlanOption(card: Card, tier: Tier) {
       preview.hide()
     }
   >
-    <span class="plan"><b>{plan.name}</b>" {dollars(plan.price)}"</span>
+    <span class="plan">
+      <kbd class="wide-only">{Int(tier) + 1}</kbd><b>{plan.name}</b>" {dollars(plan.price)}"
+    </span>
     <span class="outcome" id="range-{tier.name}">
       <Revenue revenue={forecast(@imagined.plans, @imagined.verdicts, @imagined.prospects)}/>
     </span>

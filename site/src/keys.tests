@@ -1,0 +1,25 @@
+import test_tabs { css, open_tab }
+
+with test_tabs
+
+test "the keys place, put off, undo and redo" {
+  tab = open_tab("/")
+  for (key, headline) in [
+    ("3", "Multiple locations goes in Business."),
+    ("l", "Payroll export goes to the back of the queue."),
+    ("2", "Single sign-on goes in Team."),
+    ("1", "Auto-scheduling goes in Starter."),
+    ("ctrl+z", "Undone."),
+    ("ctrl+shift+z", "Redone."),
+  ] {
+    tab.press(key)
+    expect tab.texts(css(".news b")) == [headline]
+  }
+}
+
+test "the keys do nothing once the queue is empty" {
+  tab = open_tab("/")
+  for _ in 0..12 { tab.press("1") }
+  tab.press("3")
+  expect tab.texts(css(".headline .revenue")) == ["$348"]
+}
