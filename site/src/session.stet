@@ -59,8 +59,15 @@ pub fn step_forward() {
 
 fn name_of(id: FeatureId) -> Text { @study.feature(id)?.name else "" }
 
-pub fn place(id: FeatureId, tier: Tier) {
-  change("{name_of(id)} goes in {@study.plans.at(tier).name}.", it => it.place(id, tier))
+pub fn place(id: FeatureId, tier: Tier, before: FeatureId? = none) {
+  change(
+    "{name_of(id)} goes in {@study.plans.at(tier).name}.",
+    it => it.place(id, tier, before: before),
+  )
+}
+
+pub fn reopen(id: FeatureId) {
+  change("{name_of(id)} goes back in the queue.", it => it.reopen(id))
 }
 
 pub fn postpone(id: FeatureId) {

@@ -57,6 +57,11 @@ pub fn Study.feature_named(self, name: Str) -> read Feature? {
   @features.first_where(feature => unicode.name_key(feature.name) == wanted)
 }
 
+// The features that this plan has and those below it don't.
+pub fn Study.added_by(self, tier: Tier) -> List<Feature> {
+  @features.filter(feature => @verdicts.get(feature.id) == tier)
+}
+
 // Gives a feature to a plan, where it's listed just before another feature, or else last.
 pub fn Study.place(edit self, id: FeatureId, tier: Tier, before: FeatureId? = none) {
   claim if old @features.any(feature => feature.id == id) { @verdicts.get(id) == tier }

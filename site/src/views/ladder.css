@@ -1,4 +1,4 @@
-.ladder { --step: 4.1rem; --token: 2.1rem; --labels: 6.25rem; display: grid; gap: 0.6rem }
+.ladder { --step: 4.45rem; --token: 2.1rem; --labels: 6.25rem; display: grid; gap: 0.6rem }
 ul { margin: 0; padding: 0; list-style: none }
 li { margin: 0 }
 

@@ -1,4 +1,5 @@
 .queue { display: grid; grid-template-columns: 23rem minmax(0, 1fr); gap: 1.5rem 1.75rem }
+.below { grid-column: 1 / -1 }
 .effects { display: flex; flex-direction: column; gap: 0.9rem }
 .news {
   display: flex;

@@ -2,12 +2,14 @@ import ../session
 import ./card { FeatureCard }
 import ./ladder { Ladder }
 import ./parts { Moves }
+import ./plan_board { PlanBoard }
 import ./revenue { RevenueMeter }
 
 pub view QueueScreen() {
   <div class="queue">
     if session.cards.first() is some(card) { <FeatureCard card={card}/> }
     <div class="panel effects"><RevenueMeter/><Ladder/><LatestNews/></div>
+    <div class="below"><PlanBoard/></div>
   </div>
 }
 
