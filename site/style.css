@@ -37,6 +37,11 @@ h2 { font-family: var(--font-heading) }
 
 .panel { padding: 1.1rem 1.25rem; border: 1px solid var(--border); border-radius: 1rem; background: var(--card) }
 
+/* Two fields side by side, of which the second is short. */
+.pair { display: grid; grid-template-columns: minmax(0, 3fr) minmax(0, 2fr); align-items: start; gap: 0.75rem }
+
+dialog h2 { margin-block-end: 1rem; font-size: 1.45rem }
+
 .eyebrow {
   color: var(--muted-foreground);
   font: 600 0.72rem / 1.6 var(--font-sans);

@@ -5,9 +5,10 @@ import ./rules/example { example }
 import ./rules/forecast { forecast }
 import ./rules/ladder { standings }
 import ./rules/moves { Move, moves }
-import ./rules/plans { FeatureId, Tier }
+import ./rules/plans { FeatureId, Plans, Tier }
 import ./rules/queue { queue }
 import ./rules/study { Study }
+import ./rules/words { dollars, listed }
 
 // What was done last, and who it moved.
 pub data News { headline: Text, moves: List<Move> }
@@ -72,4 +73,11 @@ pub fn reopen(id: FeatureId) {
 
 pub fn postpone(id: FeatureId) {
   change("{name_of(id)} goes to the back of the queue.", it => it.postpone(id))
+}
+
+pub fn set_plans(plans: Plans) {
+  change(
+    "The plans cost {listed(Tier.all.map(tier => dollars(plans.price(tier))))}.",
+    it => it.plans = plans,
+  )
 }

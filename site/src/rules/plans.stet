@@ -9,6 +9,11 @@ pub data Plan { name: Text, price: Price }
 
 pub data Plans { low: Plan, middle: Plan, top: Plan } where low.price < middle.price < top.price
 
+// Returns none unless each plan costs more than the one below it.
+pub fn Plans.in_order(low: Plan, middle: Plan, top: Plan) -> Plans? {
+  if low.price < middle.price < top.price { Plans { low, middle, top } } else { none }
+}
+
 pub fn Plans.at(self, tier: Tier) -> read Plan {
   match tier {
     :low => @low

@@ -47,6 +47,8 @@ pub Study is Json
 
 pub fn Study.new(plans: Plans) -> Study { Study { plans } }
 
+pub fn Study.priced_at(self, plans: Plans) -> Study { Study { ..self, plans } }
+
 pub fn Study.feature(self, id: FeatureId) -> read Feature? {
   @features.first_where(feature => feature.id == id)
 }

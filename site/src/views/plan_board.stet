@@ -8,8 +8,10 @@ import ../rules/study { Feature }
 import ../rules/words { dollars }
 import ../session
 import ./parts { Moves }
+import ./plans_form { PlansForm }
 
 pub view PlanBoard() {
+  var editing: Tier? = none
   live lists = Tier.all.map(tier => session.study.added_by(tier))
   live board = sortable.board(
     @lists,
@@ -25,6 +27,14 @@ pub view PlanBoard() {
         <header>
           <h2>{plan.name}</h2>
           <p><b>{dollars(plan.price)}</b>" a month"</p>
+          <button
+            class="ghost icon small"
+            aria-label="Edit {plan.name}"
+            data-tip="Edit name and price"
+            on.click={@editing = tier}
+          >
+            <Icon name={icons.pencil}/>
+          </button>
         </header>
         <p class="inherits">
           if index == 0 {
@@ -39,6 +49,7 @@ pub view PlanBoard() {
       </div>
     }
   </section>
+  if @editing is some(tier) { <PlansForm focused={tier} on.close={@editing = none}/> }
 }
 
 view Verdict(feature: Feature, tier: Tier) {

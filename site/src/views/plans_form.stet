@@ -1,0 +1,89 @@
+// The plans' names and prices, with what new prices would do before they're saved.
+import unicode
+import widgets/dialog
+import ../rules/forecast { forecast }
+import ../rules/money { Price }
+import ../rules/moves { moves }
+import ../rules/plans { Plan, Plans, Tier }
+import ../session
+import ./parts { Moves }
+import ./revenue { Revenue }
+
+data PlanEntry { name: Text, price: Price? }
+
+table Problem  | message: Str {
+  no_name      | "Give each plan a name."
+  same_name    | "Give each plan a name of its own."
+  no_price     | "Give each plan a price, which may be 0."
+  out_of_order | "Each plan has to cost more than the one below it."
+}
+
+type Reading = good(Plans) | bad(Problem)
+
+fn read_plans(entries: [PlanEntry]) -> Reading {
+  var plans = List<Plan>()
+  for entry in entries {
+    name = unicode.trim(entry.name)
+    if name.is_empty() { return :bad(:no_name) }
+    if plans.any(plan => unicode.equals_no_case(plan.name, name)) { return :bad(:same_name) }
+    plans.push(Plan { name, price: entry.price else return :bad(:no_price) })
+  }
+
+  :good(Plans.in_order(plans[0], plans[1], plans[2]) else return :bad(:out_of_order))
+}
+
+pub view PlansForm(focused: Tier, on.close) {
+  var entries: List<PlanEntry> = Tier.all.map(tier => PlanEntry {
+    name: session.study.plans.at(tier).name,
+    price: session.study.plans.price(tier),
+  })
+
+  live reading = read_plans(@entries)
+
+  fn save() {
+    :good(plans) = @reading else return
+    session.set_plans(plans)
+    on.close()
+  }
+
+  <dialog.Dialog aria-label="Plans and prices" on.close={on.close()}>
+    <h2>"Plans and prices"</h2>
+    <form on.submit={save()}>
+      for index, tier in Tier.all key tier {
+        <div class="pair">
+          <label>
+            "Plan {index + 1}" <input maxlength="24" value={edit @entries[index].name}/>
+          </label>
+          <label>
+            "Price {index + 1}"
+            <span class="input">
+              <span aria-hidden="true">"$"</span>
+              <input
+                inputmode="decimal"
+                autofocus={tier == focused}
+                value={edit @entries[index].price}
+              />
+            </span>
+          </label>
+        </div>
+      }
+      <div class="effect" role="status">
+        match @reading {
+          :good(plans) => <Effect plans={plans}/>
+          :bad(problem) => <span class="danger">{problem.message}</span>
+        }
+      </div>
+      <footer>
+        <button type="button" on.click={on.close()}>"Cancel"</button>
+        <button class="primary" disabled={@reading is :bad(_)}>"Save"</button>
+      </footer>
+    </form>
+  </dialog.Dialog>
+}
+
+view Effect(plans: Plans) {
+  study = session.study
+
+  <b><Revenue revenue={forecast(plans, study.verdicts, study.prospects)}/>" a month"</b>
+  <Moves moves={moves(study, study.priced_at(plans))}/>
+}
