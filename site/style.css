@@ -14,7 +14,7 @@
 
 /* Every layout here spaces its parts with a gap. */
 h1, h2, h3, p { margin: 0 }
-h2 { font-family: var(--font-heading) }
+h2 { font-family: var(--font-heading); font-size: 1.3rem }
 
 /* Each plan has one color, wherever it appears. */
 .tier-low { --tier: light-dark(#0b7261, #5fd0b8) }
@@ -42,6 +42,9 @@ h2 { font-family: var(--font-heading) }
 
 dialog h2 { margin-block-end: 1rem; font-size: 1.45rem }
 
+.section-head { display: flex; flex-wrap: wrap; align-items: center; gap: 0.5rem }
+.section-head h2 { margin-inline-end: auto }
+
 .eyebrow {
   color: var(--muted-foreground);
   font: 600 0.72rem / 1.6 var(--font-sans);
@@ -51,4 +54,10 @@ dialog h2 { margin-block-end: 1rem; font-size: 1.45rem }
 
 @media (prefers-reduced-motion: reduce) {
   *, ::before, ::after { animation: none !important; transition: none !important }
+}
+
+@media print {
+  :root, body { background: none }
+  .top [role="tablist"], button { display: none }
+  .page { print-color-adjust: exact }
 }

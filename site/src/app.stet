@@ -1,13 +1,25 @@
 import icons { Icon }
+import widgets/tabs
 import widgets/tooltips
 import ./keys
+import ./screens { Screen }
 import ./session
 import ./views/queue_screen { QueueScreen }
+import ./views/result_screen { ResultScreen }
 
 view Page() {
   <div class="page" on.keydown={keys.press(event)}>
     <header class="top">
       <h1>"Which Plan Gets It"</h1>
+      <tabs.Tabs
+        id="screens"
+        aria-label="Steps"
+        items={Screen.all}
+        selected={screens.current}
+        on.select={screens.show(value)}
+      >
+        view label(screen) { {screen.label} }
+      </tabs.Tabs>
       <Tools/>
     </header>
     if session.is_unreadable {
@@ -15,7 +27,14 @@ view Page() {
         "The study that was saved in this browser couldn't be read, so this is the example."
       </p>
     }
-    <main><QueueScreen/></main>
+    <main>
+      <tabs.Panel id="screens">
+        match screens.current {
+          :queue => <QueueScreen/>
+          :outcome => <ResultScreen/>
+        }
+      </tabs.Panel>
+    </main>
     <tooltips.Tooltips/>
   </div>
 }

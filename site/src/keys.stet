@@ -1,6 +1,7 @@
 // The keyboard's shortcuts.
 import widgets/shortcuts { Command }
 import ./rules/plans { Tier }
+import ./screens
 import ./session
 
 pub type Action = place(Tier) | postpone | undo | redo
@@ -13,7 +14,7 @@ pub live commands: List<Command<Action>> = dealing_commands() + [
 var listener = shortcuts.Listener()
 
 fn dealing_commands() -> List<Command<Action>> {
-  if session.cards.is_empty() { return [] }
+  if screens.current != :queue or session.cards.is_empty() { return [] }
   placing = Tier.all.map(tier => Command {
     id: Action.place(tier),
     label: "Put it in {session.study.plans.at(tier).name}",

@@ -23,3 +23,10 @@ test "the keys do nothing once the queue is empty" {
   tab.press("3")
   expect tab.texts(css(".headline .revenue")) == ["$348"]
 }
+
+test "the keys place nothing while the queue is out of sight" {
+  tab = open_tab("/")
+  tab.click("Result")
+  tab.press("3")
+  expect tab.is_disabled("Undo")
+}

@@ -71,6 +71,10 @@ pub fn reopen(id: FeatureId) {
   change("{name_of(id)} goes back in the queue.", it => it.reopen(id))
 }
 
+pub fn reopen_all() {
+  change("Every feature goes back in the queue.", it => it.reopen_all())
+}
+
 pub fn postpone(id: FeatureId) {
   change("{name_of(id)} goes to the back of the queue.", it => it.postpone(id))
 }

@@ -29,6 +29,7 @@ pub type Study {
   next_id: Int = 1,
 }
   // Every need is a listed feature, so the queue gets round to it.
+  // allow(slow-guard): A study has dozens of features and prospects.
   claim every prospect in @prospects {
     every need in prospect.needs { @features.any(feature => feature.id == need) }
   }
@@ -36,9 +37,11 @@ pub type Study {
   claim every feature in @features { feature.id < @next_id }
   claim every prospect in @prospects { prospect.id < @next_id }
   claim every id, _ in @verdicts { id < @next_id }
+  // allow(slow-guard): As above.
   claim every i in 0..@features.size {
     every j in 0..i { @features[i].id != @features[j].id }
   }
+  // allow(slow-guard): As above.
   claim every i in 0..@prospects.size {
     every j in 0..i { @prospects[i].id != @prospects[j].id }
   }

@@ -1,3 +1,5 @@
+import icons { Icon }
+import ../screens
 import ../session
 import ./card { FeatureCard }
 import ./ladder { Ladder }
@@ -7,10 +9,24 @@ import ./revenue { RevenueMeter }
 
 pub view QueueScreen() {
   <div class="queue">
-    if session.cards.first() is some(card) { <FeatureCard card={card}/> }
+    if session.cards.first() is some(card) { <FeatureCard card={card}/> } else { <QueueDone/> }
     <div class="panel effects"><RevenueMeter/><Ladder/><LatestNews/></div>
     <div class="below"><PlanBoard/></div>
   </div>
+}
+
+view QueueDone() {
+  buyers = session.ladder.count(standing => standing.outlook.likely is not none)
+
+  <section class="done">
+    <Icon name={icons.check_check}/>
+    <h2>"Every feature has a plan"</h2>
+    <p class="muted">
+      "{buyers} of {session.ladder.size} would buy. See the table, and which verdicts are worth another look."
+    </p>
+    <button class="primary" on.click={screens.show(:outcome)}>"See the result"</button>
+    <button class="ghost" on.click={session.reopen_all()}>"Deal them again"</button>
+  </section>
 }
 
 view LatestNews() {

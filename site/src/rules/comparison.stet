@@ -1,0 +1,80 @@
+// The table that the founders finish with.
+import csv
+import fields
+import ./ladder { standings }
+import ./forecast { forecast }
+import ./plans { FeatureId, Tier, includes }
+import ./study { Feature, Study }
+import ./words { dollars, revenue_text }
+
+pub data Line { id: FeatureId, name: Text, low: Bool, middle: Bool, top: Bool }
+
+pub Line is fields.Fields
+
+pub fn Line.is_in(self, tier: Tier) -> Bool {
+  match tier {
+    :low => @low
+    :middle => @middle
+    :top => @top
+  }
+}
+
+// The top plan has everything that's been decided.
+pub fn Line.is_decided(self) -> Bool { @top }
+
+// The cheapest plan's features come first, and undecided ones last.
+pub fn comparison(study: Study) -> List<Line> {
+  claim result.size == study.features.size
+  claim every line in result {
+    (not line.low or line.middle) and (not line.middle or line.top)
+  }
+
+  claim every line in result { line.is_decided() == study.verdicts.has(line.id) }
+  claim every line in result {
+    every tier: Tier { line.is_in(tier) == includes(study.verdicts, tier, line.id) }
+  }
+
+  study.features.sorted_by(feature => section(study, feature)).map(feature => Line {
+    id: feature.id,
+    name: feature.name,
+    low: includes(study.verdicts, :low, feature.id),
+    middle: includes(study.verdicts, :middle, feature.id),
+    top: includes(study.verdicts, :top, feature.id),
+  })
+}
+
+fn section(study: Study, feature: Feature) -> Int {
+  if study.verdicts.get(feature.id) is some(tier) { Int(tier) } else { Tier.all.size }
+}
+
+// Who takes a plan. It's given no revenue of its own while anyone could still move.
+pub fn takings_text(study: Study, tier: Tier) -> Text {
+  everyone = standings(study)
+  count = everyone.count(standing => standing.outlook.likely == tier)
+  if not everyone.all(standing => standing.outlook.is_settled()) { return "{count} likely, so far" }
+  "{count.with_noun("customer", "customers")}, {dollars(study.plans.price(tier) * count)}"
+}
+
+pub fn comparison_csv(study: Study) -> Text {
+  var out = csv.Writer.for_people(',')
+  out.write_row(row("Feature", tier => study.plans.at(tier).name))
+  out.write_row(row("Price a month", tier => dollars(study.plans.price(tier))))
+  for line in comparison(study) { out.write_row(row(line.name, tier => cell_text(line, tier))) }
+  out.write_row(row("Customers", tier => takings_text(study, tier)))
+
+  revenue = forecast(study.plans, study.verdicts, study.prospects)
+  status = if revenue.is_certain() { "Settled" } else { "Uncertain" }
+  out.write_row(["Revenue a month", revenue_text(revenue), status, ""])
+
+  // Excel needs this mark to read the file as UTF-8.
+  "\u{feff}{out.take_text()}"
+}
+
+fn row(heading: Str, cell: fn(Tier) -> Text) -> List<Text> {
+  [heading, cell(:low), cell(:middle), cell(:top)]
+}
+
+pub fn cell_text(line: Line, tier: Tier) -> Text {
+  if not line.is_decided() { return "Undecided" }
+  if line.is_in(tier) { "Yes" } else { "No" }
+}

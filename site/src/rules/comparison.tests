@@ -1,0 +1,25 @@
+import ./helpers { id_of, study_of }
+
+fn downloaded(study: Study) -> List<Text> {
+  csv.rows(comparison_csv(study), ',').map(cells => cells.join(" | "))
+}
+
+test "the download says what's undecided, and gives a range until it's settled" {
+  var study = study_of([("Ada", 100, "SSO, =API"), ("Bo", 30, "=API"), ("Cy", 40, "=API")])
+  study.place(id_of(study, "=API"), :middle)
+  expect downloaded(study) == [
+    "Feature | Starter | Team | Business",
+    "Price a month | $10 | $30 | $100",
+    "'=API | No | Yes | Yes",
+    "SSO | Undecided | Undecided | Undecided",
+    "Customers | 0 likely, so far | 3 likely, so far | 0 likely, so far",
+    "Revenue a month | $90–$160 | Uncertain | ",
+  ]
+
+  study.place(id_of(study, "SSO"), :top)
+  expect downloaded(study)[3..] == [
+    "SSO | No | No | Yes",
+    "Customers | 0 customers, $0 | 2 customers, $60 | 1 customer, $100",
+    "Revenue a month | $160 | Settled | ",
+  ]
+}

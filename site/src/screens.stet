@@ -1,0 +1,10 @@
+// Which of the screens is showing.
+
+pub table Screen | label: Str {
+  queue          | "Queue"
+  outcome        | "Result"
+}
+
+pub var current = Screen.queue
+
+pub fn show(screen: Screen) { @current = screen }

@@ -1,0 +1,12 @@
+.comparison { display: grid; grid-template-columns: minmax(0, 1fr); gap: 0.75rem }
+
+.plan-head { width: 22%; height: auto; padding: 0.7rem 0.25rem; background: var(--tier-soft); text-align: center; vertical-align: top; white-space: normal }
+.plan-head > * { display: block }
+.plan-head b { color: var(--tier); font-size: 0.95rem; overflow-wrap: anywhere }
+.plan-head strong { color: var(--foreground); font: 600 1.5rem / 1.3 var(--font-heading) }
+.plan-head small { font-weight: 400 }
+
+.mark { position: relative; display: grid; place-items: center; color: var(--tier) }
+.mark :global(svg) { stroke-width: 3 }
+.mark .stripes { width: 1.75rem; height: 0.7rem; border-radius: 3px }
+.absent { width: 0.7rem; height: 1px; background: var(--input) }

@@ -1,0 +1,45 @@
+import test_tabs { css }
+import ./helpers { open_and_place }
+
+with test_tabs
+
+test "the finished table has each feature in its plan and those above" {
+  tab = open_and_place("323311112211")
+  tab.click("See the result")
+  expect tab.texts(css(".plan-head")) == [
+    "Starter $29 4 customers, $116",
+    "Team $79 2 customers, $158",
+    "Business $199 4 customers, $796",
+  ]
+  expect tab.texts(css(".headline .revenue")) == ["$1,070"] and tab.count(css(".uncertain")) == 0
+
+  cells = tab.texts(css(".comparison td")).filter(cell => not cell.is_empty())
+  expect cells.size == 48
+  expect cells[..4] == ["Shift swaps", "Yes", "Yes", "Yes"]
+  expect cells[24..28] == ["Payroll export", "No", "Yes", "Yes"]
+  expect cells[44..] == ["Auto-scheduling", "No", "No", "Yes"]
+  expect tab.texts(css(".leavers p")) == [
+    "Wen would pay $140. They'd need Business for Multiple locations, and it's $59 over their budget.",
+    "Hannah would pay $110. They'd need Business for Auto-scheduling, and it's $89 over their budget.",
+  ]
+}
+
+test "an unfinished table gives no revenue as if it were certain" {
+  tab = open_and_place("3")
+  tab.click("Result")
+  expect tab.texts(css(".plan-head small"))
+    == ["8 likely, so far", "0 likely, so far", "3 likely, so far"]
+  expect tab.texts(css(".revenue")) == tab.texts(css(".revenue.uncertain"))
+  expect tab.count(css(".mark .stripes")) == 33
+  tab.click("Download")
+  expect tab.downloads()[0].text().contains("$626–$1,149")
+  tab.click("Go on with the queue")
+  expect tab.texts(css(".face h2")) == ["Payroll export"]
+}
+
+test "dealing again empties the plans" {
+  tab = open_and_place("323311112211")
+  expect tab.has_text(css(".done"), "10 of 12 would buy.")
+  tab.click("Deal them again")
+  expect tab.texts(css(".headline .revenue")) == ["$116–$1,228"]
+}
