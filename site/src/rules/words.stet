@@ -13,6 +13,10 @@ pub fn dollars(amount: Money) -> Text {
   }
 }
 
+pub fn signed_dollars(amount: Money) -> Text {
+  if amount > 0 { "+{dollars(amount)}" } else { dollars(amount) }
+}
+
 // Revenue is only ever one figure when it's certain.
 pub fn revenue_text(revenue: Forecast) -> Text {
   claim (result == dollars(revenue.least)) == (revenue.least == revenue.most)

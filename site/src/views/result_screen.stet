@@ -4,6 +4,7 @@ import ../screens
 import ../session
 import ./comparison_table { ComparisonTable }
 import ./revenue { RevenueMeter }
+import ./second_thoughts { SecondThoughts }
 
 pub view ResultScreen() {
   <div class="result">
@@ -17,7 +18,7 @@ pub view ResultScreen() {
       }
     </div>
     <ComparisonTable/>
-    <div class="advice"><Leavers/></div>
+    <div class="advice"><SecondThoughts/><Leavers/></div>
   </div>
 }
 

@@ -1,0 +1,35 @@
+import test_tabs { css }
+import ./helpers { open_and_place }
+
+with test_tabs
+
+test "when no single change earns more, the closest calls are shown" {
+  tab = open_and_place("323311112211")
+  tab.click("See the result")
+
+  // Sign-on keeps Ingrid and Priya on Business, so Wen's $79 comes at the cost of $120 from Marcus.
+  // Auto-scheduling is the same trade, of Hannah for Tomas. So nothing here is better.
+  expect tab.texts(css(".lead"))
+    == ["No single change would earn more. These are the closest calls."]
+  expect tab.texts(css(".suggestion .gain")) == ["−$41", "−$41"]
+  expect tab.texts(css(".suggestion .change"))
+    == ["Multiple locations Business to Team", "Auto-scheduling Business to Team"]
+}
+
+test "a suggestion that's taken earns what it said" {
+  tab = open_and_place("111111111111")
+  tab.click("See the result")
+
+  // Ingrid, Marcus and Priya each pay $170 more, and Wen's $29 is lost.
+  expect tab.texts(css(".suggestion .change"))[0] == "Multiple locations Starter to Business"
+  expect tab.texts(css(".suggestion .gain"))[..2] == ["+$481", "+$340"]
+  tab.double_click("Move Multiple locations to Business")
+  expect tab.texts(css(".headline .revenue")) == ["$829"]
+}
+
+test "nothing is suggested while a feature is undecided" {
+  tab = open_and_place("11111111111")
+  tab.click("Result")
+  expect tab.count(css(".suggestion")) == 0
+    and tab.has_text(css(".lead"), "Finish the queue first.")
+}
