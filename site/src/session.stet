@@ -7,6 +7,7 @@ import ./rules/ladder { standings }
 import ./rules/moves { Move, moves }
 import ./rules/plans { FeatureId, Plans, Tier }
 import ./rules/queue { queue }
+import ./rules/search { Change, with_changes }
 import ./rules/study { Study }
 import ./rules/words { dollars, listed }
 
@@ -65,6 +66,11 @@ pub fn place(id: FeatureId, tier: Tier, before: FeatureId? = none) {
     "{name_of(id)} goes in {@study.plans.at(tier).name}.",
     it => it.place(id, tier, before: before),
   )
+}
+
+pub fn make_changes(changes: [Change]) {
+  headline = "{listed(changes.map(each => name_of(each.id)))} moved."
+  change(headline, it => it = with_changes(it, changes))
 }
 
 pub fn reopen(id: FeatureId) {

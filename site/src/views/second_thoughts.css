@@ -16,3 +16,8 @@
 .route { position: relative; display: inline-flex; align-items: center; gap: 0.2rem; font-size: 0.85rem }
 .route > span { color: var(--tier); font-weight: 600 }
 .route :global(svg) { width: 0.85rem; color: var(--muted-foreground) }
+
+.best { display: grid; gap: 0.25rem; padding: 0.7rem 0.85rem; border-radius: 0.6rem; background: var(--paper) }
+.best.reached { background: var(--success-soft); color: var(--success); font-weight: 600 }
+.best details { margin: 0; padding: 0; border: 0 }
+.recipe { display: grid; justify-items: start; gap: 0.4rem }

@@ -2,8 +2,9 @@
 import icons { Icon }
 import ../rules/moves { moves, supposing }
 import ../rules/plans { FeatureId, Tier }
-import ../rules/reconsider { Doubt, doubts }
-import ../rules/words { signed_dollars }
+import ../rules/reconsider { Doubt, doubts, earnings }
+import ../rules/search { affordable_steps, best_table, with_changes }
+import ../rules/words { dollars, signed_dollars }
 import ../session
 import ./parts { Moves }
 
@@ -28,7 +29,46 @@ pub view SecondThoughts() {
       }
     </p>
     for doubt in @shown[..min(@shown.size, most_shown)] { <Suggestion doubt={doubt}/> }
+    if session.cards.is_empty() and not session.study.features.is_empty() { <BestTable/> }
   </section>
+}
+
+view BestTable() {
+  live best = best_table(session.study, affordable_steps(session.study))
+  live changes = @best.changes(session.study)
+  live gain = @best.earnings - earnings(session.study)
+
+  <div class="best" class.reached={@gain == 0 and @best.is_complete}>
+    if @gain > 0 {
+      <p class="ceiling">
+        if @best.is_complete {
+          "The best table at these prices"
+        } else {
+          "The best table that was found"
+        }
+        " earns {dollars(@best.earnings)}, which is " <b>"{dollars(@gain)} more"</b> "."
+      </p>
+      <details>
+        <summary>"Show the {@changes.size.with_noun("change", "changes")}"</summary>
+        <div class="recipe">
+          for change in @changes { <Rerouting id={change.id} to={change.to}/> }
+          <p class="movers">
+            <Moves moves={moves(session.study, with_changes(session.study, @changes))}/>
+          </p>
+          <button
+            class="primary small"
+            on.click={if event.click_count < 2 { session.make_changes(@changes) }}
+          >
+            "Use this table"
+          </button>
+        </div>
+      </details>
+    } else if @best.is_complete {
+      <p class="ceiling"><Icon name={icons.trophy}/>" No table earns more at these prices."</p>
+    } else {
+      <p class="ceiling">"No better table was found, though there are too many to try them all."</p>
+    }
+  </div>
 }
 
 view Suggestion(doubt: Doubt) {
@@ -37,7 +77,7 @@ view Suggestion(doubt: Doubt) {
 
   <article class="suggestion">
     <div>
-      <Change id={doubt.id} to={doubt.to}/>
+      <Rerouting id={doubt.id} to={doubt.to}/>
       <p class="movers"><Moves moves={moves(study, supposing(study, doubt.id, doubt.to))}/></p>
     </div>
     <b class="gain" class.success={doubt.gain > 0}>{signed_dollars(doubt.gain)}</b>
@@ -54,7 +94,7 @@ view Suggestion(doubt: Doubt) {
   </article>
 }
 
-view Change(id: FeatureId, to: Tier) {
+view Rerouting(id: FeatureId, to: Tier) {
   study = session.study
   feature = study.feature(id) else return
   from = study.verdicts.get(id) else return

@@ -30,6 +30,19 @@ test "a suggestion that's taken earns what it said" {
 test "nothing is suggested while a feature is undecided" {
   tab = open_and_place("11111111111")
   tab.click("Result")
-  expect tab.count(css(".suggestion")) == 0
+  expect tab.count(css(".suggestion, .best")) == 0
     and tab.has_text(css(".lead"), "Finish the queue first.")
+}
+
+test "a better table is offered where no single change would help" {
+  tab = open_and_place("323311112211")
+  tab.click("See the result")
+  expect tab.texts(css(".ceiling"))
+    == ["The best table at these prices earns $1,120, which is $50 more."]
+  tab.click(css("summary"))
+  tab.click("Use this table")
+  expect tab.texts(css(".headline .revenue")) == ["$1,120"]
+  expect tab.texts(css(".ceiling")) == ["No table earns more at these prices."]
+  tab.click("Undo")
+  expect tab.texts(css(".headline .revenue")) == ["$1,070"]
 }
