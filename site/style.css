@@ -35,15 +35,18 @@ h2 { font-family: var(--font-heading); font-size: 1.3rem }
 .tools { display: flex; gap: 0.15rem; margin-inline-start: auto }
 .page > .alert { margin-block-end: 1rem }
 
-.panel { padding: 1.1rem 1.25rem; border: 1px solid var(--border); border-radius: 1rem; background: var(--card) }
+.panel { --background: var(--card); padding: 1.1rem 1.25rem; border: 1px solid var(--border); border-radius: 1rem; background: var(--card) }
 
 /* Two fields side by side, of which the second is short. */
 .pair { display: grid; grid-template-columns: minmax(0, 3fr) minmax(0, 2fr); align-items: start; gap: 0.75rem }
 
 dialog h2 { margin-block-end: 1rem; font-size: 1.45rem }
+footer .apart { margin-inline-end: auto }
 
 .section-head { display: flex; flex-wrap: wrap; align-items: center; gap: 0.5rem }
 .section-head h2 { margin-inline-end: auto }
+
+.tags { display: flex; flex-wrap: wrap; gap: 0.3rem }
 
 .eyebrow {
   color: var(--muted-foreground);

@@ -1,9 +1,11 @@
 import icons { Icon }
 import widgets/tabs
+import widgets/toasts
 import widgets/tooltips
 import ./keys
 import ./screens { Screen }
 import ./session
+import ./views/interviews_screen { InterviewsScreen }
 import ./views/queue_screen { QueueScreen }
 import ./views/result_screen { ResultScreen }
 
@@ -30,11 +32,13 @@ view Page() {
     <main>
       <tabs.Panel id="screens">
         match screens.current {
+          :interviews => <InterviewsScreen/>
           :queue => <QueueScreen/>
           :outcome => <ResultScreen/>
         }
       </tabs.Panel>
     </main>
+    <toasts.ToastList/>
     <tooltips.Tooltips/>
   </div>
 }

@@ -1,6 +1,7 @@
 // Which of the screens is showing.
 
 pub table Screen | label: Str {
+  interviews     | "Interviews"
   queue          | "Queue"
   outcome        | "Result"
 }

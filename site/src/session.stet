@@ -1,6 +1,7 @@
 // The study that's open, and what follows from it.
 import storage
 import extra/undo
+import ./rules/choice { Prospect }
 import ./rules/example { example }
 import ./rules/forecast { forecast }
 import ./rules/ladder { standings }
@@ -8,7 +9,7 @@ import ./rules/moves { Move, moves }
 import ./rules/plans { FeatureId, Plans, Tier }
 import ./rules/queue { queue }
 import ./rules/search { Change, with_changes }
-import ./rules/study { Study }
+import ./rules/study { Interview, Study }
 import ./rules/words { dollars, listed }
 
 // What was done last, and who it moved.
@@ -90,4 +91,15 @@ pub fn set_plans(plans: Plans) {
     "The plans cost {listed(Tier.all.map(tier => dollars(plans.price(tier))))}.",
     it => it.plans = plans,
   )
+}
+
+pub fn record(interview: Interview, replacing: Int?) {
+  change(
+    "{interview.name}'s interview was saved.",
+    it => it.record(interview, replacing: replacing),
+  )
+}
+
+pub fn remove_prospect(prospect: Prospect) {
+  change("{prospect.name} was removed.", it => it.remove_prospect(prospect.id))
 }

@@ -85,7 +85,6 @@ li { margin: 0 }
 
 .notes { display: grid; gap: 0.6rem; font-size: 0.9rem; text-align: start; overflow-wrap: anywhere }
 .notes q { font: italic 1.05rem / 1.3 var(--font-heading) }
-.tags { display: flex; flex-wrap: wrap; gap: 0.3rem }
 
 /* On a phone the names are turned on their side, so that a dozen columns fit. */
 @media (width < 40rem) {

@@ -1,0 +1,1 @@
+.needs { display: grid; gap: 0.35rem }

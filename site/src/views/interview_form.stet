@@ -1,0 +1,94 @@
+import text_search
+import unicode
+import widgets/combobox { MultiSelect, Option }
+import widgets/dialog
+import widgets/toasts
+import ../rules/choice { Prospect }
+import ../rules/money { Price }
+import ../rules/study { Interview }
+import ../session
+
+// Adds a prospect, or rewrites the one that it's given.
+pub view InterviewForm(prospect: Prospect?, on.close) {
+  var name: Text = prospect?.name else ""
+  var company: Text = prospect?.company else ""
+  var quote: Text = prospect?.quote else ""
+  var budget: Price? = prospect?.budget
+  var needs: List<Text> =
+    prospect.map(known => session.study.needs_of(known).map(need => need.name)) else []
+  var problem = ""
+  title = if prospect is none { "New interview" } else { "Edit interview" }
+
+  fn save() {
+    if unicode.trim(@name).is_empty() {
+      @problem = "Give the prospect a name."
+    } else if @budget is some(budget) {
+      interview = Interview {
+        name: unicode.trim(@name),
+        company: unicode.trim(@company),
+        quote: unicode.trim(@quote),
+        budget,
+        needs: @needs,
+      }
+
+      session.record(interview, prospect?.id)
+      on.close()
+    } else {
+      @problem = "Say the most that they'd pay a month."
+    }
+  }
+
+  fn remove(known: Prospect) {
+    session.remove_prospect(known)
+    toasts.show("{known.name} was removed. Undo brings them back.")
+    on.close()
+  }
+
+  // A stray click outside doesn't throw away what's been typed.
+  <dialog.AlertDialog aria-label={title} on.close={on.close()}>
+    <h2>{title}</h2>
+    <form on.submit={save()}>
+      <div class="pair">
+        <label>"Name" <input autofocus maxlength="60" value={edit @name}/></label>
+        <label>"Would pay, in $ a month" <input inputmode="decimal" value={edit @budget}/></label>
+      </div>
+      <NeedsField needs={edit @needs}/>
+      <label>"Company" <input maxlength="60" placeholder="Optional" value={edit @company}/></label>
+      <label>
+        "In their words" <textarea placeholder="Optional" value={edit @quote}></textarea>
+      </label>
+      if not @problem.is_empty() { <p class="danger" role="alert">{@problem}</p> }
+      <footer>
+        if prospect is some(known) {
+          <button type="button" class="ghost danger apart" on.click={remove(known)}>
+            "Remove"
+          </button>
+        }
+        <button type="button" on.click={on.close()}>"Cancel"</button>
+        <button class="primary">"Save"</button>
+      </footer>
+    </form>
+  </dialog.AlertDialog>
+}
+
+view NeedsField(edit needs: List<Text>) {
+  var typed = ""
+  live matches = session.study.features
+    .map(feature => feature.name)
+    .filter(name => text_search.contains(name, @typed))
+
+  <div class="needs">
+    <label for="needs">"Won't buy without"</label>
+    <MultiSelect
+      id="needs"
+      allows_custom={true}
+      chosen={@needs.map(option)}
+      options={@matches.map(option)}
+      on.search={@typed = value}
+      on.change={@needs = value.map(chosen => chosen.value)}
+    />
+    <small class="muted">"Pick a feature, or type a new one and press Enter."</small>
+  </div>
+}
+
+fn option(name: Text) -> Option { Option { value: name, label: name } }

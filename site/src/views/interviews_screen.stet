@@ -1,0 +1,5 @@
+import ./prospect_table { ProspectTable }
+
+pub view InterviewsScreen() {
+  <div class="interviews"><ProspectTable/></div>
+}

@@ -1,0 +1,4 @@
+.prospects { display: grid; grid-template-columns: minmax(0, 1fr); gap: 0.75rem }
+.who { display: grid; line-height: 1.3; overflow-wrap: anywhere }
+.who small { color: var(--muted-foreground); font-weight: 400 }
+.stance { color: var(--tier); font-size: 0.875rem; font-weight: 600 }
