@@ -103,3 +103,15 @@ pub fn record(interview: Interview, replacing: Int?) {
 pub fn remove_prospect(prospect: Prospect) {
   change("{prospect.name} was removed.", it => it.remove_prospect(prospect.id))
 }
+
+pub fn add_feature(name: Str, summary: Str) {
+  change("{name} joins the queue.", it => it.add_feature(name, summary))
+}
+
+pub fn revise_feature(id: FeatureId, name: Str, summary: Str) {
+  change("{name} was edited.", it => it.revise_feature(id, name, summary))
+}
+
+pub fn remove_feature(id: FeatureId) {
+  change("{name_of(id)} was removed.", it => it.remove_feature(id))
+}

@@ -1,0 +1,101 @@
+import icons { Icon }
+import unicode
+import widgets/dialog
+import widgets/toasts
+import ../rules/study { Feature }
+import ../session
+
+type Editing = nothing | newcomer | feature(Feature)
+
+pub view FeatureList() {
+  var editing = Editing.nothing
+  live features = session.study.features.sorted_by(feature => unicode.lower(feature.name))
+
+  <section class="panel features">
+    <header class="section-head">
+      <h2>{@features.size.with_noun("feature", "features")}</h2>
+      <button aria-label="Add a feature" on.click={@editing = :newcomer}>
+        <Icon name={icons.plus}/>"Add"
+      </button>
+    </header>
+    if @features.is_empty() {
+      <p class="muted">"Each need that you write down becomes a feature to place."</p>
+    }
+    <ul class="list">
+      for feature in @features {
+        needers = session.study.prospects.count(prospect => prospect.needs.has(feature.id))
+        <li>
+          <div>"{feature.name} " <small>"Needed by {needers}"</small></div>
+          <button
+            class="ghost icon small"
+            aria-label="Edit {feature.name}"
+            on.click={@editing = :feature(feature)}
+          >
+            <Icon name={icons.pencil}/>
+          </button>
+        </li>
+      }
+    </ul>
+  </section>
+  match @editing {
+    :nothing => {}
+    :newcomer => <FeatureForm key="new" feature={none} on.close={@editing = :nothing}/>
+    :feature(feature) => <FeatureForm
+      key={feature.id}
+      feature={feature}
+      on.close={@editing = :nothing}
+    />
+  }
+}
+
+view FeatureForm(feature: Feature?, on.close) {
+  var name: Text = feature?.name else ""
+  var summary: Text = feature?.summary else ""
+  var problem = ""
+  title = if feature is none { "New feature" } else { "Edit feature" }
+
+  fn save() {
+    (new_name, new_summary) = (unicode.trim(@name), unicode.trim(@summary))
+    if new_name.is_empty() {
+      @problem = "Give the feature a name."
+      return
+    }
+
+    {
+      match feature {
+        some(known) => session.revise_feature(known.id, new_name, new_summary)
+        none => session.add_feature(new_name, new_summary)
+      }
+
+      on.close()
+    } catch _ {
+      @problem = "There's already a feature with that name."
+    }
+  }
+
+  fn remove(known: Feature) {
+    session.remove_feature(known.id)
+    toasts.show("{known.name} was taken off everyone's needs. Undo brings it back.")
+    on.close()
+  }
+
+  <dialog.AlertDialog aria-label={title} on.close={on.close()}>
+    <h2>{title}</h2>
+    <form on.submit={save()}>
+      <label>"Name" <input autofocus maxlength="60" value={edit @name}/></label>
+      <label>
+        "What it does" <input maxlength="120" placeholder="Optional" value={edit @summary}/>
+      </label>
+      if not @problem.is_empty() { <p class="danger" role="alert">{@problem}</p> }
+      <footer>
+        if feature is some(known) {
+          <button type="button" class="ghost danger apart" on.click={remove(known)}>
+            "Remove"
+          </button>
+        }
+        <button type="button" on.click={on.close()}>"Cancel"</button>
+        <button class="primary">"Save"</button>
+      </footer>
+    </form>
+  </dialog.AlertDialog>
+}
