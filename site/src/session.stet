@@ -100,6 +100,12 @@ pub fn record(interview: Interview, replacing: Int?) {
   )
 }
 
+pub fn record_all(interviews: [Interview]) {
+  change("Added {listed(interviews.map(interview => interview.name))}.", it => {
+    for interview in interviews { it.record(interview) }
+  })
+}
+
 pub fn remove_prospect(prospect: Prospect) {
   change("{prospect.name} was removed.", it => it.remove_prospect(prospect.id))
 }

@@ -9,6 +9,7 @@ import ../rules/words { dollars }
 import ../session
 import ./interview_form { InterviewForm }
 import ./parts { FeatureTag, tier_name }
+import ./paste_form { PasteForm }
 
 // These are what the table sorts and searches by.
 data Row { id: Int, name: Text, company: Text, budget: Price, needs: Text, rung: Int }
@@ -21,7 +22,7 @@ fn row_for(standing: Standing) -> Row {
   Row { id, name, company, budget, needs, rung: rung(standing.outlook.likely) }
 }
 
-type Editing = nobody | newcomer | prospect(Prospect)
+type Editing = nobody | newcomer | several | prospect(Prospect)
 
 pub view ProspectTable() {
   var editing = Editing.nobody
@@ -39,6 +40,9 @@ pub view ProspectTable() {
     <header class="section-head">
       <h2>{@rows.size.with_noun("interview", "interviews")}</h2>
       <data_table.Search table={@table} label="Search interviews"/>
+      <button on.click={@editing = :several}>
+        <Icon name={icons.clipboard_paste}/>"Paste notes"
+      </button>
       <button class="primary" on.click={@editing = :newcomer}>
         <Icon name={icons.plus}/>"Add an interview"
       </button>
@@ -57,6 +61,7 @@ pub view ProspectTable() {
   </section>
   match @editing {
     :nobody => {}
+    :several => <PasteForm on.close={@editing = :nobody}/>
     :newcomer => <InterviewForm key="new" prospect={none} on.close={@editing = :nobody}/>
     :prospect(prospect) => <InterviewForm
       key={prospect.id}

@@ -1,0 +1,61 @@
+// Reads interviews that were typed or copied from a spreadsheet. Each line has a name, a budget and
+// then the needs.
+import csv
+import unicode
+import ./money { Money, Price }
+import ./study { Interview }
+
+pub data BadLine { line: Int, problem: Text }
+
+const headings: List<Text> = ["name", "prospect", "customer", "company", "who"]
+
+// One bad line refuses them all, since a prospect who's quietly left out would skew every figure.
+pub fn read_interviews(text: Str) -> List<Interview> fails BadLine {
+  var reader = csv.reader(text, if text.has('\t') { '\t' } else { ',' })
+  var interviews = List<Interview>()
+  while next_row(edit reader) {
+    cells = reader.row.map(cell => Text(unicode.trim(cell)))
+    if cells.all(cell => cell.is_empty()) { continue }
+    if interviews.is_empty() and is_heading(cells) { continue }
+    interviews.push(read_interview(cells, reader.line))
+  }
+
+  interviews
+}
+
+fn next_row(edit reader: csv.Reader) -> Bool fails BadLine {
+  reader.next() catch error {
+    fail BadLine { line: error.line, problem: "has a stray quotation mark" }
+  }
+}
+
+fn is_heading(cells: [Text]) -> Bool {
+  headings.has(unicode.lower(cells[0])) and not cells.any(cell => read_price(cell) is not none)
+}
+
+fn read_interview(cells: [Text], line: Int) -> Interview fails BadLine {
+  if cells[0].is_empty() { fail BadLine { line, problem: "has no name" } }
+  budget = read_price(cells.get(1) else "")
+    else fail BadLine { line, problem: "needs an amount after the name, such as 49 or $49.50" }
+  needs = cells[2..].flat_map(cell => read_needs(cell))
+
+  // In "Ada, 1,200, SSO" the budget would otherwise be $1.
+  if needs.any(need => Money.read(need) is not none) {
+    fail BadLine { line, problem: "has a number for a need. Write the amount without a comma" }
+  }
+
+  Interview { name: cells[0], budget, needs }
+}
+
+fn read_needs(cell: Str) -> List<Text> {
+  parts = cell.replace(";", ",").split(',').list().map(part => Text(unicode.trim(part)))
+  parts.filter(part => not part.is_empty())
+}
+
+// A comma may only mark thousands, so that 49,50 isn't taken for 4,950.
+fn read_price(cell: Str) -> Price? {
+  amount = cell.strip_prefix("$") else cell
+  groups = amount.cut('.').0.split(',').list()
+  if groups[1..].any(group => group.size != 3) { return none }
+  Price.of(try Money.read(amount.replace(",", "")))
+}
