@@ -35,6 +35,9 @@ h2 { font-family: var(--font-heading); font-size: 1.3rem }
 .tools { display: flex; gap: 0.15rem; margin-inline-start: auto }
 .page > .alert { margin-block-end: 1rem }
 
+.example-note { margin-block-end: 1.25rem; color: var(--muted-foreground) }
+.panel.nothing { display: grid; justify-items: center; gap: 0.75rem; padding-block: 5rem; text-align: center }
+
 .panel { --background: var(--card); padding: 1.1rem 1.25rem; border: 1px solid var(--border); border-radius: 1rem; background: var(--card) }
 
 /* Two fields side by side, of which the second is short. */

@@ -1,10 +1,12 @@
 import icons { Icon }
+import widgets/dialog
 import widgets/tabs
 import widgets/toasts
 import widgets/tooltips
 import ./keys
 import ./screens { Screen }
 import ./session
+import ./studies
 import ./views/interviews_screen { InterviewsScreen }
 import ./views/queue_screen { QueueScreen }
 import ./views/result_screen { ResultScreen }
@@ -29,17 +31,35 @@ view Page() {
         "The study that was saved in this browser couldn't be read, so this is the example."
       </p>
     }
+    if studies.is_example and screens.current == :queue { <ExampleNote/> }
     <main>
       <tabs.Panel id="screens">
         match screens.current {
           :interviews => <InterviewsScreen/>
+          :queue | :outcome if not session.can_deal => <NothingToDeal/>
           :queue => <QueueScreen/>
           :outcome => <ResultScreen/>
         }
       </tabs.Panel>
     </main>
+    <dialog.ConfirmDialog/>
     <toasts.ToastList/>
     <tooltips.Tooltips/>
+  </div>
+}
+
+view ExampleNote() {
+  <p class="example-note">
+    "You sell a staff scheduler, and have interviewed twelve prospects. Give each feature to a plan, and see who moves. "
+    <button class="link" on.click={studies.start_blank()}>"Use your own interviews"</button>
+  </p>
+}
+
+view NothingToDeal() {
+  <div class="panel nothing">
+    <h2>"There's nothing to place yet"</h2>
+    <p class="muted">"Write down what at least one prospect needs, and what they'd pay."</p>
+    <button class="primary" on.click={screens.show(:interviews)}>"Go to the interviews"</button>
   </div>
 }
 

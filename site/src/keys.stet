@@ -14,7 +14,7 @@ pub live commands: List<Command<Action>> = dealing_commands() + [
 var listener = shortcuts.Listener()
 
 fn dealing_commands() -> List<Command<Action>> {
-  if screens.current != :queue or session.cards.is_empty() { return [] }
+  if screens.current != :queue or not session.can_deal or session.cards.is_empty() { return [] }
   placing = Tier.all.map(tier => Command {
     id: Action.place(tier),
     label: "Put it in {session.study.plans.at(tier).name}",

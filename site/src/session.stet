@@ -25,6 +25,7 @@ pub live is_unreadable = @saved.is_unreadable
 pub live can_undo = @history.can_undo()
 pub live can_redo = @history.can_redo()
 
+pub live can_deal = not @study.features.is_empty() and not @study.prospects.is_empty()
 pub live cards = queue(@study)
 pub live ladder = standings(@study)
 pub live revenue = forecast(@study.plans, @study.verdicts, @study.prospects)
@@ -121,3 +122,5 @@ pub fn revise_feature(id: FeatureId, name: Str, summary: Str) {
 pub fn remove_feature(id: FeatureId) {
   change("{name_of(id)} was removed.", it => it.remove_feature(id))
 }
+
+pub fn replace_study(other: Study, headline: Str) { change(headline, it => it = copy other) }

@@ -20,11 +20,14 @@ pub fn Move.direction(self) -> Direction {
   if rung(@to) > rung(@from) { :up } else { :down }
 }
 
-// Someone who's in only one of the two studies hasn't moved.
+// Someone who's in only one of the two studies hasn't moved. Unrelated studies use the same ids, so
+// the name has to match too.
 pub fn moves(before: Study, after: Study) -> List<Move> {
   var found = List<Move>()
   for prospect in after.prospects {
-    earlier = before.prospects.first_where(other => other.id == prospect.id) else continue
+    earlier = before.prospects.first_where(
+      other => other.id == prospect.id and other.name == prospect.name
+    ) else continue
     from = choose(before.plans, before.verdicts, earlier)
     to = choose(after.plans, after.verdicts, prospect)
     if from != to {

@@ -19,3 +19,7 @@ test "removing one prospect doesn't move the next" {
   after.remove_prospect(before.prospects[0].id)
   expect told(before, after).is_empty() and told(after, before).is_empty()
 }
+
+test "strangers who share an id aren't taken for one person" {
+  expect told(study_of([("Ada", 5, "")]), study_of([("Bo", 50, "")])).is_empty()
+}

@@ -42,7 +42,7 @@ view WhoNeedsIt(demand: Demand) {
     if demand.small.of > 0 {
       <Tally label="Big spenders" detail="{line} and up" share={demand.big}/>
       <Tally label="Small spenders" detail="under {line}" share={demand.small}/>
-    } else if demand.big.of > 0 {
+    } else {
       <Tally label="Prospects" detail="all at {line}" share={demand.big}/>
     }
     <p class="reading">{reading(demand)}</p>

@@ -27,12 +27,7 @@ pub view ComparisonTable() {
         <Icon name={icons.printer}/>"Print"
       </button>
     </header>
-    <data_table.Table
-      table={@table}
-      label="Plan comparison"
-      empty="There are no features yet."
-      cards={false}
-    >
+    <data_table.Table table={@table} label="Plan comparison" cards={false}>
       view header(index, column) {
         if Tier.from_name(column.field) is some(tier) {
           <PlanHeader tier={tier}/>

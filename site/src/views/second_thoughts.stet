@@ -29,7 +29,7 @@ pub view SecondThoughts() {
       }
     </p>
     for doubt in @shown[..min(@shown.size, most_shown)] { <Suggestion doubt={doubt}/> }
-    if session.cards.is_empty() and not session.study.features.is_empty() { <BestTable/> }
+    if session.cards.is_empty() { <BestTable/> }
   </section>
 }
 

@@ -1,0 +1,54 @@
+// Putting another study in place of the one that's open, and passing one on as a file.
+import browser
+import json
+import widgets/dialog
+import widgets/toasts
+import ./rules/example { example, usual_plans }
+import ./rules/study { Study }
+import ./screens
+import ./session
+
+pub live is_example = session.study.prospects == example().prospects
+
+// Undo doesn't outlast a reload, so ask before someone's own interviews go.
+fn may_replace() -> Bool {
+  if @is_example or session.study.prospects.is_empty() { return true }
+  await dialog.confirm(
+    "Replace your interviews?",
+    detail: "Undo can bring them back until you leave this page. To keep them, save them to a file first.",
+    accept: "Replace",
+    is_destructive: true,
+  )
+}
+
+pub action start_blank() {
+  skip if running
+
+  if not await may_replace() { return }
+  session.replace_study(Study(usual_plans), "You've started from scratch.")
+  screens.show(:interviews)
+}
+
+pub action open_example() {
+  skip if running
+
+  if await may_replace() { session.replace_study(example(), "This is the example.") }
+}
+
+pub action open_file(file: File) {
+  queue if running
+
+  text = await Files.read_text(file) else ""
+  opened = json.try_decode<Study>(text) else {
+    toasts.show("That isn't a study that was saved from this page.", kind: :error)
+    return
+  }
+
+  if await may_replace() {
+    session.replace_study(opened, "The study was opened from a file.")
+  }
+}
+
+pub fn download() {
+  Files.download(File([json.encode(session.study)], "which-plan-gets-it.json"))
+}

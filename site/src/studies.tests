@@ -1,0 +1,68 @@
+import test_tabs { BrowserTab, css, open_tab }
+
+with test_tabs
+
+fn open_own_study() -> BrowserTab {
+  tab = open_tab("/")
+  tab.click("Use your own interviews")
+  tab.click("Paste notes")
+  tab.type(css("#notes"), "Ada, 250, SSO\nBo, 30, Export")
+  tab.click("Add them")
+  tab
+}
+
+fn choose_file(tab: BrowserTab, text: Str) {
+  tab.add_file("study.json", "application/json", text.bytes)
+  tab.type(css("input[type=file]"), "study.json")
+}
+
+test "a blank study says what it needs, on every screen" {
+  tab = open_tab("/")
+  tab.click("Use your own interviews")
+  expect tab.is_visible("0 interviews") and tab.is_visible("0 features")
+  for screen in ["Queue", "Result"] {
+    tab.click(screen)
+    expect tab.is_visible("There's nothing to place yet")
+  }
+}
+
+test "your own interviews go from notes to a result" {
+  tab = open_own_study()
+  tab.click("Queue")
+  expect not tab.is_visible("Use your own interviews")
+  tab.click("Put it in Business")
+  tab.click("Put it in Starter")
+  tab.click("See the result")
+  expect tab.is_visible("$228 a month") and tab.is_visible("No table earns more at these prices.")
+}
+
+test "your own interviews aren't replaced without asking" {
+  tab = open_own_study()
+  tab.click("Load example")
+  tab.click("Cancel")
+  expect tab.is_visible("2 interviews")
+  tab.click("Load example")
+  tab.click("Replace")
+  expect tab.is_visible("12 interviews")
+  tab.click("Undo")
+  expect tab.is_visible("2 interviews")
+}
+
+test "a saved file opens in a cofounder's browser, and a damaged one changes nothing" {
+  mine = open_own_study()
+  mine.click("Queue")
+  mine.click("Put it in Business")
+  mine.click("Interviews")
+  mine.click("Save a file")
+  text = mine.downloads()[0].text()
+
+  theirs = open_tab("/", browser: "cofounder")
+  theirs.click("Interviews")
+
+  // Ada would need a feature that isn't listed, and so could never be decided.
+  choose_file(theirs, text.replace(`"needs":[1]`, `"needs":[99]`))
+  expect theirs.is_visible("That isn't a study that was saved from this page.")
+  expect theirs.is_visible("12 interviews")
+  choose_file(theirs, text)
+  expect theirs.texts(css(".stance")) == ["Takes Business", "Likely takes Starter"]
+}
