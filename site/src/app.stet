@@ -7,6 +7,7 @@ import ./keys
 import ./screens { Screen }
 import ./session
 import ./studies
+import ./views/help { Help }
 import ./views/interviews_screen { InterviewsScreen }
 import ./views/queue_screen { QueueScreen }
 import ./views/result_screen { ResultScreen }
@@ -64,6 +65,8 @@ view NothingToDeal() {
 }
 
 view Tools() {
+  var shows_help = false
+
   <div class="tools">
     <button
       class="ghost icon"
@@ -83,5 +86,9 @@ view Tools() {
     >
       <Icon name={icons.redo_2}/>
     </button>
+    <button class="ghost icon" aria-label="Help" data-tip="How it works" on.click={@shows_help = true}>
+      <Icon name={icons.circle_question_mark}/>
+    </button>
   </div>
+  if @shows_help { <Help on.close={@shows_help = false}/> }
 }

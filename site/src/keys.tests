@@ -30,3 +30,13 @@ test "the keys place nothing while the queue is out of sight" {
   tab.press("3")
   expect tab.is_disabled("Undo")
 }
+
+test "the help lists the keys that work now" {
+  tab = open_tab("/")
+  tab.click("Help")
+  expect tab.has_text(css("dl.shortcuts"), "Put it in Team")
+  tab.click("Close")
+  tab.click("Interviews")
+  tab.click("Help")
+  expect not tab.has_text(css("dl.shortcuts"), "Put it in Team")
+}
