@@ -5,6 +5,7 @@
 :root {
   --font-heading: "Iowan Old Style", "Palatino Linotype", Charter, Georgia, "Liberation Serif", serif;
   --font-size: 15px;
+  --background: var(--card);
   --paper: light-dark(#f6f2ea, #151412);
   --ease: cubic-bezier(0.2, 0.8, 0.2, 1);
   --lifted: 0 1px 2px rgb(40 30 10 / 0.06), 0 8px 24px -10px rgb(40 30 10 / 0.22);
@@ -38,7 +39,7 @@ h2 { font-family: var(--font-heading); font-size: 1.3rem }
 .example-note { margin-block-end: 1.25rem; color: var(--muted-foreground) }
 .panel.nothing { display: grid; justify-items: center; gap: 0.75rem; padding-block: 5rem; text-align: center }
 
-.panel { --background: var(--card); padding: 1.1rem 1.25rem; border: 1px solid var(--border); border-radius: 1rem; background: var(--card) }
+.panel { padding: 1.1rem 1.25rem; border: 1px solid var(--border); border-radius: 1rem; background: var(--card) }
 
 /* Two fields side by side, of which the second is short. */
 .pair { display: grid; grid-template-columns: minmax(0, 3fr) minmax(0, 2fr); align-items: start; gap: 0.75rem }
@@ -56,6 +57,10 @@ footer .apart { margin-inline-end: auto }
   font: 600 0.72rem / 1.6 var(--font-sans);
   letter-spacing: 0.08em;
   text-transform: uppercase;
+}
+
+@media (width < 40rem) {
+  .panel { padding: 0.9rem 0.75rem }
 }
 
 @media (prefers-reduced-motion: reduce) {

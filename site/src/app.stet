@@ -86,7 +86,12 @@ view Tools() {
     >
       <Icon name={icons.redo_2}/>
     </button>
-    <button class="ghost icon" aria-label="Help" data-tip="How it works" on.click={@shows_help = true}>
+    <button
+      class="ghost icon"
+      aria-label="Help"
+      data-tip="How it works"
+      on.click={@shows_help = true}
+    >
       <Icon name={icons.circle_question_mark}/>
     </button>
   </div>

@@ -33,3 +33,17 @@ test "a feature that's put off comes back last" {
   expect tab.texts(css(".face h2")) == ["Multiple locations"]
   expect tab.is_disabled("Decide later")
 }
+
+test "every screen fits a phone" {
+  tab = open_tab("/")
+  tab.resize(390, 800)
+  tab.press("3")
+  expect not tab.overflows_horizontally(css(".scroller"))
+  for screen in ["Interviews", "Queue", "Result"] {
+    tab.click(screen)
+    expect not tab.overflows_horizontally(css("html"))
+  }
+
+  last_plan = tab.bounding_box(css(".plan-head.tier-top"))
+  expect last_plan.x + last_plan.width < 390.0
+}

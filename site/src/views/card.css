@@ -1,4 +1,4 @@
-.deal { display: grid; gap: 0.75rem; align-content: start }
+.deal { display: grid; gap: 0.5rem; align-content: start }
 
 /* Two more cards peep out from under the top one while there are others to come. */
 .deck { position: relative; isolation: isolate; margin-block-end: 0.35rem }
@@ -18,7 +18,7 @@
   display: flex;
   flex-direction: column;
   gap: 0.2rem;
-  min-height: 14.5rem;
+  min-height: 13.5rem;
   padding: 1.1rem 1.25rem;
   border: 1px solid var(--border);
   border-radius: 1rem;
@@ -49,7 +49,7 @@
   align-content: start;
   align-items: baseline;
   gap: 0.2rem 0.75rem;
-  padding: 0.6rem 0.85rem;
+  padding: 0.55rem 0.85rem 0.35rem;
   border: 1px solid color-mix(in oklab, var(--tier) 35%, transparent);
   border-radius: 0.7rem;
   background: var(--tier-soft);
@@ -60,6 +60,14 @@
 .plan { color: var(--muted-foreground); overflow-wrap: anywhere }
 .plan b { color: var(--tier); font-size: 1.05rem }
 .outcome { font-size: 0.9rem; font-weight: 600 }
-.movers { grid-column: 1 / -1; display: flex; flex-wrap: wrap; gap: 0 0.75rem; font-size: 0.82rem; font-weight: 400 }
+
+/* Two lines are kept for this, so that the buttons stay put from one feature to the next. */
+.movers { grid-column: 1 / -1; display: flex; align-content: start; min-height: 2.9em; flex-wrap: wrap; gap: 0 0.75rem; font-size: 0.82rem; font-weight: 400 }
 .ask { display: flex; justify-content: space-between; padding-inline: 0.85rem }
 .plan kbd { margin-inline-end: 0.5rem; vertical-align: 0.1em }
+
+@media (width < 40rem) {
+  .face { min-height: 0 }
+  .face h2 { font-size: 1.5rem }
+  .movers { min-height: 1.7em }
+}

@@ -1,6 +1,6 @@
 .comparison { display: grid; grid-template-columns: minmax(0, 1fr); gap: 0.75rem }
 
-.plan-head { width: 22%; height: auto; padding: 0.7rem 0.25rem; background: var(--tier-soft); text-align: center; vertical-align: top; white-space: normal }
+.plan-head { width: 22.5%; height: auto; padding: 0.7rem 0.25rem; background: var(--tier-soft); text-align: center; vertical-align: top; white-space: normal }
 .plan-head > * { display: block }
 .plan-head b { color: var(--tier); font-size: 0.95rem; overflow-wrap: anywhere }
 .plan-head strong { color: var(--foreground); font: 600 1.5rem / 1.3 var(--font-heading) }
@@ -10,3 +10,15 @@
 .mark :global(svg) { stroke-width: 3 }
 .mark .stripes { width: 1.75rem; height: 0.7rem; border-radius: 3px }
 .absent { width: 0.7rem; height: 1px; background: var(--input) }
+
+/* All three plans have to be in sight at once, even on a phone. */
+.comparison :global(table) { width: 100%; min-width: 0; table-layout: fixed }
+.comparison :global(td) { min-width: 0; padding-inline: 0; overflow-wrap: anywhere }
+.plan-head small { white-space: normal }
+
+@media (width < 40rem) {
+  .plan-head { padding-inline: 0.1rem }
+  .plan-head b { font-size: 0.82rem }
+  .plan-head strong { font-size: 1.1rem }
+  .plan-head small { font-size: 0.68rem }
+}

@@ -6,7 +6,10 @@ pub view Help(on.close) {
   <dialog.Dialog aria-label="How it works" on.close={on.close()}>
     <h2>"How it works"</h2>
     <div class="stack">
-      <p><b>"A plan has everything below it. "</b>"So a verdict names the cheapest plan that gets a feature."</p>
+      <p>
+        <b>"A plan has everything below it. "</b>
+        "So a verdict names the cheapest plan that gets a feature."
+      </p>
       <p>
         <b>"People buy the cheapest plan that will do. "</b>
         "It has to meet all their needs and fit their budget, or they walk away."

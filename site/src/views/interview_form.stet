@@ -50,7 +50,7 @@ pub view InterviewForm(prospect: Prospect?, on.close) {
     <form on.submit={save()}>
       <div class="pair">
         <label>"Name" <input autofocus maxlength="60" value={edit @name}/></label>
-        <label>"Would pay, in $ a month" <input inputmode="decimal" value={edit @budget}/></label>
+        <label>"Monthly budget, $" <input inputmode="decimal" value={edit @budget}/></label>
       </div>
       <NeedsField needs={edit @needs}/>
       <label>"Company" <input maxlength="60" placeholder="Optional" value={edit @company}/></label>

@@ -1,4 +1,4 @@
-.ladder { --step: 4.45rem; --token: 2.1rem; --labels: 6.25rem; display: grid; gap: 0.6rem }
+.ladder { --step: 4.85rem; --token: 2.1rem; --labels: 6.25rem; display: grid; gap: 0.6rem }
 ul { margin: 0; padding: 0; list-style: none }
 li { margin: 0 }
 
@@ -88,8 +88,10 @@ li { margin: 0 }
 
 /* On a phone the names are turned on their side, so that a dozen columns fit. */
 @media (width < 40rem) {
-  .ladder { --step: 3rem; --token: 1.2rem; --labels: 4.6rem; font-size: 0.8rem }
-  .climber { width: 1.3rem }
+  .ladder { --step: 3rem; --token: 1.15rem; --labels: 4.9rem; font-size: 0.78rem }
+  .rungs li { padding: 0 }
+  .rungs small { font-size: 0.72rem }
+  .climber { width: 1.25rem }
   .shaft .reach { width: 1.1rem }
   .token { border-width: 1.5px; font-size: 0.62rem }
   .dot, .needs-it .token::after { width: 0.4rem; height: 0.4rem }

@@ -1,6 +1,7 @@
 // Each prospect is a column, as tall as the dearest plan that they can afford, with a token that
 // climbs to the plan they'd take.
 import unicode
+import widgets/floating
 import widgets/menus
 import ../preview
 import ../rules/choice { Choice }
@@ -56,6 +57,7 @@ view Climber(standing: Standing) {
       class="plain column"
       aria-label="{prospect.name}: {stance(session.study, standing)}"
       popup_label={prospect.name}
+      placement={floating.Placement { side: :left }}
     >
       view label() {
         <span class="shaft">

@@ -1,4 +1,5 @@
 .tag {
+  position: relative;
   padding: 0.05rem 0.5rem;
   border: 1px solid transparent;
   border-radius: 0.4rem;
@@ -6,7 +7,7 @@
   font-size: 0.82rem;
 }
 .tag small { color: var(--tier); font-size: 0.72rem; font-weight: 600 }
-.tag.undecided { border: 1px dashed var(--warning-mark); background: none }
+.tag.undecided { border: 1px dashed var(--input); background: none }
 
 .move { display: inline-flex; gap: 0.25rem; color: var(--muted-foreground) }
 .move :global(svg) { flex: none; width: 1em; height: 1.45em }

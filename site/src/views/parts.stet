@@ -19,7 +19,7 @@ pub view FeatureTag(feature: Feature) {
   place = if verdict is some(tier) { session.study.plans.at(tier).name } else { "undecided" }
 
   <span class="tag tier-{tier_name(verdict)}" class.undecided={verdict is none}>
-    "{feature.name} " <small>{place}</small>
+    "{feature.name} " <small class.sr-only={verdict is none}>{place}</small>
   </span>
 }
 

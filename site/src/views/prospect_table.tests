@@ -6,7 +6,7 @@ with test_tabs
 fn add_interview(tab: BrowserTab, name: Str, budget: Str, needs: [Str]) {
   tab.click("Add an interview")
   tab.type("Name", name)
-  tab.type("Would pay, in $ a month", budget)
+  tab.type("Monthly budget, $", budget)
   for need in needs {
     tab.type("Won't buy without", need)
     tab.press("enter")
@@ -58,7 +58,7 @@ test "a larger budget brings someone back, and a removal can be undone" {
   tab = open_and_place("3")
   tab.click("Interviews")
   tab.click("Edit Wen")
-  tab.type("Would pay, in $ a month", "199")
+  tab.type("Monthly budget, $", "199")
   tab.click("Save")
   expect tab.texts(css(".stance"))[4] == "Takes Business" and tab.is_visible("12 interviews")
   tab.click("Edit Wen")

@@ -28,3 +28,9 @@
 @media (width < 60rem) {
   .queue { grid-template-columns: minmax(0, 1fr) }
 }
+
+/* On a phone the ladder comes first, so that it's in sight of the buttons that move people. */
+@media (width < 40rem) {
+  .queue { gap: 0.75rem }
+  .effects > :global(.ladder) { order: -1 }
+}
