@@ -1,10 +1,10 @@
 // The table that the founders finish with.
 import csv
 import fields
-import ./ladder { standings }
 import ./forecast { forecast }
 import ./plans { FeatureId, Tier, includes }
 import ./study { Feature, Study }
+import ./takings { likely_customers, takings }
 import ./words { dollars, revenue_text }
 
 pub data Line { id: FeatureId, name: Text, low: Bool, middle: Bool, top: Bool }
@@ -47,12 +47,10 @@ fn section(study: Study, feature: Feature) -> Int {
   if study.verdicts.get(feature.id) is some(tier) { Int(tier) } else { Tier.all.size }
 }
 
-// Who takes a plan. It's given no revenue of its own while anyone could still move.
 pub fn takings_text(study: Study, tier: Tier) -> Text {
-  everyone = standings(study)
-  count = everyone.count(standing => standing.outlook.likely == tier)
-  if not everyone.all(standing => standing.outlook.is_settled()) { return "{count} likely, so far" }
-  "{count.with_noun("customer", "customers")}, {dollars(study.plans.price(tier) * count)}"
+  count = likely_customers(study, tier)
+  amount = takings(study, tier) else return "{count} likely, so far"
+  "{count.with_noun("customer", "customers")}, {dollars(amount)}"
 }
 
 pub fn comparison_csv(study: Study) -> Text {

@@ -64,3 +64,18 @@ pub fn study_of(notes: [(Str, Price, Str)]) -> Study {
 pub fn id_of(study: Study, name: Str) -> FeatureId {
   study.feature_named(name)?.id else panic("the study has that feature")
 }
+
+// A study of these prospects, which lists all four features.
+pub fn study_from(sketches: [Sketch]) -> Study {
+  var study = Study(three_plans)
+  for number in 0..=3 {
+    study.add_feature("{number}", "") catch _ { panic("the names differ") }
+  }
+
+  for prospect in prospects_from(sketches) {
+    needs = prospect.needs.map(need => "{need}")
+    study.record(Interview { name: prospect.name, budget: prospect.budget, needs })
+  }
+
+  study
+}

@@ -1,7 +1,6 @@
 import ./example { example }
-import ./helpers { Sketch, id_of, prospects_from, study_of }
+import ./helpers { Sketch, id_of, study_from, study_of }
 import ./reconsider { doubts, earnings }
-import ./study { Interview }
 
 fn all_in(take study: Study, tier: Tier) -> Study {
   for id in study.features.map(feature => feature.id) { study.place(id, tier) }
@@ -29,15 +28,7 @@ test "a search that runs out of steps says so" {
 }
 
 test "making the changes earns what the search said" (sketches: List<Sketch>, tiers: [Tier; 4]) {
-  var study = study_of([])
-  for prospect in prospects_from(sketches) {
-    study.record(Interview {
-      name: prospect.name,
-      budget: prospect.budget,
-      needs: prospect.needs.map(need => "{need}"),
-    })
-  }
-
+  var study = study_from(sketches)
   for at, id in study.features.map(feature => feature.id) { study.place(id, tiers[at]) }
   best = best_table(study, 1000)
   expect best.is_complete and earnings(with_changes(study, best.changes(study))) == best.earnings

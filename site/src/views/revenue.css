@@ -13,6 +13,9 @@
 .bar { position: relative; height: 0.9rem; border-radius: 0.45rem; background: var(--secondary); overflow: hidden }
 .bar div { position: absolute; inset: 0 auto 0 0; transition: width 0.5s var(--ease) }
 .secured { background: var(--foreground) }
+.bar .secured { display: flex }
+.bar .slice { flex-grow: 1 }
+.slice { background: var(--tier) }
 
 .legend { display: flex; flex-wrap: wrap; gap: 0.15rem 1.25rem; font-size: 0.85rem; color: var(--muted-foreground) }
 .legend i { display: inline-block; width: 0.7rem; height: 0.7rem; margin-inline-end: 0.4rem; border-radius: 2px }

@@ -1,5 +1,7 @@
 import ../rules/forecast { Forecast, forecast }
 import ../rules/money { Money }
+import ../rules/plans { Tier }
+import ../rules/takings { takings }
 import ../rules/words { dollars, revenue_text }
 import ../session
 
@@ -13,6 +15,7 @@ pub view RevenueMeter() {
   // The bar's scale is the range before any verdict, so that it holds still while the range
   // narrows.
   live full = forecast(session.study.plans, Map(), session.study.prospects).most
+  live by_plan = Tier.all.reversed().filter_map(tier => (tier, try takings(session.study, tier)))
   revenue = session.revenue
 
   <section class="meter" aria-label="Expected revenue">
@@ -26,10 +29,25 @@ pub view RevenueMeter() {
     </header>
     <div class="bar" aria-hidden="true">
       <div class="at-stake stripes" style.width="{percent(revenue.most, @full)}%"></div>
-      <div class="secured" style.width="{percent(revenue.least, @full)}%"></div>
+      <div class="secured" style.width="{percent(revenue.least, @full)}%">
+        for (tier, amount) in @by_plan key tier {
+          <span
+            class="slice tier-{tier.name}"
+            style.width="{percent(amount, revenue.least)}%"
+          ></span>
+        }
+      </div>
     </div>
     <p class="legend">
-      <span><i class="secured"></i>"{dollars(revenue.least)} secured"</span>
+      for (tier, amount) in @by_plan key tier {
+        <span>
+          <i class="slice tier-{tier.name}"></i>
+          "{dollars(amount)} from {session.study.plans.at(tier).name}"
+        </span>
+      }
+      if @by_plan.is_empty() {
+        <span><i class="secured"></i>"{dollars(revenue.least)} secured"</span>
+      }
       if not revenue.is_certain() {
         <span>
           <i class="stripes"></i>
