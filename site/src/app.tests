@@ -47,3 +47,8 @@ test "every screen fits a phone" {
   last_plan = tab.bounding_box(css(".plan-head.tier-top"))
   expect last_plan.x + last_plan.width < 390.0
 }
+
+test "nothing that's clicked or typed at random breaks the page" {
+  set_time_limit(120s)
+  open_tab("/").run_random_steps(120)
+}

@@ -3,7 +3,7 @@ import browser
 import json
 import widgets/dialog
 import widgets/toasts
-import ./rules/example { example, usual_plans }
+import ./rules/example { example }
 import ./rules/study { Study }
 import ./screens
 import ./session
@@ -25,7 +25,7 @@ pub action start_blank() {
   skip if running
 
   if not await may_replace() { return }
-  session.replace_study(Study(usual_plans), "You've started from scratch.")
+  session.replace_study(Study(session.study.plans), "You've started a blank study.")
   screens.show(:interviews)
 }
 

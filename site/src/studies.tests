@@ -66,3 +66,12 @@ test "a saved file opens in a cofounder's browser, and a damaged one changes not
   choose_file(theirs, text)
   expect theirs.texts(css(".stance")) == ["Takes Business", "Likely takes Starter"]
 }
+
+test "a blank study keeps the prices that were set" {
+  tab = open_tab("/")
+  tab.click("Edit Team")
+  tab.type("Price 2", "50")
+  tab.click("Save")
+  open_own_study().close()
+  expect tab.texts(css(".rungs small"))[1] == "0 at $50"
+}

@@ -3,7 +3,7 @@ import ./money { Price }
 import ./plans { Plan, Plans }
 import ./study { Interview, Study }
 
-pub const usual_plans = Plans {
+const usual_plans = Plans {
   low: Plan { name: "Starter", price: 29 },
   middle: Plan { name: "Team", price: 79 },
   top: Plan { name: "Business", price: 199 },

@@ -6,7 +6,7 @@ import ../rules/plans { Tier }
 import ../rules/queue { Card, Demand, Share, big_spender_line }
 import ../rules/words { dollars }
 import ../session
-import ./parts { Moves }
+import ./parts { Moves, is_first }
 import ./revenue { Revenue }
 
 pub view FeatureCard(card: Card) {
@@ -28,7 +28,7 @@ pub view FeatureCard(card: Card) {
     <button
       class="ghost"
       disabled={session.cards.size < 2}
-      on.click={session.postpone(card.feature.id)}
+      on.click={if is_first(event) { session.postpone(card.feature.id) }}
     >
       "Decide later"
     </button>
@@ -79,10 +79,10 @@ view PlanOption(card: Card, tier: Tier) {
     on.pointerenter={preview.show(card.feature.id, tier)}
     on.focus={preview.show(card.feature.id, tier)}
     on.pointerleave={preview.hide()}
+    on.keydown.enter={if event.repeat { event.prevent_default() }}
     on.blur={preview.hide()}
     on.click={
-      // The second half of a double click would place a feature that nobody has read yet.
-      if event.click_count < 2 { session.place(card.feature.id, tier) }
+      if is_first(event) { session.place(card.feature.id, tier) }
       preview.hide()
     }
   >

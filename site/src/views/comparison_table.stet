@@ -5,8 +5,10 @@ import ../rules/comparison { Line, cell_text, comparison, comparison_csv, taking
 import ../rules/plans { Tier }
 import ../rules/words { dollars }
 import ../session
+import ./plans_form { PlansForm }
 
 pub view ComparisonTable() {
+  var is_repricing = false
   live columns = [data_table.column("name", "Feature", sortable: false, cell_class: "wrap")]
     + Tier.all.map(
       tier => data_table.column(tier.name, session.study.plans.at(tier).name, sortable: false)
@@ -17,6 +19,9 @@ pub view ComparisonTable() {
   <section class="panel comparison">
     <header class="section-head">
       <h2>"Your plans, side by side"</h2>
+      <button class="ghost small" on.click={@is_repricing = true}>
+        <Icon name={icons.pencil}/>"Prices"
+      </button>
       <button
         class="ghost small"
         on.click={Files.download(File([comparison_csv(session.study)], "plans.csv"))}
@@ -44,6 +49,9 @@ pub view ComparisonTable() {
       }
     </data_table.Table>
   </section>
+  if @is_repricing {
+    <PlansForm focused={:middle} on.close={@is_repricing = false}/>
+  }
 }
 
 view PlanHeader(tier: Tier) {

@@ -13,6 +13,10 @@ pub table tier_name(choice: Choice) -> Literal {
   some(:top)    => "top"
 }
 
+// The second half of a double click lands on whatever the first one brought up, such as a feature
+// that nobody has read yet.
+pub fn is_first(click: PointerEvent) -> Bool { click.click_count < 2 }
+
 // A feature's name, in the color of the plan that it starts in.
 pub view FeatureTag(feature: Feature) {
   verdict = session.study.verdicts.get(feature.id)

@@ -3,7 +3,7 @@ import ../screens
 import ../session
 import ./card { FeatureCard }
 import ./ladder { Ladder }
-import ./parts { Moves }
+import ./parts { Moves, is_first }
 import ./plan_board { PlanBoard }
 import ./revenue { RevenueMeter }
 
@@ -24,8 +24,12 @@ view QueueDone() {
     <p class="muted">
       "{buyers} of {session.ladder.size} would buy. See the table, and which verdicts are worth another look."
     </p>
-    <button class="primary" on.click={screens.show(:outcome)}>"See the result"</button>
-    <button class="ghost" on.click={session.reopen_all()}>"Deal them again"</button>
+    <button class="primary" on.click={if is_first(event) { screens.show(:outcome) }}>
+      "See the result"
+    </button>
+    <button class="ghost" on.click={if is_first(event) { session.reopen_all() }}>
+      "Deal them again"
+    </button>
   </section>
 }
 

@@ -43,3 +43,15 @@ test "dealing again empties the plans" {
   tab.click("Deal them again")
   expect tab.texts(css(".headline .revenue")) == ["$116–$1,228"]
 }
+
+test "the finished table can be repriced where it stands" {
+  tab = open_and_place("323311112211")
+  tab.click("See the result")
+  tab.click("Prices")
+  tab.type("Price 2", "90")
+  tab.click("Save")
+
+  // Omar pays $11 more, and Grace's $79 is lost.
+  expect tab.texts(css(".headline .revenue")) == ["$1,002"]
+  expect tab.texts(css(".plan-head"))[1] == "Team $90 1 customer, $90"
+}

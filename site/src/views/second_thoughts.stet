@@ -6,7 +6,7 @@ import ../rules/reconsider { Doubt, doubts, earnings }
 import ../rules/search { affordable_steps, best_table, with_changes }
 import ../rules/words { dollars, signed_dollars }
 import ../session
-import ./parts { Moves }
+import ./parts { Moves, is_first }
 
 const most_shown = 4
 
@@ -57,7 +57,7 @@ view BestTable() {
           </p>
           <button
             class="primary small"
-            on.click={if event.click_count < 2 { session.make_changes(@changes) }}
+            on.click={if is_first(event) { session.make_changes(@changes) }}
           >
             "Use this table"
           </button>
@@ -84,10 +84,7 @@ view Suggestion(doubt: Doubt) {
     <button
       class="small"
       aria-label="Move {feature.name} to {study.plans.at(doubt.to).name}"
-      on.click={
-        // The next suggestion slides under the pointer, so a double click would take two.
-        if event.click_count < 2 { session.place(doubt.id, doubt.to) }
-      }
+      on.click={if is_first(event) { session.place(doubt.id, doubt.to) }}
     >
       "Move it"
     </button>
