@@ -31,8 +31,10 @@ h2 { font-family: var(--font-heading); font-size: 1.3rem }
 
 .page { max-width: 82rem; margin-inline: auto; padding: 0 clamp(1rem, 3vw, 2rem) 3rem }
 
-.top { display: flex; flex-wrap: wrap; align-items: center; gap: 0.5rem 2rem; padding-block: 0.9rem }
+.top { display: flex; flex-wrap: wrap; align-items: center; gap: 0.5rem clamp(0.25rem, 2vw, 2rem); padding-block: 0.9rem }
 .top h1 { font-size: 1.4rem }
+.top [role="tablist"] { gap: 0 }
+.top [role="tab"] { padding-inline: 0.6rem }
 .tools { display: flex; gap: 0.15rem; margin-inline-start: auto }
 .page > .alert { margin-block-end: 1rem }
 

@@ -52,3 +52,21 @@ test "nothing that's clicked or typed at random breaks the page" {
   set_time_limit(120s)
   open_tab("/").run_random_steps(120)
 }
+
+test "a study of sixty prospects and forty features is played to its end" {
+  set_time_limit(120s)
+  tab = open_tab("/")
+  tab.click("Use your own interviews")
+  tab.click("Paste notes")
+  lines = List.filled_by(60, n => "P{n}, {20 + n * 5}, F{n % 40}, F{n * 7 % 40}, F{n * n % 40}")
+  tab.paste(css("#notes"), lines.join("\n"))
+  tab.click("Add them")
+  tab.click("Queue")
+  expect tab.count(css(".crowded .token")) == 60
+  for _ in 0..40 { tab.press("2") }
+  tab.click("See the result")
+
+  // The budgets of P12 to P59 reach $79.
+  expect tab.texts(css(".plan-head"))[1] == "Team $79 48 customers, $3,792"
+  expect tab.has_text(css(".ceiling"), "The best table that was found")
+}

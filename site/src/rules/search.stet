@@ -58,6 +58,27 @@ fn adding(verdicts: Verdicts, id: FeatureId, tier: Tier) -> Verdicts {
   more
 }
 
+// Makes the best single change for as long as one helps. That gives a search that runs out of steps
+// a good answer, and one that doesn't a higher bar to prune by.
+fn Search.climb(edit self, study: Study) {
+  proved require @earnings == earns(study, @verdicts)
+  claim @earnings == earns(study, @verdicts) and @earnings >= old @earnings
+
+  for _ in study.features {
+    start = copy @verdicts
+    for feature in study.features {
+      for tier in Tier.all { @consider(study, adding(start, feature.id, tier)) }
+    }
+
+    if @verdicts == start { return }
+  }
+}
+
+fn Search.consider(edit self, study: Study, table: Verdicts) {
+  earnings = revenue(study.plans, table, study.prospects)
+  if earnings > @earnings { (@verdicts, @earnings) = (table, earnings) }
+}
+
 // Takes back each change that the earnings don't depend on.
 fn Search.keep_what_works(edit self, study: Study) {
   proved require @earnings == earns(study, @verdicts)
@@ -85,6 +106,7 @@ pub fn best_table(study: Study, max_steps: Int) -> Search {
     .sorted_by(id => -study.prospects.count(prospect => prospect.needs.has(id)))
   earnings = revenue(study.plans, study.verdicts, study.prospects)
   var search = Search { verdicts: study.verdicts, earnings, steps_left: max_steps }
+  search.climb(study)
   search.explore(study, Map(), open)
   search.keep_what_works(study)
   search

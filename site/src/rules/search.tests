@@ -23,8 +23,10 @@ test "the example is searched to the end, and every feature keeps a plan" {
   expect best.is_complete and best.earnings == 1120 and best.verdicts.size == 12
 }
 
-test "a search that runs out of steps says so" {
-  expect not best_table(all_in(example(), :low), 5).is_complete
+test "a search that runs out of steps says so, and still beats every single change" {
+  study = all_in(example(), :low)
+  best = best_table(study, 5)
+  expect not best.is_complete and best.earnings > earnings(study) + doubts(study)[0].gain
 }
 
 test "making the changes earns what the search said" (sketches: List<Sketch>, tiers: [Tier; 4]) {

@@ -20,13 +20,15 @@ li { margin: 0 }
 .climbers {
   display: flex;
   flex: 1 0 auto;
-  background: linear-gradient(var(--border) 1px, transparent 0) 0 0 / 100% var(--step);
+  justify-content: space-around;
+  background: repeating-linear-gradient(var(--border) 0 1px, transparent 0 var(--step)) no-repeat;
+  background-size: 100% calc(4 * var(--step) + 1px);
 }
 .climber { flex: 1 0 auto; width: 3.3rem; max-width: 8rem }
 
 .column { display: grid; grid-template-columns: minmax(0, 1fr); gap: 0; width: 100%; padding: 0; border-radius: 0.5rem; line-height: 1.3; text-align: center; outline-offset: -2px }
 .column small { color: var(--muted-foreground); font-size: 0.72rem; overflow: hidden; text-overflow: ellipsis }
-.name { overflow: hidden; margin-block-start: 0.35rem; font-size: 0.8rem; text-overflow: ellipsis; white-space: nowrap }
+.name { overflow: hidden; margin-top: 0.35rem; padding-inline: 1px; font-size: 0.8rem; text-overflow: ellipsis; white-space: nowrap }
 .needs-it .name { font-weight: 700 }
 
 .shaft { position: relative; height: calc(4 * var(--step)) }
@@ -85,6 +87,16 @@ li { margin: 0 }
 
 .notes { display: grid; gap: 0.6rem; font-size: 0.9rem; text-align: start; overflow-wrap: anywhere }
 .notes q { font: italic 1.05rem / 1.3 var(--font-heading) }
+
+@media (width >= 40rem) {
+  .crowded { --step: 4.3rem; --token: 1.3rem }
+  .crowded .climber { width: 1.45rem }
+  .crowded .shaft .reach { width: 1.25rem }
+  .crowded .token { border-width: 1.5px; font-size: 0.7rem }
+  .crowded .needs-it .token::after { right: 0; width: 0.4rem; height: 0.4rem }
+  .crowded .name { justify-self: center; max-height: 4.5rem; writing-mode: vertical-rl }
+  .crowded .column small { display: none }
+}
 
 /* On a phone the names are turned on their side, so that a dozen columns fit. */
 @media (width < 40rem) {

@@ -13,8 +13,15 @@ import ../rules/words { dollars }
 import ../session
 import ./parts { FeatureTag, tier_name }
 
+// Past this many prospects, the columns are narrowed so that more of them are in sight.
+const most_with_room = 13
+
 pub view Ladder() {
-  <section class="ladder" aria-label="Who takes which plan">
+  <section
+    class="ladder"
+    class.crowded={session.ladder.size > most_with_room}
+    aria-label="Who takes which plan"
+  >
     <div class="scroller">
       <ul class="rungs">
         for tier in Tier.all.reversed() key tier { <Rung choice={tier}/> }
