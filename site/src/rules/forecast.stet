@@ -56,6 +56,7 @@ pub fn Forecast.is_certain(self) -> Bool { @least == @most }
 
 pub fn forecast(plans: Plans, verdicts: Verdicts, prospects: [Prospect]) -> Forecast {
   claim result.least <= result.likely <= result.most
+  claim result.most <= prospects.sum(prospect => Money(prospect.budget))
   claim if prospects.all(prospect => prospect.is_decided(verdicts)) { result.is_certain() }
 
   Forecast {

@@ -39,6 +39,13 @@ pub fn moves(before: Study, after: Study) -> List<Move> {
 }
 
 pub fn supposing(study: Study, id: FeatureId, tier: Tier) -> Study {
+  claim if study.features.any(feature => feature.id == id) { result.verdicts.get(id) == tier }
+  claim every other: FeatureId {
+    other == id or result.verdicts.get(other) == study.verdicts.get(other)
+  }
+
+  claim result.plans == study.plans and identical(result.prospects, study.prospects)
+
   var imagined = copy study
   imagined.place(id, tier)
   imagined

@@ -42,23 +42,25 @@ fn alternative(study: Study, id: FeatureId) -> Doubt? {
   options.filter(option => option.has_upside(study)).min_by(option => option.rank())
 }
 
+spec fn gain_from(study: Study, id: FeatureId, to: Tier) -> Money {
+  earnings(supposing(study, id, to)) - earnings(study)
+}
+
 // The best alternative to each verdict, most rewarding first. There are none while any feature is
 // undecided, since what a change would earn isn't certain until then.
 pub fn doubts(study: Study) -> List<Doubt> {
   spec is_finished = study.features.all(feature => study.verdicts.has(feature.id))
   claim is_finished or result.is_empty()
-  claim every found in result {
-    found.gain == earnings(supposing(study, found.id, found.to)) - earnings(study)
-  }
+  claim every found in result { found.gain == gain_from(study, found.id, found.to) }
 
   claim every i in 1..result.size { result[i - 1].gain >= result[i].gain }
 
   // No move that would earn more is missed, or understated.
   claim every feature in study.features {
     every tier: Tier {
-      if is_finished and doubt(study, feature.id, tier).gain > 0 {
+      if is_finished and gain_from(study, feature.id, tier) > 0 {
         result.any(
-          found => found.id == feature.id and found.gain >= doubt(study, feature.id, tier).gain
+          found => found.id == feature.id and found.gain >= gain_from(study, feature.id, tier)
         )
       }
     }
