@@ -84,7 +84,5 @@ pub proof fn forecast_holds(
     paid(plans, outlook(plans, verdicts, prospect).worst)
       <= paid(plans, choose(plans, later, prospect))
       <= paid(plans, outlook(plans, verdicts, prospect).best)
-  } by {
-    outlook_holds(plans, verdicts, prospect, later)
   }
 }
