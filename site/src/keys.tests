@@ -40,3 +40,11 @@ test "the help lists the keys that work now" {
   tab.click("Help")
   expect not tab.has_text(css("dl.shortcuts"), "Put it in Team")
 }
+
+test "a key that's held down places one feature" {
+  tab = open_tab("/")
+  tab.key_down("3")
+  for _ in 0..3 { tab.key_repeat("3") }
+  tab.key_up("3")
+  expect tab.texts(css(".face .eyebrow")) == ["Feature 2 of 12"]
+}

@@ -28,6 +28,7 @@ test "pointing at a plan shows ghosts, which go when it's chosen" {
   expect tab.count(css(".ghost-token.tier-top")) == 3
     and tab.count(css(".ghost-token.tier-none")) == 1
   expect tab.attribute(css(".climber:nth-child(1) .trail"), "style") == "--rung: 1; --span: 2;"
+  expect tab.attribute(css(".climber:nth-child(1) .ghost-token"), "style") == "--rung: 3;"
   expect tab.texts(css(".headline .revenue")) == ["$116–$1,228"]
   tab.click("Put it in Business")
   expect tab.count(css(".ghost-token")) == 0
@@ -39,4 +40,21 @@ test "a double click places one feature" {
   tab = open_tab("/")
   tab.double_click("Put it in Team")
   expect tab.texts(css(".face .eyebrow")) == ["Feature 2 of 12"]
+}
+
+test "the card shows who needs the feature, and says which way that leans" {
+  tab = open_tab("/")
+  expect tab.attribute(css(".tally:first-child .gauge span"), "style") == "width: 66%;"
+  var readings = List<Text>()
+  for _ in 0..12 {
+    readings.push(tab.texts(css(".face h2, .tally b, .reading")).join(" | "))
+    tab.press("1")
+  }
+
+  expect [readings[4], readings[6], readings[7], readings[11]] == [
+    "Shift swaps | 1 of 6 | 3 of 6 | Small spenders need it more, but not only them.",
+    "Phone support | 0 of 6 | 2 of 6 | Only small spenders need it.",
+    "Time clock | 3 of 6 | 2 of 6 | Big spenders need it more, but not only them.",
+    "API access | 1 of 6 | 1 of 6 | It doesn't tell big spenders from small ones.",
+  ]
 }

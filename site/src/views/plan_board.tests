@@ -40,3 +40,12 @@ test "a feature is dragged to another plan" {
   expect tab.texts(css(".plan.tier-middle .feature")) == ["Multiple locations"]
   expect tab.is_visible("Multiple locations goes in Team.")
 }
+
+test "the order that a plan's features are dragged into is the table's order" {
+  tab = open_tab("/")
+  tab.resize(1280, 1100)
+  for _ in 0..2 { tab.press("2") }
+  tab.drag(css(".feature", text: "Payroll export"), css(".feature", text: "Multiple locations"))
+  tab.click("Result")
+  expect tab.texts(css(".comparison td.wrap"))[..2] == ["Payroll export", "Multiple locations"]
+}

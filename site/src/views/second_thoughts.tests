@@ -23,6 +23,8 @@ test "a suggestion that's taken earns what it said" {
   // Ingrid, Marcus and Priya each pay $170 more, and Wen's $29 is lost.
   expect tab.texts(css(".suggestion .change"))[0] == "Multiple locations Starter to Business"
   expect tab.texts(css(".suggestion .gain"))[..2] == ["+$481", "+$340"]
+  expect tab.texts(css(".suggestion .move"))[..2]
+    == ["Ingrid, Marcus and Priya move up", "Wen walks away"]
   tab.double_click("Move Multiple locations to Business")
   expect tab.texts(css(".headline .revenue")) == ["$829"]
 }
@@ -40,6 +42,15 @@ test "a better table is offered where no single change would help" {
   expect tab.texts(css(".ceiling"))
     == ["The best table at these prices earns $1,120, which is $50 more."]
   tab.click(css("summary"))
+
+  // Marcus and Tomas stay on Business for another reason, and $79 + $29 is traded for 2 × $79.
+  expect tab.texts(css(".recipe .change")) == [
+    "Multiple locations Business to Team",
+    "Auto-scheduling Business to Team",
+    "Audit log Team to Business",
+    "API access Starter to Business",
+  ]
+  expect tab.texts(css(".recipe .move")) == ["Wen and Hannah come back", "Omar and Dev walk away"]
   tab.click("Use this table")
   expect tab.texts(css(".headline .revenue")) == ["$1,120"]
   expect tab.texts(css(".ceiling")) == ["No table earns more at these prices."]
