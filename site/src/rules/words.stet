@@ -20,6 +20,8 @@ pub fn signed_dollars(amount: Money) -> Text {
 // Revenue is only ever one figure when it's certain.
 pub fn revenue_text(revenue: Forecast) -> Text {
   claim (result == dollars(revenue.least)) == (revenue.least == revenue.most)
+  claim revenue.least == revenue.most
+    or result == "{dollars(revenue.least)}–{dollars(revenue.most)}"
 
   if revenue.is_certain() { return dollars(revenue.least) }
   "{dollars(revenue.least)}–{dollars(revenue.most)}"
