@@ -17,6 +17,7 @@
 .plan-head small { white-space: normal }
 
 @media (width < 40rem) {
+  h2 { width: 100% }
   .plan-head { padding-inline: 0.1rem }
   .plan-head b { font-size: 0.82rem }
   .plan-head strong { font-size: 1.1rem }

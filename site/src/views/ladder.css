@@ -1,4 +1,4 @@
-.ladder { --step: 4.85rem; --token: 2.1rem; --labels: 6.25rem; display: grid; gap: 0.6rem }
+.ladder { --step: 4.875rem; --token: 2.1rem; --labels: 6.25rem; display: grid; gap: 0.6rem }
 ul { margin: 0; padding: 0; list-style: none }
 li { margin: 0 }
 
@@ -89,7 +89,7 @@ li { margin: 0 }
 .notes q { font: italic 1.05rem / 1.3 var(--font-heading) }
 
 @media (width >= 40rem) {
-  .crowded { --step: 4.3rem; --token: 1.3rem }
+  .crowded { --step: 4.25rem; --token: 1.3rem }
   .crowded .climber { width: 1.45rem }
   .crowded .shaft .reach { width: 1.25rem }
   .crowded .token { border-width: 1.5px; font-size: 0.7rem }
