@@ -1,5 +1,5 @@
 // Which plan a prospect takes.
-import ./money { Price }
+import ./money { Money, Price }
 import ./plans { FeatureId, Plans, Tier, Verdicts, includes }
 
 pub data Prospect {
@@ -15,6 +15,8 @@ pub data Prospect {
 pub type Choice = Tier?
 
 pub fn Prospect.is_decided(self, verdicts: Verdicts) -> Bool {
+  claim result == every need in @needs { verdicts.get(need) is not none }
+
   @needs.all(need => verdicts.has(need))
 }
 
@@ -29,6 +31,26 @@ spec fn suits(plans: Plans, verdicts: Verdicts, prospect: Prospect, tier: Tier) 
     and prospect.needs.all(need => includes(verdicts, tier, need))
 }
 
+// The brief's rule, as a walk up the price list in which an undecided need counts as met. It calls
+// none of the code, so that no slip there can change it.
+pub spec fn cheapest_that_will_do(plans: Plans, verdicts: Verdicts, prospect: Prospect) -> Choice {
+  fits_low = every need in prospect.needs { verdicts.get(need) is none | some(:low) }
+  fits_middle = every need in prospect.needs { verdicts.get(need) is not some(:top) }
+  if fits_low and plans.low.price <= prospect.budget { return Tier.low }
+  if fits_middle and plans.middle.price <= prospect.budget { return Tier.middle }
+  if plans.top.price <= prospect.budget { Tier.top } else { none }
+}
+
+// What a choice costs. It calls none of the code either.
+pub spec fn bill(plans: Plans, choice: Choice) -> Money {
+  match choice {
+    none => 0
+    some(:low) => plans.low.price
+    some(:middle) => plans.middle.price
+    some(:top) => plans.top.price
+  }
+}
+
 // An undecided need doesn't move anyone yet, so until they're all decided this is only likely.
 pub fn choose(plans: Plans, verdicts: Verdicts, prospect: Prospect) -> Choice {
   // They take the cheapest plan that they can afford and that meets all their needs, or else none.
@@ -40,6 +62,9 @@ pub fn choose(plans: Plans, verdicts: Verdicts, prospect: Prospect) -> Choice {
       none => every tier: Tier { not suits(plans, verdicts, prospect, tier) }
     }
   }
+
+  // Until then, the same rule is applied to the verdicts so far.
+  claim result == cheapest_that_will_do(plans, verdicts, prospect)
 
   // Even while needs are undecided, nobody is counted at more than they'd pay, or on a plan that
   // has been denied something they need.
@@ -53,5 +78,7 @@ pub fn choose(plans: Plans, verdicts: Verdicts, prospect: Prospect) -> Choice {
 }
 
 pub fn paid(plans: Plans, choice: Choice) -> Price {
+  claim result == bill(plans, choice)
+
   if choice is some(tier) { plans.price(tier) } else { 0 }
 }

@@ -1,5 +1,5 @@
 // What can be said about choices and revenue while some features are still undecided.
-import ./choice { Choice, Prospect, choose, paid }
+import ./choice { Choice, Prospect, bill, cheapest_that_will_do, choose, paid }
 import ./money { Money }
 import ./plans { Plans, Tier, Verdicts }
 
@@ -45,6 +45,9 @@ pub proof fn outlook_holds(plans: Plans, verdicts: Verdicts, prospect: Prospect,
 
 // What these prospects pay in all. While features are undecided, show a `forecast` instead.
 pub fn revenue(plans: Plans, verdicts: Verdicts, prospects: [Prospect]) -> Money {
+  claim result
+    == prospects.sum(prospect => bill(plans, cheapest_that_will_do(plans, verdicts, prospect)))
+
   prospects.sum(prospect => Money(paid(plans, choose(plans, verdicts, prospect))))
 }
 

@@ -15,6 +15,8 @@ pub fn Plans.in_order(low: Plan, middle: Plan, top: Plan) -> Plans? {
 }
 
 pub fn Plans.at(self, tier: Tier) -> read Plan {
+  claim result == [@low, @middle, @top][Int(tier)]
+
   match tier {
     :low => @low
     :middle => @middle
@@ -22,7 +24,14 @@ pub fn Plans.at(self, tier: Tier) -> read Plan {
   }
 }
 
-pub fn Plans.price(self, tier: Tier) -> Price { @at(tier).price }
+// Claims elsewhere call this, so its own claims name each price outright.
+pub fn Plans.price(self, tier: Tier) -> Price {
+  claim if tier == :low { result == @low.price }
+  claim if tier == :middle { result == @middle.price }
+  claim if tier == :top { result == @top.price }
+
+  @at(tier).price
+}
 
 pub type FeatureId = Int
 
@@ -33,6 +42,9 @@ pub type Verdicts = Map<FeatureId, Tier>
 pub fn includes(verdicts: Verdicts, tier: Tier, feature: FeatureId) -> Bool {
   claim if verdicts.get(feature) == tier { result }
   claim if not verdicts.has(feature) { not result }
+  claim if verdicts.get(feature) == Tier.low { result }
+  claim if verdicts.get(feature) == Tier.middle { result == (tier != :low) }
+  claim if verdicts.get(feature) == Tier.top { result == (tier == :top) }
 
   verdicts.get(feature) is some(lowest) and lowest.is_at_most(tier)
 }
