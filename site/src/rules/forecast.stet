@@ -1,7 +1,7 @@
 // What can be said about choices and revenue while some features are still undecided.
 import ./choice { Choice, Prospect, bill, cheapest_that_will_do, choose, paid }
 import ./money { Money }
-import ./plans { Plans, Tier, Verdicts }
+import ./plans { FeatureId, Plans, Tier, Verdicts }
 
 // Whether `later` could come from `verdicts` by deciding more features, and changing no verdict.
 pub spec fn follows(later: Verdicts, verdicts: Verdicts) -> Bool {
@@ -14,6 +14,11 @@ pub data Outlook { worst: Choice, likely: Choice, best: Choice }
 pub fn Outlook.is_settled(self) -> Bool { @worst == @best }
 
 pub fn highest_affordable(plans: Plans, prospect: Prospect) -> Choice {
+  claim every tier: Tier {
+    (bill(plans, tier) <= prospect.budget)
+      == (result is some(highest) and Int(tier) <= Int(highest))
+  }
+
   if plans.top.price <= prospect.budget { return Tier.top }
   if plans.middle.price <= prospect.budget { return Tier.middle }
   if plans.low.price <= prospect.budget { Tier.low } else { none }
@@ -43,6 +48,38 @@ pub proof fn outlook_holds(plans: Plans, verdicts: Verdicts, prospect: Prospect,
   claim if foreseen.is_settled() { taken == foreseen.likely }
 }
 
+// Whether `later` keeps the verdicts, and gives all of the prospect's undecided needs to one plan.
+spec fn gives_the_rest_to(
+  tier: Tier,
+  later: Verdicts,
+  verdicts: Verdicts,
+  needs: [FeatureId],
+) -> Bool {
+  follows(later, verdicts) and every need in needs { verdicts.has(need) or later.get(need) == tier }
+}
+
+// A prospect's worst and best are their own, and not just safe bounds, since each can happen. So
+// whoever isn't called settled really could go either way.
+pub proof fn outlook_is_tight(plans: Plans, verdicts: Verdicts, prospect: Prospect) {
+  spec foreseen = outlook(plans, verdicts, prospect)
+  claim foreseen.is_settled() or foreseen.worst != foreseen.best
+  claim any tier: Tier {
+    every later: Verdicts {
+      if gives_the_rest_to(tier, later, verdicts, prospect.needs) {
+        cheapest_that_will_do(plans, later, prospect) == foreseen.worst
+      }
+    }
+  }
+
+  claim any tier: Tier {
+    every later: Verdicts {
+      if gives_the_rest_to(tier, later, verdicts, prospect.needs) {
+        cheapest_that_will_do(plans, later, prospect) == foreseen.best
+      }
+    }
+  }
+}
+
 // What these prospects pay in all. While features are undecided, show a `forecast` instead.
 pub fn revenue(plans: Plans, verdicts: Verdicts, prospects: [Prospect]) -> Money {
   claim result
@@ -58,6 +95,12 @@ pub data Forecast { least: Money, likely: Money, most: Money }
 pub fn Forecast.is_certain(self) -> Bool { @least == @most }
 
 pub fn forecast(plans: Plans, verdicts: Verdicts, prospects: [Prospect]) -> Forecast {
+  // The ends are exactly the sums of each prospect's worst and best, which `outlook_holds` and
+  // `outlook_is_tight` pin from either side.
+  claim result.least == prospects.sum(each => bill(plans, outlook(plans, verdicts, each).worst))
+  claim result.most == prospects.sum(each => bill(plans, outlook(plans, verdicts, each).best))
+  claim result.likely == revenue(plans, verdicts, prospects)
+
   claim result.least <= result.likely <= result.most
   claim result.most <= prospects.sum(prospect => Money(prospect.budget))
   claim if prospects.all(prospect => prospect.is_decided(verdicts)) { result.is_certain() }
