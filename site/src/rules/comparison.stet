@@ -48,7 +48,13 @@ fn section(study: Study, feature: Feature) -> Int {
   if study.verdicts.get(feature.id) is some(tier) { Int(tier) } else { Tier.all.size }
 }
 
+// What the table and the download say of each plan. It has an amount only if `takings` gives one.
 pub fn takings_text(study: Study, tier: Tier) -> Text {
+  claim match takings(study, tier) {
+    some(sure) => result.ends_with(", {dollars(sure)}")
+    none => result == "{likely_customers(study, tier)} likely, so far"
+  }
+
   count = likely_customers(study, tier)
   amount = takings(study, tier) else return "{count} likely, so far"
   "{count.with_noun("customer", "customers")}, {dollars(amount)}"
