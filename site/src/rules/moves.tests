@@ -23,3 +23,18 @@ test "removing one prospect doesn't move the next" {
 test "strangers who share an id aren't taken for one person" {
   expect told(study_of([("Ada", 5, "")]), study_of([("Bo", 50, "")])).is_empty()
 }
+
+test "each direction is worded for one person and for several" {
+  cases: List<(Choice, Choice, Text, Text)> = [
+    (Tier.low, Tier.top, "P1 moves up", "P1 and P2 move up"),
+    (Tier.top, Tier.middle, "P1 moves down", "P1 and P2 move down"),
+    (none, Tier.low, "P1 comes back", "P1 and P2 come back"),
+    (Tier.low, none, "P1 walks away", "P1 and P2 walk away"),
+  ]
+
+  for (from, to, one, two) in cases {
+    both = [1, 2].map(id => Move { prospect_id: id, name: "P{id}", from, to })
+    expect reports(both[..1]).map(report => report.text) == [one]
+    expect reports(both).map(report => report.text) == [two]
+  }
+}
