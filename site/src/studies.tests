@@ -34,6 +34,7 @@ test "your own interviews go from notes to a result" {
   tab.click("Put it in Starter")
   tab.click("See the result")
   expect tab.is_visible("$228 a month") and tab.is_visible("No table earns more at these prices.")
+  expect tab.is_visible("No single change would win anyone back, or move anyone up.")
 }
 
 test "your own interviews aren't replaced without asking" {

@@ -31,7 +31,7 @@ pub fn Move.direction(self) -> Direction {
   if rung(@to) > rung(@from) { :up } else { :down }
 }
 
-spec fn choice_in(study: Study, prospect: Prospect) -> Choice {
+pub spec fn choice_in(study: Study, prospect: Prospect) -> Choice {
   cheapest_that_will_do(study.plans, study.verdicts, prospect)
 }
 

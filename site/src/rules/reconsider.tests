@@ -23,3 +23,32 @@ test "winning a customer for a free plan counts as an improvement" {
   study.place(id_of(study, "Chat"), :top)
   expect doubts(study).map(found => (found.to, found.is_improvement())) == [(Tier.low, true)]
 }
+
+fn advised(study: Study) -> (Finding, List<Text>) {
+  given = advice(study)
+  (given.finding, given.shown.map(found => "{study.feature(found.id)?.name else "?"} {found.gain}"))
+}
+
+test "only the four best improvements are shown" {
+  var study = study_of([
+    ("Ada", 30, "A"),
+    ("Bo", 100, "B"),
+    ("Cy", 100, "C"),
+    ("Di", 100, "C, D"),
+    ("Ed", 100, "E"),
+  ])
+  expect advised(study) == (:unfinished, [])
+  for name in ["A", "B", "C", "D", "E"] { study.place(id_of(study, name), :low) }
+  expect advised(study) == (:improvements, ["C 180.00", "B 90.00", "D 90.00", "E 90.00"])
+}
+
+test "a close call is only shown when nothing would earn more" {
+  var study = study_of([("Ada", 100, "SSO"), ("Bo", 30, "SSO"), ("Cy", 30, "API")])
+  study.place(id_of(study, "SSO"), :top)
+  study.place(id_of(study, "API"), :low)
+  expect advised(study) == (:improvements, ["API 20.00"])
+  study.place(id_of(study, "API"), :middle)
+  expect advised(study) == (:closest_calls, ["SSO -40.00"])
+  study.remove_prospect(study.prospects[1].id)
+  expect advised(study) == (:nothing, [])
+}

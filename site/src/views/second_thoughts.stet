@@ -2,34 +2,27 @@
 import icons { Icon }
 import ../rules/moves { moves, supposing }
 import ../rules/plans { FeatureId, Tier }
-import ../rules/reconsider { Doubt, doubts, earnings }
+import ../rules/reconsider { Doubt, Finding, advice, earnings }
 import ../rules/search { affordable_steps, best_table, with_changes }
 import ../rules/words { dollars, signed_dollars }
 import ../session
 import ./parts { Moves, is_first }
 
-const most_shown = 4
+table lead(finding: Finding) -> Str {
+  :unfinished    => "Finish the queue first. Until then, nobody can say what another verdict would earn."
+  :improvements  => "Each figure is for that change alone, so they don't add up."
+  :closest_calls => "No single change would earn more. These are the closest calls."
+  :nothing       => "No single change would win anyone back, or move anyone up."
+}
 
 pub view SecondThoughts() {
-  live all = doubts(session.study)
-  live better = @all.filter(doubt => doubt.is_improvement())
-  live shown = if @better.is_empty() { @all } else { @better }
+  live given = advice(session.study)
 
   <section class="panel thoughts" tabindex="-1">
     <h2>"Worth reconsidering"</h2>
-    <p class="muted lead">
-      if not session.cards.is_empty() {
-        "Finish the queue first. Until then, nobody can say what another verdict would earn."
-      } else if @all.is_empty() {
-        "No single change would win anyone back, or move anyone up."
-      } else if @better.is_empty() {
-        "No single change would earn more. These are the closest calls."
-      } else {
-        "Each figure is for that change alone, so they don't add up."
-      }
-    </p>
-    for doubt in @shown[..min(@shown.size, most_shown)] { <Suggestion doubt={doubt}/> }
-    if session.cards.is_empty() { <BestTable/> }
+    <p class="muted lead">{lead(@given.finding)}</p>
+    for doubt in @given.shown { <Suggestion doubt={doubt}/> }
+    if @given.finding != :unfinished { <BestTable/> }
   </section>
 }
 

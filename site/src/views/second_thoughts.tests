@@ -20,6 +20,9 @@ test "a suggestion that's taken earns what it said" {
   tab = open_and_place("111111111111")
   tab.click("See the result")
 
+  expect tab.texts(css(".lead")) == ["Each figure is for that change alone, so they don't add up."]
+  expect tab.count(css(".suggestion")) == 4
+
   // Ingrid, Marcus and Priya each pay $170 more, and Wen's $29 is lost.
   expect tab.texts(css(".suggestion .change"))[0] == "Multiple locations Starter to Business"
   expect tab.texts(css(".suggestion .gain"))[..2] == ["+$481", "+$340"]
