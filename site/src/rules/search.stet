@@ -1,25 +1,30 @@
 // A search for the table that earns most, which may take several changes that only pay together.
-import ./forecast { follows, forecast, forecast_holds, revenue }
+import ./choice { bill, cheapest_that_will_do }
+import ./forecast { follows, forecast, outlook, revenue }
 import ./money { Money }
 import ./plans { FeatureId, Tier, Verdicts }
 import ./study { Study }
 
 // The best table so far. There are 3 to the power of the number of features, so a large study may
 // run out of steps, and then `is_complete` is false.
-pub data Search { verdicts: Verdicts, earnings: Money, steps_left: Int, is_complete: Bool = true }
+data Search { verdicts: Verdicts, earnings: Money, steps_left: Int, is_complete: Bool = true }
+
+// The table leaves no feature undecided that the study has decided.
+spec fn covers(table: Verdicts, study: Study) -> Bool {
+  every feature in study.features { table.has(feature.id) or not study.verdicts.has(feature.id) }
+}
 
 spec fn earns(study: Study, verdicts: Verdicts) -> Money {
-  revenue(study.plans, verdicts, study.prospects)
+  study.prospects.sum(each => bill(study.plans, cheapest_that_will_do(study.plans, verdicts, each)))
 }
 
 // Tries each way to decide `open`, apart from those whose forecast can't beat the best so far.
 fn Search.explore(edit self, study: Study, decided: Verdicts, open: [FeatureId]) {
   proved require @earnings == earns(study, @verdicts)
-  proved require every prospect in study.prospects {
-    every need in prospect.needs { decided.has(need) or open.has(need) }
-  }
+  proved require every feature in study.features { decided.has(feature.id) or open.has(feature.id) }
 
   claim @earnings == earns(study, @verdicts) and @earnings >= old @earnings
+  claim if covers(old @verdicts, study) { covers(@verdicts, study) }
   claim if @is_complete { old @is_complete }
   claim every table: Verdicts {
     if @is_complete and follows(table, decided) and open.all(id => table.has(id)) {
@@ -37,7 +42,10 @@ fn Search.explore(edit self, study: Study, decided: Verdicts, open: [FeatureId])
   prove every table: Verdicts {
     if follows(table, decided) { earns(study, table) <= range.most }
   } by {
-    if follows(table, decided) { forecast_holds(study.plans, decided, study.prospects, table) }
+    prove every each in study.prospects {
+      bill(study.plans, cheapest_that_will_do(study.plans, table, each))
+        <= bill(study.plans, outlook(study.plans, decided, each).best)
+    }
   }
 
   if range.most <= @earnings { return }
@@ -63,6 +71,7 @@ fn adding(verdicts: Verdicts, id: FeatureId, tier: Tier) -> Verdicts {
 fn Search.climb(edit self, study: Study) {
   proved require @earnings == earns(study, @verdicts)
   claim @earnings == earns(study, @verdicts) and @earnings >= old @earnings
+  claim if covers(old @verdicts, study) { covers(@verdicts, study) }
 
   for _ in study.features {
     start = copy @verdicts
@@ -83,6 +92,7 @@ fn Search.consider(edit self, study: Study, table: Verdicts) {
 fn Search.keep_what_works(edit self, study: Study) {
   proved require @earnings == earns(study, @verdicts)
   claim @earnings == earns(study, @verdicts) and @earnings == old @earnings
+  claim if covers(old @verdicts, study) { covers(@verdicts, study) }
   claim @is_complete == old @is_complete
 
   for id, tier in study.verdicts {
@@ -91,9 +101,10 @@ fn Search.keep_what_works(edit self, study: Study) {
   }
 }
 
-pub fn best_table(study: Study, max_steps: Int) -> Search {
+fn best_table(study: Study, max_steps: Int) -> Search {
   claim result.earnings == earns(study, result.verdicts)
   claim result.earnings >= earns(study, study.verdicts)
+  claim covers(result.verdicts, study)
   claim every table: Verdicts {
     if result.is_complete and study.features.all(feature => table.has(feature.id)) {
       earns(study, table) <= result.earnings
@@ -113,13 +124,26 @@ pub fn best_table(study: Study, max_steps: Int) -> Search {
 }
 
 // A step reads every need of every prospect, so a larger study gets fewer in the same time.
-pub fn affordable_steps(study: Study) -> Int {
+fn affordable_steps(study: Study) -> Int {
   500_000 / (1 + study.prospects.sum(prospect => 1 + prospect.needs.size))
 }
 
 pub data Change { key id: FeatureId, to: Tier }
 
-pub fn Search.changes(self, study: Study) -> List<Change> {
+fn Search.changes(self, study: Study) -> List<Change> {
+  // Each is a real change, to the plan that the search chose, and none is missing.
+  claim every change in result {
+    study.features.any(feature => feature.id == change.id)
+      and @verdicts.get(change.id) == change.to
+      and study.verdicts.get(change.id) != change.to
+  }
+
+  claim every feature in study.features {
+    if @verdicts.has(feature.id) and @verdicts.get(feature.id) != study.verdicts.get(feature.id) {
+      result.any(change => change.id == feature.id)
+    }
+  }
+
   study.features.filter_map(feature => {
     to = try @verdicts.get(feature.id)
     if study.verdicts.get(feature.id) == to { none } else { Change { id: feature.id, to } }
@@ -127,7 +151,62 @@ pub fn Search.changes(self, study: Study) -> List<Change> {
 }
 
 pub fn with_changes(study: Study, changes: [Change]) -> Study {
+  claim result.plans == study.plans and identical(result.prospects, study.prospects)
+  claim every feature in study.features {
+    if changes.any(change => change.id == feature.id) {
+      changes.any(
+        change => change.id == feature.id and result.verdicts.get(feature.id) == change.to
+      )
+    } else {
+      result.verdicts.get(feature.id) == study.verdicts.get(feature.id)
+    }
+  }
+
   var changed = copy study
   for change in changes { changed.place(change.id, change.to) }
   changed
+}
+
+proof fn only_listed_features_count(study: Study, one: Verdicts, other: Verdicts) {
+  require every feature in study.features { one.get(feature.id) == other.get(feature.id) }
+  claim earns(study, one) == earns(study, other)
+
+  prove every prospect in study.prospects {
+    cheapest_that_will_do(study.plans, one, prospect)
+      == cheapest_that_will_do(study.plans, other, prospect)
+  }
+}
+
+// What the page says of the best table, and the changes that "Use this table" makes.
+pub data Offer { earnings: Money, gain: Money, changes: List<Change>, is_complete: Bool }
+
+pub fn offer(study: Study) -> Offer {
+  claim if with_changes(study, result.changes) returns changed {
+    earns(changed, changed.verdicts) == result.earnings
+  }
+
+  claim result.gain == result.earnings - earns(study, study.verdicts) and result.gain >= 0
+  claim every change in result.changes { study.verdicts.get(change.id) != change.to }
+  claim every table: Verdicts {
+    if result.is_complete and study.features.all(feature => table.has(feature.id)) {
+      earns(study, table) <= result.earnings
+    }
+  }
+
+  best = best_table(study, affordable_steps(study))
+  changes = best.changes(study)
+  prove every table: Verdicts {
+    if every feature in study.features { table.get(feature.id) == best.verdicts.get(feature.id) } {
+      earns(study, table) == best.earnings
+    }
+  } by {
+    only_listed_features_count(study, table, best.verdicts)
+  }
+
+  Offer {
+    earnings: best.earnings,
+    gain: best.earnings - revenue(study.plans, study.verdicts, study.prospects),
+    changes,
+    is_complete: best.is_complete,
+  }
 }

@@ -2,8 +2,8 @@
 import icons { Icon }
 import ../rules/moves { moves, supposing }
 import ../rules/plans { FeatureId, Tier }
-import ../rules/reconsider { Doubt, Finding, advice, earnings }
-import ../rules/search { affordable_steps, best_table, with_changes }
+import ../rules/reconsider { Doubt, Finding, advice }
+import ../rules/search { offer, with_changes }
 import ../rules/words { dollars, signed_dollars }
 import ../session
 import ./parts { Moves, is_first }
@@ -27,30 +27,28 @@ pub view SecondThoughts() {
 }
 
 view BestTable() {
-  live best = best_table(session.study, affordable_steps(session.study))
-  live changes = @best.changes(session.study)
-  live gain = @best.earnings - earnings(session.study)
+  live best = offer(session.study)
 
-  <div class="best" class.reached={@gain == 0 and @best.is_complete}>
-    if @gain > 0 {
+  <div class="best" class.reached={@best.gain == 0 and @best.is_complete}>
+    if @best.gain > 0 {
       <p class="ceiling">
         if @best.is_complete {
           "The best table at these prices"
         } else {
           "The best table that was found"
         }
-        " earns {dollars(@best.earnings)}, which is " <b>"{dollars(@gain)} more"</b> "."
+        " earns {dollars(@best.earnings)}, which is " <b>"{dollars(@best.gain)} more"</b> "."
       </p>
       <details>
-        <summary>"Show the {@changes.size.with_noun("change", "changes")}"</summary>
+        <summary>"Show the {@best.changes.size.with_noun("change", "changes")}"</summary>
         <div class="recipe">
-          for change in @changes { <Rerouting id={change.id} to={change.to}/> }
+          for change in @best.changes { <Rerouting id={change.id} to={change.to}/> }
           <p class="movers">
-            <Moves moves={moves(session.study, with_changes(session.study, @changes))}/>
+            <Moves moves={moves(session.study, with_changes(session.study, @best.changes))}/>
           </p>
           <button
             class="primary small"
-            on.click={if is_first(event) { session.make_changes(@changes) }}
+            on.click={if is_first(event) { session.make_changes(@best.changes) }}
           >
             "Use this table"
           </button>
