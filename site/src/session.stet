@@ -6,6 +6,7 @@ import ./rules/example { example }
 import ./rules/forecast { forecast }
 import ./rules/ladder { standings }
 import ./rules/moves { Move, moves }
+import ./rules/names { Name }
 import ./rules/plans { FeatureId, Plans, Tier }
 import ./rules/queue { queue }
 import ./rules/search { Change, with_changes }
@@ -111,11 +112,11 @@ pub fn remove_prospect(prospect: Prospect) {
   change("{prospect.name} was removed.", it => it.remove_prospect(prospect.id))
 }
 
-pub fn add_feature(name: Str, summary: Str) {
+pub fn add_feature(name: Name, summary: Str) {
   change("{name} joins the queue.", it => it.add_feature(name, summary))
 }
 
-pub fn revise_feature(id: FeatureId, name: Str, summary: Str) {
+pub fn revise_feature(id: FeatureId, name: Name, summary: Str) {
   change("{name} was edited.", it => it.revise_feature(id, name, summary))
 }
 

@@ -1,5 +1,6 @@
 import ./choice { Prospect }
 import ./money { Price }
+import ./names { Name }
 import ./plans { FeatureId, Plan, Plans, Tier, Verdicts }
 import ./study { Interview, Study }
 
@@ -73,7 +74,7 @@ pub fn study_from(sketches: [Sketch]) -> Study {
   }
 
   for prospect in prospects_from(sketches) {
-    needs = prospect.needs.map(need => "{need}")
+    needs = prospect.needs.map(need => Name("{need}"))
     study.record(Interview { name: prospect.name, budget: prospect.budget, needs })
   }
 

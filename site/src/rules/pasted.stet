@@ -3,6 +3,7 @@
 import csv
 import unicode
 import ./money { Money, Price }
+import ./names { Name, read_name }
 import ./study { Interview }
 
 pub data BadLine { line: Int, problem: Text }
@@ -34,7 +35,7 @@ fn is_heading(cells: [Text]) -> Bool {
 }
 
 fn read_interview(cells: [Text], line: Int) -> Interview fails BadLine {
-  if cells[0].is_empty() { fail BadLine { line, problem: "has no name" } }
+  name = read_name(cells[0]) else fail BadLine { line, problem: "has no name" }
   budget = read_price(cells.get(1) else "")
     else fail BadLine { line, problem: "needs an amount after the name, such as 49 or $49.50" }
   needs = cells[2..].flat_map(cell => read_needs(cell))
@@ -44,12 +45,11 @@ fn read_interview(cells: [Text], line: Int) -> Interview fails BadLine {
     fail BadLine { line, problem: "has a number for a need. Write the amount without a comma" }
   }
 
-  Interview { name: cells[0], budget, needs }
+  Interview { name, budget, needs }
 }
 
-fn read_needs(cell: Str) -> List<Text> {
-  parts = cell.replace(";", ",").split(',').list().map(part => Text(unicode.trim(part)))
-  parts.filter(part => not part.is_empty())
+fn read_needs(cell: Str) -> List<Name> {
+  cell.replace(";", ",").split(',').list().filter_map(part => read_name(part))
 }
 
 // A comma may only mark thousands, so that 49,50 isn't taken for 4,950.

@@ -1,5 +1,6 @@
 // The three plans, and which features each one has.
 import ./money { Price }
+import ./names { is_name, is_same_name }
 
 pub type Tier = low | middle | top
 
@@ -9,9 +10,30 @@ pub data Plan { name: Text, price: Price }
 
 pub data Plans { low: Plan, middle: Plan, top: Plan } where low.price < middle.price < top.price
 
-// Returns none unless each plan costs more than the one below it.
-pub fn Plans.in_order(low: Plan, middle: Plan, top: Plan) -> Plans? {
-  if low.price < middle.price < top.price { Plans { low, middle, top } } else { none }
+// Each plan has a name, and no two have the same one.
+pub fn are_named(low: Plan, middle: Plan, top: Plan) -> Bool {
+  is_name(low.name)
+    and is_name(middle.name)
+    and is_name(top.name)
+    and not is_same_name(low.name, middle.name)
+    and not is_same_name(low.name, top.name)
+    and not is_same_name(middle.name, top.name)
+}
+
+pub type NamedPlans = Plans where are_named(it.low, it.middle, it.top)
+
+pub type Flaw = no_name | same_name | out_of_order
+
+pub fn Plans.checked(low: Plan, middle: Plan, top: Plan) -> NamedPlans fails Flaw {
+  claim succeeds == (are_named(low, middle, top) and low.price < middle.price < top.price)
+  claim if succeeds {
+    (result.low, result.middle, result.top) == (low, middle, top)
+  }
+
+  if not (is_name(low.name) and is_name(middle.name) and is_name(top.name)) { fail Flaw.no_name }
+  if not are_named(low, middle, top) { fail Flaw.same_name }
+  if not (low.price < middle.price < top.price) { fail Flaw.out_of_order }
+  Plans { low, middle, top }
 }
 
 pub fn Plans.at(self, tier: Tier) -> read Plan {

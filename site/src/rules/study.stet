@@ -1,19 +1,19 @@
 // Everything that the founders have entered or decided, and each way that it can change.
 import json { Json }
-import unicode
 import ./choice { Prospect }
 import ./money { Price }
+import ./names { Name, is_same_name }
 import ./plans { FeatureId, Plans, Tier, Verdicts }
 
 pub data Feature { key id: FeatureId, name: Text, summary: Text = "" }
 
 // A prospect as people write one down, with needs by name.
 pub data Interview {
-  name: Text,
+  name: Name,
   company: Text = "",
   quote: Text = "",
   budget: Price,
-  needs: List<Text>,
+  needs: List<Name>,
 }
 
 pub data NameTaken {}
@@ -56,10 +56,8 @@ pub fn Study.feature(self, id: FeatureId) -> read Feature? {
   @features.first_where(feature => feature.id == id)
 }
 
-// Names that differ only in case or spacing are the same feature.
 pub fn Study.feature_named(self, name: Str) -> read Feature? {
-  wanted = unicode.name_key(name)
-  @features.first_where(feature => unicode.name_key(feature.name) == wanted)
+  @features.first_where(feature => is_same_name(feature.name, name))
 }
 
 // The features that this plan has and those below it don't.
@@ -96,12 +94,12 @@ pub fn Study.postpone(edit self, id: FeatureId) {
   @postponed.push(id)
 }
 
-pub fn Study.add_feature(edit self, name: Str, summary: Str) {
+pub fn Study.add_feature(edit self, name: Name, summary: Str) {
   if @feature_named(name) is not none { fail NameTaken {} }
   _ = @list_feature(name, summary)
 }
 
-pub fn Study.revise_feature(edit self, id: FeatureId, name: Str, summary: Str) {
+pub fn Study.revise_feature(edit self, id: FeatureId, name: Name, summary: Str) {
   if @feature_named(name) is some(namesake) and namesake.id != id { fail NameTaken {} }
   at = @features.find_where(feature => feature.id == id) else return
   @features[at] = Feature { id, name, summary }
@@ -135,7 +133,7 @@ pub fn Study.needs_of(self, prospect: Prospect) -> List<Feature> {
   prospect.needs.filter_map(need => @feature(need))
 }
 
-fn Study.ids_for(edit self, names: [Text]) -> List<FeatureId> {
+fn Study.ids_for(edit self, names: [Name]) -> List<FeatureId> {
   var ids = List<FeatureId>()
   for name in names {
     id = @feature_named(name)?.id else @list_feature(name, "")
@@ -145,7 +143,7 @@ fn Study.ids_for(edit self, names: [Text]) -> List<FeatureId> {
   ids
 }
 
-fn Study.list_feature(edit self, name: Str, summary: Str) -> FeatureId {
+fn Study.list_feature(edit self, name: Name, summary: Str) -> FeatureId {
   id = @next_id
   @features.push(Feature { id, name, summary })
   @next_id += 1

@@ -2,6 +2,7 @@ import icons { Icon }
 import unicode
 import widgets/dialog
 import widgets/toasts
+import ../rules/names { read_name }
 import ../rules/study { Feature }
 import ../session
 
@@ -55,8 +56,8 @@ view FeatureForm(feature: Feature?, on.close) {
   title = if feature is none { "New feature" } else { "Edit feature" }
 
   fn save() {
-    (new_name, new_summary) = (unicode.trim(@name), unicode.trim(@summary))
-    if new_name.is_empty() {
+    new_summary = unicode.trim(@summary)
+    new_name = read_name(@name) else {
       @problem = "Give the feature a name."
       return
     }

@@ -5,6 +5,7 @@ import widgets/dialog
 import widgets/toasts
 import ../rules/choice { Prospect }
 import ../rules/money { Price }
+import ../rules/names { read_name }
 import ../rules/study { Interview }
 import ../session
 
@@ -20,15 +21,18 @@ pub view InterviewForm(prospect: Prospect?, on.close) {
   title = if prospect is none { "New interview" } else { "Edit interview" }
 
   fn save() {
-    if unicode.trim(@name).is_empty() {
+    new_name = read_name(@name) else {
       @problem = "Give the prospect a name."
-    } else if @budget is some(budget) {
+      return
+    }
+
+    if @budget is some(budget) {
       interview = Interview {
-        name: unicode.trim(@name),
+        name: new_name,
         company: unicode.trim(@company),
         quote: unicode.trim(@quote),
         budget,
-        needs: @needs,
+        needs: @needs.filter_map(need => read_name(need)),
       }
 
       session.record(interview, prospect?.id)

@@ -4,32 +4,31 @@ import widgets/dialog
 import ../rules/forecast { forecast }
 import ../rules/money { Price }
 import ../rules/moves { moves }
-import ../rules/plans { Plan, Plans, Tier }
+import ../rules/plans { Flaw, NamedPlans, Plan, Plans, Tier }
 import ../session
 import ./parts { Moves }
 import ./revenue { Revenue }
 
 data PlanEntry { name: Text, price: Price? }
 
-table Problem  | message: Str {
-  no_name      | "Give each plan a name."
-  same_name    | "Give each plan a name of its own."
-  no_price     | "Give each plan a price, which may be 0."
-  out_of_order | "Each plan has to cost more than the one below it."
+table advice_for(flaw: Flaw) -> Str {
+  :no_name      => "Give each plan a name."
+  :same_name    => "Give each plan a name of its own."
+  :out_of_order => "Each plan has to cost more than the one below it."
 }
 
-type Reading = good(Plans) | bad(Problem)
+type Reading = good(NamedPlans) | bad(message: Text)
 
 fn read_plans(entries: [PlanEntry]) -> Reading {
   var plans = List<Plan>()
   for entry in entries {
-    name = unicode.trim(entry.name)
-    if name.is_empty() { return :bad(:no_name) }
-    if plans.any(plan => unicode.equals_no_case(plan.name, name)) { return :bad(:same_name) }
-    plans.push(Plan { name, price: entry.price else return :bad(:no_price) })
+    price = entry.price else return :bad("Give each plan a price, which may be 0.")
+    plans.push(Plan { name: unicode.trim(entry.name), price })
   }
 
-  :good(Plans.in_order(plans[0], plans[1], plans[2]) else return :bad(:out_of_order))
+  Reading.good(Plans.checked(plans[0], plans[1], plans[2])) catch flaw {
+    Reading.bad(advice_for(flaw))
+  }
 }
 
 pub view PlansForm(focused: Tier, on.close) {
@@ -70,7 +69,7 @@ pub view PlansForm(focused: Tier, on.close) {
       <div class="effect" role="status">
         match @reading {
           :good(plans) => <Effect plans={plans}/>
-          :bad(problem) => <span class="danger">{problem.message}</span>
+          :bad(message) => <span class="danger">{message}</span>
         }
       </div>
       <footer>
