@@ -7,8 +7,9 @@ import ./rules/forecast { forecast }
 import ./rules/ladder { standings }
 import ./rules/moves { Move, moves }
 import ./rules/names { Name }
-import ./rules/plans { FeatureId, Plans, Tier }
+import ./rules/plans { FeatureId, NamedPlans, Tier }
 import ./rules/queue { queue }
+import ./rules/reading { read_saved }
 import ./rules/search { Change, with_changes }
 import ./rules/study { Interview, Study }
 import ./rules/words { dollars, listed }
@@ -19,7 +20,8 @@ pub data News { headline: Text, moves: List<Move> }
 pub var news: News? = none
 var history = undo.History<Study>.new(max_steps: 200)
 
-live saved = storage.slot("study", example(), on.outside_change: forget_history())
+live saved =
+  storage.slot("study", example(), from_text: read_saved, on.outside_change: forget_history())
 
 pub live study = @saved.value
 pub live is_unreadable = @saved.is_unreadable
@@ -88,10 +90,10 @@ pub fn postpone(id: FeatureId) {
   change("{name_of(id)} goes to the back of the queue.", it => it.postpone(id))
 }
 
-pub fn set_plans(plans: Plans) {
+pub fn set_plans(plans: NamedPlans) {
   change(
     "The plans cost {listed(Tier.all.map(tier => dollars(plans.price(tier))))}.",
-    it => it.plans = plans,
+    it => it = it.priced_at(plans),
   )
 }
 

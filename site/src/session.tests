@@ -39,6 +39,18 @@ test "a saved study whose prices are out of order is refused, and the page says 
   expect tab.count(css(".alert")) == 1 and tab.texts(css(".face .eyebrow")) == ["Feature 1 of 12"]
 }
 
+test "a study that was saved with two plans of one name keeps its verdicts" {
+  tab = open_tab("/")
+  tab.click("Put it in Business")
+  text = tab.stored(:local, "study") else panic("a verdict is saved")
+  tab.store(:local, "study", text.replace(`"Business"`, `"Team"`))
+  tab.reload()
+  expect tab.count(css(".alert")) == 0 and tab.texts(css(".headline .revenue")) == ["$626–$1,149"]
+  tab.click("Put it in Team 2")
+  tab.reload()
+  expect tab.texts(css(".plan.tier-top .feature")) == ["Multiple locations", "Payroll export"]
+}
+
 test "the queue goes on when nothing can be saved" {
   tab = open_tab("/")
   tab.set_storage_full(true)

@@ -4,6 +4,7 @@ import json
 import widgets/dialog
 import widgets/toasts
 import ./rules/example { example }
+import ./rules/reading { read_file }
 import ./rules/study { Study }
 import ./screens
 import ./session
@@ -39,8 +40,8 @@ pub action open_file(file: File) {
   queue if running
 
   text = await Files.read_text(file) else ""
-  opened = json.try_decode<Study>(text) else {
-    toasts.show("That isn't a study that was saved from this page.", kind: :error)
+  opened = read_file(text) catch refusal {
+    toasts.show(refusal.message, kind: :error)
     return
   }
 

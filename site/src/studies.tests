@@ -76,3 +76,23 @@ test "a blank study keeps the prices that were set" {
   open_own_study().close()
   expect tab.texts(css(".rungs small"))[1] == "0 at $50"
 }
+
+test "a file with what the forms would refuse isn't opened" {
+  tab = open_own_study()
+  tab.click("Save a file")
+  text = tab.downloads()[0].text()
+  for (from, to) in [
+    (`"Export"`, `"SSO"`),
+    (`"needs":[1]`, `"needs":[1,1]`),
+    (`"Team"`, `""`),
+    (`"Team"`, `"Starter"`),
+  ] {
+    theirs = open_tab("/", browser: "cofounder")
+    theirs.click("Interviews")
+    choose_file(theirs, text.replace(from, to))
+    expect theirs.screen()
+      .contains("a name in it is blank or used twice, or a need is listed twice")
+    expect theirs.is_visible("12 interviews") and theirs.is_disabled("Undo")
+    theirs.close()
+  }
+}

@@ -1,4 +1,5 @@
 import ./helpers { id_of, study_of }
+import ./plans { Plan, Plans }
 
 fn told(study: Study) -> List<Text> {
   doubts(study)
@@ -19,7 +20,7 @@ test "each verdict's best alternative is ranked by what it earns" {
 
 test "winning a customer for a free plan counts as an improvement" {
   var study = study_of([("Ada", 5, "Chat")])
-  study.plans.low.price = 0
+  study = study.priced_at(Plans { ..study.plans, low: Plan { name: "Free", price: 0 } })
   study.place(id_of(study, "Chat"), :top)
   expect doubts(study).map(found => (found.to, found.is_improvement())) == [(Tier.low, true)]
 }

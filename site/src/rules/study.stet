@@ -2,8 +2,8 @@
 import json { Json }
 import ./choice { Prospect }
 import ./money { Price }
-import ./names { Name, is_same_name }
-import ./plans { FeatureId, Plans, Tier, Verdicts }
+import ./names { Name, is_name, is_same_name }
+import ./plans { FeatureId, NamedPlans, Plans, Tier, Verdicts, are_named }
 
 pub data Feature { key id: FeatureId, name: Text, summary: Text = "" }
 
@@ -19,7 +19,7 @@ pub data Interview {
 pub data NameTaken {}
 
 pub type Study {
-  pub plans: Plans,
+  pub readonly plans: Plans,
   // The features that a plan adds are shown in this order.
   pub readonly features: List<Feature> = [],
   pub readonly prospects: List<Prospect> = [],
@@ -45,12 +45,27 @@ pub type Study {
   claim every i in 0..@prospects.size {
     every j in 0..i { @prospects[i].id != @prospects[j].id }
   }
+  // Everything has a name, and the name of a plan or a feature picks out just one. The interview
+  // form relies on that, since it finds a need's feature by name.
+  claim are_named(@plans.low, @plans.middle, @plans.top)
+  claim every prospect in @prospects { is_name(prospect.name) }
+  claim every feature in @features { is_name(feature.name) }
+  // allow(slow-guard): As above.
+  claim not @features.any(
+    one => @features.any(other => one.id < other.id and is_same_name(one.name, other.name))
+  )
+  // allow(slow-guard): A prospect has a few needs.
+  claim every prospect in @prospects {
+    every i in 0..prospect.needs.size {
+      every j in 0..i { prospect.needs[i] != prospect.needs[j] }
+    }
+  }
 
 pub Study is Json
 
-pub fn Study.new(plans: Plans) -> Study { Study { plans } }
+pub fn Study.new(plans: NamedPlans) -> Study { Study { plans } }
 
-pub fn Study.priced_at(self, plans: Plans) -> Study { Study { ..self, plans } }
+pub fn Study.priced_at(take self, plans: NamedPlans) -> Study { Study { ..self, plans } }
 
 pub fn Study.feature(self, id: FeatureId) -> read Feature? {
   @features.first_where(feature => feature.id == id)
@@ -134,6 +149,15 @@ pub fn Study.needs_of(self, prospect: Prospect) -> List<Feature> {
 }
 
 fn Study.ids_for(edit self, names: [Name]) -> List<FeatureId> {
+  claim every id in result { @features.any(feature => feature.id == id) }
+  claim every i in 0..result.size {
+    every j in 0..i { result[i] != result[j] }
+  }
+
+  claim identical(@prospects, old @prospects)
+    and identical(@verdicts, old @verdicts)
+    and @plans == old @plans
+
   var ids = List<FeatureId>()
   for name in names {
     id = @feature_named(name)?.id else @list_feature(name, "")
@@ -144,6 +168,8 @@ fn Study.ids_for(edit self, names: [Name]) -> List<FeatureId> {
 }
 
 fn Study.list_feature(edit self, name: Name, summary: Str) -> FeatureId {
+  proved require every feature in @features { not is_same_name(feature.name, name) }
+
   id = @next_id
   @features.push(Feature { id, name, summary })
   @next_id += 1

@@ -80,7 +80,7 @@ pub view PlansForm(focused: Tier, on.close) {
   </dialog.Dialog>
 }
 
-view Effect(plans: Plans) {
+view Effect(plans: NamedPlans) {
   study = session.study
 
   <b><Revenue revenue={forecast(plans, study.verdicts, study.prospects)}/>" a month"</b>

@@ -1,0 +1,69 @@
+// Reads a study from a file, or from the browser's storage. Decoding a Study checks all its claims.
+import json { Json }
+import ./choice { Prospect }
+import ./names { is_same_name, read_name }
+import ./plans { FeatureId, Plan, Plans, Verdicts }
+import ./study { Feature, Study }
+
+pub table Refusal | message: Str {
+  not_a_study     | "That isn't a study that was saved from this page."
+  breaks_rules    | "That study wasn't opened, because a name in it is blank or used twice, or a need is listed twice."
+}
+
+pub fn read_file(text: Str) -> Study fails Refusal {
+  if json.try_decode<Study>(text) is some(study) { return study }
+  fail if mended(text) is none { Refusal.not_a_study } else { Refusal.breaks_rules }
+}
+
+// The page used to open files without checking their names and needs, so a browser may hold work
+// that began with one. That's mended, since refusing it would put the example in its place.
+pub fn read_saved(text: Str) -> Study? {
+  if json.try_decode<Study>(text) is some(study) { study } else { mended(text) }
+}
+
+// A Study as it was saved then.
+data Unchecked {
+  plans: Plans,
+  features: List<Feature> = [],
+  prospects: List<Prospect> = [],
+  verdicts: Verdicts = Map(),
+  postponed: List<FeatureId> = [],
+  next_id: Int = 1,
+}
+
+Unchecked is Json
+
+// Changes only names and repeated needs, so nobody's choice changes.
+fn mended(text: Str) -> Study? {
+  var found = try json.try_decode<Unchecked>(text)
+  Plans { low, middle, top } = copy found.plans
+  plan_names = told_apart([low.name, middle.name, top.name], "Unnamed plan")
+  found.plans = Plans {
+    low: Plan { ..low, name: plan_names[0] },
+    middle: Plan { ..middle, name: plan_names[1] },
+    top: Plan { ..top, name: plan_names[2] },
+  }
+
+  feature_names = told_apart(found.features.map(feature => feature.name), "Unnamed feature")
+  for at, name in feature_names { found.features[at].name = name }
+  for edit prospect in found.prospects {
+    prospect.name = read_name(prospect.name) else "Unnamed prospect"
+    prospect.needs = Set.of(prospect.needs).keys()
+  }
+
+  json.try_decode<Study>(json.encode(found))
+}
+
+// A name that's repeated gets a number that makes it unlike any other, as in "SSO 2".
+fn told_apart(names: [Text], if_blank: Str) -> List<Text> {
+  var usable = names.map(name => Text(read_name(name) else if_blank))
+  for at in 0..usable.size {
+    name = copy usable[at]
+    if not usable[..at].any(earlier => is_same_name(earlier, name)) { continue }
+    var number = 2
+    while usable.any(other => is_same_name(other, "{name} {number}")) { number += 1 }
+    usable[at] = "{name} {number}"
+  }
+
+  usable
+}
