@@ -3,7 +3,7 @@ import json { Json }
 import ./choice { Prospect }
 import ./money { Price }
 import ./names { Name, is_name, is_same_name }
-import ./plans { FeatureId, NamedPlans, Plans, Tier, Verdicts, are_named }
+import ./plans { FeatureId, NamedPlans, Plans, Tier, Verdicts, are_named, includes }
 
 pub data Feature { key id: FeatureId, name: Text, summary: Text = "" }
 
@@ -65,7 +65,13 @@ pub Study is Json
 
 pub fn Study.new(plans: NamedPlans) -> Study { Study { plans } }
 
-pub fn Study.priced_at(take self, plans: NamedPlans) -> Study { Study { ..self, plans } }
+pub fn Study.priced_at(take self, plans: NamedPlans) -> Study {
+  claim result.plans == plans
+    and identical(result.verdicts, old @verdicts)
+    and identical(result.prospects, old @prospects)
+
+  Study { ..self, plans }
+}
 
 pub fn Study.feature(self, id: FeatureId) -> read Feature? {
   @features.first_where(feature => feature.id == id)
@@ -77,6 +83,13 @@ pub fn Study.feature_named(self, name: Str) -> read Feature? {
 
 // The features that this plan has and those below it don't.
 pub fn Study.added_by(self, tier: Tier) -> List<Feature> {
+  claim every feature in @features {
+    result.has(feature)
+      == (includes(@verdicts, tier, feature.id) and every lower: Tier {
+        Int(lower) >= Int(tier) or not includes(@verdicts, lower, feature.id)
+      })
+  }
+
   @features.filter(feature => @verdicts.get(feature.id) == tier)
 }
 
@@ -97,24 +110,53 @@ pub fn Study.place(edit self, id: FeatureId, tier: Tier, before: FeatureId? = no
   @postponed.retain(other => other != id)
 }
 
-pub fn Study.reopen(edit self, id: FeatureId) { _ = @verdicts.swap_remove(id) }
+pub fn Study.reopen(edit self, id: FeatureId) {
+  claim is_without(@verdicts, old @verdicts, id)
+  claim identical(self, Study { ..old self, verdicts: @verdicts })
+
+  _ = @verdicts.swap_remove(id)
+}
+
+// The verdicts are as they were, except that one feature has none.
+spec fn is_without(now: Verdicts, before: Verdicts, id: FeatureId) -> Bool {
+  not now.has(id) and every other: FeatureId { other == id or now.get(other) == before.get(other) }
+}
 
 pub fn Study.reopen_all(edit self) {
+  claim @verdicts.is_empty()
+  claim identical(self, Study { ..old self, verdicts: @verdicts, postponed: [] })
+
   @verdicts.clear()
   @postponed.clear()
 }
 
 pub fn Study.postpone(edit self, id: FeatureId) {
+  claim @postponed == (old @postponed).filter(other => other != id) + [id]
+  claim identical(self, Study { ..old self, postponed: @postponed })
+
   @postponed.retain(other => other != id)
   @postponed.push(id)
 }
 
 pub fn Study.add_feature(edit self, name: Name, summary: Str) {
+  claim fails == (old @features).any(feature => is_same_name(feature.name, name))
+  claim if succeeds {
+    @features.last() is some(added)
+      and @features == old @features + [added]
+      and added.name == name
+      and not @verdicts.has(added.id)
+  }
+
+  claim identical(@verdicts, old @verdicts) and identical(@prospects, old @prospects)
+
   if @feature_named(name) is not none { fail NameTaken {} }
   _ = @list_feature(name, summary)
 }
 
 pub fn Study.revise_feature(edit self, id: FeatureId, name: Name, summary: Str) {
+  claim fails == (old @features).any(other => other.id != id and is_same_name(other.name, name))
+  claim identical(@verdicts, old @verdicts) and identical(@prospects, old @prospects)
+
   if @feature_named(name) is some(namesake) and namesake.id != id { fail NameTaken {} }
   at = @features.find_where(feature => feature.id == id) else return
   @features[at] = Feature { id, name, summary }
@@ -122,6 +164,14 @@ pub fn Study.revise_feature(edit self, id: FeatureId, name: Name, summary: Str) 
 
 // The feature is also taken off everyone's needs.
 pub fn Study.remove_feature(edit self, id: FeatureId) {
+  claim @features == (old @features).filter(feature => feature.id != id)
+  claim is_without(@verdicts, old @verdicts, id)
+  claim @prospects.size == old @prospects.size and every at, before in old @prospects {
+    @prospects[at].id == before.id
+      and @prospects[at].budget == before.budget
+      and @prospects[at].needs == before.needs.filter(need => need != id)
+  }
+
   for edit prospect in @prospects { prospect.needs.retain(need => need != id) }
   @features.retain(feature => feature.id != id)
   @postponed.retain(other => other != id)
@@ -130,6 +180,20 @@ pub fn Study.remove_feature(edit self, id: FeatureId) {
 
 // Adds a prospect, or rewrites the one who has this id. A need that's new joins the queue.
 pub fn Study.record(edit self, interview: Interview, replacing: Int? = none) {
+  // Nobody else's interview changes, and no verdict.
+  claim every other in old @prospects { other.id == replacing or @prospects.has(other) }
+  claim @prospects.size
+    == old @prospects.size
+      + if (old @prospects).any(other => other.id == replacing) { 0 } else { 1 }
+  claim identical(@verdicts, old @verdicts)
+
+  // The prospect is kept with that budget, and with just the needs that were written down.
+  claim any saved in @prospects {
+    saved.name == interview.name
+      and saved.budget == interview.budget
+      and stand_for(saved.needs, interview.needs, @features)
+  }
+
   needs = @ids_for(interview.needs)
   Interview { name, company, quote, budget, .. } = interview
   if @prospects.find_where(prospect => prospect.id == replacing) is some(at) {
@@ -141,6 +205,9 @@ pub fn Study.record(edit self, interview: Interview, replacing: Int? = none) {
 }
 
 pub fn Study.remove_prospect(edit self, id: Int) {
+  claim @prospects == (old @prospects).filter(prospect => prospect.id != id)
+  claim identical(@verdicts, old @verdicts) and identical(@features, old @features)
+
   @prospects.retain(prospect => prospect.id != id)
 }
 
@@ -148,7 +215,24 @@ pub fn Study.needs_of(self, prospect: Prospect) -> List<Feature> {
   prospect.needs.filter_map(need => @feature(need))
 }
 
+spec fn is_called(id: FeatureId, name: Str, features: [Feature]) -> Bool {
+  any feature in features {
+    feature.id == id and (feature.name == name or is_same_name(feature.name, name))
+  }
+}
+
+// Each name has its feature among the ids, and each id is there for one of the names.
+spec fn stand_for(ids: [FeatureId], names: [Name], features: [Feature]) -> Bool {
+  (every name in names {
+    any id in ids { is_called(id, name, features) }
+  })
+    and every id in ids {
+      any name in names { is_called(id, name, features) }
+    }
+}
+
 fn Study.ids_for(edit self, names: [Name]) -> List<FeatureId> {
+  claim stand_for(result, names, @features)
   claim every id in result { @features.any(feature => feature.id == id) }
   claim every i in 0..result.size {
     every j in 0..i { result[i] != result[j] }
@@ -159,8 +243,14 @@ fn Study.ids_for(edit self, names: [Name]) -> List<FeatureId> {
     and @plans == old @plans
 
   var ids = List<FeatureId>()
-  for name in names {
+  for at, name in names {
+    invariant stand_for(ids, names[..at], @features)
+
+    spec before = @features
     id = @feature_named(name)?.id else @list_feature(name, "")
+    prove every feature in before { @features.has(feature) }
+    prove is_called(id, name, @features)
+    prove stand_for(ids, names[..at], @features)
     if not ids.has(id) { ids.push(id) }
   }
 
