@@ -1,0 +1,168 @@
+// No claim says what a view draws, or that it asks the rules the right question. So these read the
+// page back for drawn studies, and compare it with a model that tries every table. The model
+// shares no code with the rules.
+import random
+import test_tabs { BrowserTab, css, open_tab }
+
+with test_tabs
+
+// A rung is 0 for walking away, or 1 to 3 for a plan. A table has each feature's rung, or 0 while
+// it's undecided.
+data Case { people: List<Person>, table: List<Int> }
+data Person { budget: Int, needs: List<Bool> }
+
+const names = ["Ada", "Bo", "Cy"]
+const budgets = [9, 10, 29, 30, 99, 100]
+const prices = [0, 10, 30, 100]
+const plan_names = ["", "Starter", "Team", "Business"]
+const tiers = ["", "low", "middle", "top"]
+
+// The draw is fixed, since a test with parameters would load the page hundreds of times.
+fn drawn_cases(count: Size, lowest_rung: Int) -> List<Case> {
+  var dice = random.new(1)
+  List.filled_by(count, _ => Case {
+    people: List.filled_by(3, _ => Person {
+      budget: budgets[dice.below(budgets.size)],
+      needs: List.filled_by(3, _ => dice.below(2) == 0),
+    }),
+    table: List.filled_by(3, _ => lowest_rung + dice.below(4 - lowest_rung)),
+  })
+}
+
+fn taken(person: Person, table: [Int]) -> Int {
+  for rung in 1..=3 {
+    has_needs = [0, 1, 2].all(feature => not person.needs[feature] or table[feature] <= rung)
+    if has_needs and prices[rung] <= person.budget { return rung }
+  }
+
+  0
+}
+
+fn income(people: [Person], table: [Int]) -> Int { people.sum(each => prices[taken(each, table)]) }
+
+fn endings(table: [Int]) -> List<List<Int>> {
+  all = List.filled_by(27, n => List.filled_by(3, feature => n / 3.pow(feature) % 3 + 1))
+  all.filter(ending => [0, 1, 2].all(at => table[at] == 0 or table[at] == ending[at]))
+}
+
+// Every rung that someone could end on, lowest first.
+fn fates(person: Person, table: [Int]) -> List<Int> {
+  endings(table).map(ending => taken(person, ending)).sorted()
+}
+
+fn range_text(people: [Person], table: [Int]) -> Text {
+  least = people.sum(person => prices[fates(person, table)[0]])
+  most = people.sum(person => prices[fates(person, table).reversed()[0]])
+  if least == most { "${least}" } else { "${least}–${most}" }
+}
+
+fn way(from: Int, to: Int) -> Str {
+  if from == to { return "" }
+  if to == 0 { return "away" }
+  if from == 0 { return "back" }
+  if to > from { "up" } else { "down" }
+}
+
+fn load(tab: BrowserTab, people: [Person], table: [Int]) {
+  plans =
+    [1, 2, 3].map(rung => "'{tiers[rung]}':\{'name':'{plan_names[rung]}','price':{prices[rung]}\}")
+  features = [0, 1, 2].map(id => "\{'id':{id},'name':'F{id}'\}")
+  prospects = [0, 1, 2].map(at => {
+    needs = [0, 1, 2].filter(id => people[at].needs[id]).map(id => "{id}").join(",")
+    "\{'id':{at + 3},'name':'{names[at]}','budget':{people[at].budget},'needs':[{needs}]\}"
+  })
+
+  verdicts = [0, 1, 2].filter(id => table[id] > 0).map(id => "[{id},'{tiers[table[id]]}']")
+  members = [
+    "'plans':\{{plans.join(",")}\}",
+    "'features':[{features.join(",")}]",
+    "'prospects':[{prospects.join(",")}]",
+    "'verdicts':[{verdicts.join(",")}]",
+    "'next_id':6",
+  ]
+
+  tab.store(:local, "study", "\{{members.join(",")}\}".replace("'", `"`))
+  tab.reload()
+  expect tab.count(css(".alert")) == 0
+}
+
+fn expect_revenue(tab: BrowserTab, within: Str, people: [Person], table: [Int]) {
+  text = range_text(people, table)
+  expect tab.texts(css("{within} .revenue")) == [text]
+  expect tab.count(css("{within} .uncertain")) == Int(text.contains("–"))
+}
+
+fn expect_moves(tab: BrowserTab, within: Str, people: [Person], before: [Int], after: [Int]) {
+  for direction in ["up", "back", "down", "away"] {
+    said = tab.texts(css("{within} .move.{direction}")).join("")
+    for at, person in people {
+      expect said.contains(names[at])
+        == (way(taken(person, before), taken(person, after)) == direction)
+    }
+  }
+}
+
+fn expect_queue(tab: BrowserTab, people: [Person], table: [Int]) {
+  expect_revenue(tab, ".headline", people, table)
+  if table.has(0) {
+    dealt = tab.texts(css(".face h2"))[0][1..].to_int() else panic("it's named F0, F1 or F2")
+    expect table[dealt] == 0
+    for rung in 1..=3 {
+      var imagined = copy table
+      imagined[dealt] = rung
+      expect_revenue(tab, ".option.tier-{tiers[rung]}", people, imagined)
+      expect_moves(tab, ".option.tier-{tiers[rung]}", people, table, imagined)
+    }
+  }
+}
+
+// A plan's takings appear, under the bar and in the table, only once nobody could move.
+fn expect_takings(tab: BrowserTab, people: [Person], table: [Int]) {
+  is_settled = people.all(person => fates(person, table).all(fate => fate == taken(person, table)))
+  for rung in 1..=3 {
+    count = people.count(person => taken(person, table) == rung)
+    head = tab.texts(css(".plan-head.tier-{tiers[rung]} small"))[0]
+    legend = tab.texts(css(".legend > span")).filter(text => text.ends_with(plan_names[rung]))
+    if is_settled {
+      expect head == "{count.with_noun("customer", "customers")}, ${count * prices[rung]}"
+      expect legend == ["${count * prices[rung]} from {plan_names[rung]}"]
+    } else {
+      expect head == "{count} likely, so far" and legend.is_empty()
+    }
+  }
+}
+
+fn expect_best_table(tab: BrowserTab, people: [Person], table: [Int]) {
+  best = endings([0, 0, 0]).map(ending => income(people, ending)).sorted()[26]
+  gain = best - income(people, table)
+  if gain > 0 {
+    expect tab.texts(css(".ceiling"))
+      == ["The best table at these prices earns ${best}, which is ${gain} more."]
+    tab.click(css("summary"))
+    tab.click("Use this table")
+  }
+
+  expect tab.texts(css(".headline .revenue")) == ["${best}"]
+  expect tab.texts(css(".ceiling")) == ["No table earns more at these prices."]
+}
+
+test "revenue, moves and takings are what trying every ending gives" {
+  set_time_limit(120s)
+  tab = open_tab("/")
+  for case in drawn_cases(24, 0) {
+    load(tab, case.people, case.table)
+    expect_queue(tab, case.people, case.table)
+    tab.click("Result")
+    expect_takings(tab, case.people, case.table)
+  }
+}
+
+test "the table that's offered is the best of all, and using it earns that" {
+  set_time_limit(120s)
+  tab = open_tab("/")
+  for case in drawn_cases(12, 1) {
+    load(tab, case.people, case.table)
+    tab.click("Result")
+    expect_best_table(tab, case.people, case.table)
+  }
+}
