@@ -46,15 +46,9 @@ proof fn imbalance_from_budgets(prospects: [Prospect], budgets: [Price], line: P
   require is_permutation(budgets, prospects.map(prospect => prospect.budget))
   claim imbalance(prospects, line)
     == (2 * budgets.count(budget => budget >= line) - budgets.size).abs()
-
-  prove budgets.count(budget => budget >= line)
-    == prospects.count(prospect => prospect.budget >= line)
-  prove prospects.count(prospect => prospect.budget >= line)
-      + prospects.count(prospect => prospect.budget < line)
-    == prospects.size
 }
 
-// That's the next budget up from the line, or if there's none, the lowest.
+// Only budgets need trying, since a line cuts as the next budget up from it does.
 proof fn some_budget_cuts_as_evenly(prospects: [Prospect], line: Price) {
   claim prospects.is_empty() or any prospect in prospects {
     imbalance(prospects, prospect.budget) == imbalance(prospects, line)
@@ -62,11 +56,8 @@ proof fn some_budget_cuts_as_evenly(prospects: [Prospect], line: Price) {
 
   if prospects.filter(each => each.budget >= line).min_by(each => each.budget) is some(next) {
     count_same(prospects, each => each.budget >= line, each => each.budget >= next.budget)
-    count_same(prospects, each => each.budget < line, each => each.budget < next.budget)
-    prove imbalance(prospects, next.budget) == imbalance(prospects, line)
   } else if prospects.min_by(each => each.budget) is some(lowest) {
-    count_same(prospects, each => each.budget >= line, each => each.budget < lowest.budget)
-    count_same(prospects, each => each.budget < line, each => each.budget >= lowest.budget)
+    // Everyone is below the line, which is as uneven as everyone being above it.
     prove imbalance(prospects, lowest.budget) == imbalance(prospects, line)
   }
 }

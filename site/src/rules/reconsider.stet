@@ -229,26 +229,7 @@ pub fn advice(study: Study) -> Advice {
     prove is_sound(found, study)
   }
 
-  prove every feature in study.features {
-    every tier: Tier {
-      if lifts(study, feature.id, tier) {
-        all.any(
-          found => found.id == feature.id and found.gain >= gain_from(study, feature.id, tier)
-        )
-      }
-    }
-  }
-
   better = all.filter(found => found.is_improvement())
-  prove every feature in study.features {
-    every tier: Tier {
-      if improves(study, feature.id, tier) {
-        better.any(
-          found => found.id == feature.id and found.gain >= gain_from(study, feature.id, tier)
-        )
-      }
-    }
-  }
 
   prove every i in 0..better.size {
     every j in 0..i {
@@ -257,7 +238,6 @@ pub fn advice(study: Study) -> Advice {
   }
 
   prove has_any(:improvements, study) == not better.is_empty()
-  prove if better.is_empty() { has_any(:closest_calls, study) == not all.is_empty() }
   if not better.is_empty() {
     return Advice { finding: :improvements, shown: first_few(better) }
   }

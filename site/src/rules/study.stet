@@ -246,9 +246,7 @@ fn Study.ids_for(edit self, names: [Name]) -> List<FeatureId> {
   for at, name in names {
     invariant stand_for(ids, names[..at], @features)
 
-    spec before = @features
     id = @feature_named(name)?.id else @list_feature(name, "")
-    prove every feature in before { @features.has(feature) }
     prove is_called(id, name, @features)
     prove stand_for(ids, names[..at], @features)
     if not ids.has(id) { ids.push(id) }
