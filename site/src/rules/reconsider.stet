@@ -85,7 +85,7 @@ spec fn is_best(found: Doubt, study: Study) -> Bool {
   }
 }
 
-spec fn has_upside(study: Study, id: FeatureId) -> Bool {
+spec fn could_do_better(study: Study, id: FeatureId) -> Bool {
   any tier: Tier { improves(study, id, tier) or lifts(study, id, tier) }
 }
 
@@ -93,7 +93,7 @@ spec fn has_upside(study: Study, id: FeatureId) -> Bool {
 fn alternative(study: Study, id: FeatureId) -> Doubt? {
   claim match result {
     some(found) => found.id == id and is_sound(found, study) and is_best(found, study)
-    none => not has_upside(study, id)
+    none => not could_do_better(study, id)
   }
 
   options = [Tier.middle, Tier.low, Tier.top].map(tier => doubt(study, id, tier))
@@ -130,7 +130,9 @@ pub fn doubts(study: Study) -> List<Doubt> {
   }
 
   claim every feature in study.features {
-    if is_finished and has_upside(study, feature.id) { result.any(found => found.id == feature.id) }
+    if is_finished and could_do_better(study, feature.id) {
+      result.any(found => found.id == feature.id)
+    }
   }
 
   if study.features.any(feature => not study.verdicts.has(feature.id)) { return [] }
@@ -147,7 +149,7 @@ pub fn doubts(study: Study) -> List<Doubt> {
     }
 
     invariant every done in study.features[..at] {
-      if has_upside(study, done.id) { ranked.any(found => found.id == done.id) }
+      if could_do_better(study, done.id) { ranked.any(found => found.id == done.id) }
     }
 
     if alternative(study, feature.id) is some(found) { ranked.push(found) }
