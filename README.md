@@ -22,32 +22,44 @@ To run it, you need Stet and Node 22.15 or later. Stet's pages are experimental,
 The brief left these open, and this is how they were decided.
 
 - **A likely choice counts only the verdicts so far.** An undecided need moves nobody, so everyone starts on the cheapest plan if they can afford it. Placing a feature can lift people or lose them. They move down, or come back, when a verdict or a price is changed.
-- **Big spenders are the upper half by budget,** or as near to half as equal budgets allow. A feature separates them from the rest by the gap between the shares of each half that need it, in either direction. In a tie, the one that more big spenders need goes first.
+- **Big spenders are the upper half by budget,** or as near to half as equal budgets allow. Someone who's exactly in the middle counts as big. A feature separates them from the rest by the gap between the shares of each half that need it, in either direction. In a tie, the one that more big spenders need goes first.
 - **The range is a pair of bounds.** It adds up each prospect's own worst and best, so no single table may reach either end.
 - **Expected revenue is a month's, in dollars, from these prospects alone.** It assumes that they do what they said.
 - **Each plan costs more than the one below it.** The first may be free.
+- **Every plan, feature and prospect has a name.** No two plans share one, nor two features, whatever their case or the spaces around them. Nobody lists a need twice. A file that breaks one of these isn't opened. Such files used to be, so if the browser's own copy breaks one, it's mended: a second "SSO" becomes "SSO 2", a blank name "Unnamed plan", and so on. A name's length isn't checked.
+- **A plan's own takings are shown only once nobody could still move,** into any plan or out of it.
+- **Someone has moved** if their choice differs before and after a change. They're matched by name as well as id, so an edit that renames someone doesn't report their move.
 - **A verdict is worth reconsidering** if moving that one feature earns more, or wins customers at no cost. If none does, the page shows the cheapest changes that would lift someone or bring them back. It shows four at most, and none until the queue is empty.
 
 ## What's proved
 
-These hold for every study, whenever the code returns an answer. The claims are in site/src/rules. They share with the code the small helpers that look up a price, add up what's paid and write an amount, which are only tested.
+These hold for every study, whenever the code returns an answer. The claims are in site/src/rules. Choices, payments and the queue's measure are each written out a second time for the claims, without the code's helpers, so that one slip can't change both.
 
-- Whatever a plan includes, every dearer plan includes too. The comparison has a row for every feature, and its ticks follow the verdicts.
-- Once a prospect's needs are decided, they take the cheapest plan that they can afford and that has them all, and walk away only if there's none. Even before that, nobody is counted at more than their budget.
-- However the remaining features are decided, revenue ends inside the forecast range, and a prospect who's called settled doesn't move. The forecast is written as one figure only if its ends are equal, and they are once the queue is empty.
-- The queue holds each undecided feature once. Apart from those that you put off, they're in order of how well they separate. The measure of that, and the line between big and small spenders, are only tested.
-- Placing a feature changes no other verdict. No edit leaves a prospect needing a feature that isn't listed, and a saved study is checked for that each time it's read.
-- Each suggested change earns what it says, they're ranked by that, and no feature whose move would earn more is left out of the ranking.
-- The best table earns what it says, and no less than yours. If the search finishes, no table earns more. A large study can run out of steps, and the page then says "the best table that was found". Turning that table into a list of changes is only tested.
+- **Plans.** Whatever a plan includes, every dearer plan includes too. The comparison has a row for every feature, and its ticks follow the verdicts.
+- **Choices.** Once a prospect's needs are decided, they take the cheapest plan that they can afford and that has them all, and walk away only if there's none. Before that, their likely choice is the same rule applied to the verdicts so far. Nobody is counted at more than their budget, and revenue is the sum of the chosen plans' prices. The ladder has everyone once, by budget.
+- **The range.** However the remaining features are decided, revenue ends inside it, and a prospect who's called settled doesn't move. Its ends are exactly the sums of each prospect's worst and best, and each of those can happen. It's written as one figure only if its ends are equal, and they are once the queue is empty.
+- **Takings.** A plan's takings are its price times its customers. They're given only if no later verdict could change either figure, and always once the queue is empty. The three add up to the revenue.
+- **Moves.** The list of moves has everyone whose choice changed, once, and nobody else. Up means a dearer plan and down a cheaper one, and each direction's sentence is made from the names of those who went that way. A verdict moves only those who need the feature, and a first verdict only lifts people or loses them.
+- **The queue.** It holds each undecided feature once, ordered by the gap between the halves, and then by how many big spenders need it. Those that you put off come last, in turn. No other line between big and small spenders would cut more evenly.
+- **Suggestions.** There are none until the queue is empty. Then they're improvements if there are any, and otherwise changes that lift someone or bring them back. Each earns what it says, and there are four at most, best first. One is left out only for one as good of the same feature, or for four that are as good. "As good" is by revenue alone.
+- **The best table.** The changes that "Use this table" makes earn the figure that's shown, which is no less than yours. If the search finishes, no table earns more. A large study can run out of steps, and the page then says "the best table that was found". That the example's search finishes is only tested.
+- **Edits.** Placing, reopening or removing a feature changes no other verdict, and adding or renaming one changes none. An interview is kept with its budget and just the needs that it names, and changes nobody else's. No edit leaves a need that isn't a listed feature or is listed twice, a blank name, or two plans or features of one name. A feature's name is refused only if it's blank or taken. What counts as blank, and as the same name, is only tested.
+
+## What's checked at run time
+
+A study that's read from a file or from the browser is checked against those rules for edits, and for its prices and ids. So is one that has just been mended. That a good file is accepted, and that mending changes only names and repeated needs, are only tested.
 
 ## What's only tested
 
-No claim covers what's drawn, so page tests read back the figures, lists and the ladder, and compare them with answers that were worked out separately. That includes showing a range wherever revenue is uncertain. Also only tested are who's said to move and why, each plan's own takings, reading pasted notes, the download, the forms, keys, dragging, undo, saving, two tabs, and fitting a phone. The largest study that's tested has 60 prospects and 40 features. Printing and dark mode have no tests.
+No claim covers what's drawn, or that a view or a button passes the right study to the rules. So page tests read back the figures, lists and the ladder, and compare them with answers that were worked out separately, by hand or by a model that tries every table. That includes showing a range wherever revenue is uncertain.
+
+Also only tested are how amounts and lists of names are written, the reasons for a choice, which way a card says that a feature leans, reading pasted notes, the download, the forms, keys, dragging, undo, saving, two tabs, and fitting a phone. The largest study that's tested has 60 prospects and 40 features. Printing and dark mode have no tests.
 
 ## The code
 
 - site/src/rules has plain functions, with their claims and tests. Start with plans.stet, choice.stet and forecast.stet.
 - site/src/session.stet holds the open study, and every change goes through it.
+- site/src/model.tests compares the page with the model.
 - site/src/views draws it, with a style sheet beside each file that needs one.
 
 The page uses Stet's look, data table, sortable board, undo, file button, icons, dialogs, toasts, tabs, menus, tooltips, shortcuts and MultiSelect. It leaves out `avatar`, whose color comes from a name, because a token's color here says which plan someone takes. The ladder and the revenue bar are drawn by hand, since there's no part for charts.
