@@ -67,3 +67,16 @@ test "a larger budget brings someone back, and a removal can be undone" {
   tab.click("Undo")
   expect tab.texts(css(".who b"))[4] == "Wen"
 }
+
+test "someone who's renamed in the edit that moves them is still reported" {
+  tab = open_and_place("3")
+  tab.click("Interviews")
+  tab.click("Edit Wen")
+  tab.type("Name", "Wen Li")
+  tab.type("Monthly budget, $", "199")
+  tab.click("Save")
+  tab.click("Queue")
+  expect tab.texts(css(".news .move")) == ["Wen Li comes back"]
+  tab.click("Undo")
+  expect tab.texts(css(".news .move")) == ["Wen walks away"]
+}
