@@ -44,7 +44,7 @@ spec fn tells_of(
   later: Prospect,
 ) -> Bool {
   earlier.id == move.prospect_id == later.id
-    and earlier.name == move.name == later.name
+    and move.name == later.name
     and move.from == choice_in(before, earlier)
     and move.to == choice_in(after, later)
 }
@@ -62,9 +62,7 @@ pub fn moves(before: Study, after: Study) -> List<Move> {
   // Nobody who moved is left out, or listed twice.
   claim every later in after.prospects {
     every earlier in before.prospects {
-      if earlier.id == later.id
-          and earlier.name == later.name
-          and choice_in(before, earlier) != choice_in(after, later) {
+      if earlier.id == later.id and choice_in(before, earlier) != choice_in(after, later) {
         any move in result { tells_of(move, before, earlier, after, later) }
       }
     }
