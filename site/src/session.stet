@@ -5,7 +5,7 @@ import ./rules/choice { Prospect }
 import ./rules/example { example }
 import ./rules/forecast { forecast }
 import ./rules/ladder { standings }
-import ./rules/moves { Move, moves }
+import ./rules/moves { Move, moves, moves_between_studies }
 import ./rules/names { Name }
 import ./rules/plans { FeatureId, NamedPlans, Tier }
 import ./rules/queue { queue }
@@ -17,8 +17,12 @@ import ./rules/words { dollars, listed }
 // What was done last, and who it moved.
 pub data News { headline: Text, moves: List<Move> }
 
+// Versions of one study have the same lineage, so an id means the same person in each.
+data Version { study: Study, lineage: Int }
+
 pub var news: News? = none
-var history = undo.History<Study>.new(max_steps: 200)
+var history = undo.History<Version>.new(max_steps: 200)
+var lineage = 0
 
 live saved =
   storage.slot("study", example(), from_text: read_saved, on.outside_change: forget_history())
@@ -39,28 +43,41 @@ fn forget_history() {
   @news = none
 }
 
-// Every change to the study goes through here, and is one step to undo.
+fn current() -> Version { Version { study: @study, lineage: @lineage } }
+
 fn change<E>(headline: Str, make_change: fn(edit Study) fails E) fails E {
   @saved.read_again()
-  var changed = copy @study
-  make_change(edit changed)
-  if changed == @study { return }
-  @history.record(@study)
-  save(changed, headline)
+  var changed = current()
+  make_change(edit changed.study)
+  step_to(changed, headline)
 }
 
-fn save(changed: Study, headline: Str) {
-  @news = News { headline, moves: moves(@study, changed) }
-  @saved.set(changed)
+// Every change to the study goes through here, and is one step to undo.
+fn step_to(next: Version, headline: Str) {
+  if next.study == @study { return }
+  @history.record(current())
+  save(next, headline)
+}
+
+fn save(next: Version, headline: Str) {
+  moved = if next.lineage == @lineage {
+    moves(@study, next.study)
+  } else {
+    moves_between_studies(@study, next.study)
+  }
+
+  @news = News { headline, moves: moved }
+  @lineage = next.lineage
+  @saved.set(next.study)
 }
 
 pub fn step_back() {
-  var earlier = copy @study
+  var earlier = current()
   if @history.undo(edit earlier) { save(earlier, "Undone.") }
 }
 
 pub fn step_forward() {
-  var later = copy @study
+  var later = current()
   if @history.redo(edit later) { save(later, "Redone.") }
 }
 
@@ -126,4 +143,7 @@ pub fn remove_feature(id: FeatureId) {
   change("{name_of(id)} was removed.", it => it.remove_feature(id))
 }
 
-pub fn replace_study(other: Study, headline: Str) { change(headline, it => it = copy other) }
+pub fn replace_study(other: Study, headline: Str) {
+  @saved.read_again()
+  step_to(Version { study: other, lineage: @lineage + 1 }, headline)
+}

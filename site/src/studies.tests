@@ -96,3 +96,17 @@ test "a file with what the forms would refuse isn't opened" {
     theirs.close()
   }
 }
+
+test "a file's strangers haven't moved, as it's opened, undone or redone" {
+  tab = open_own_study()
+  tab.click("Save a file")
+  text = tab.downloads()[0].text()
+  choose_file(tab, text.replace(`"Ada"`, `"Zed"`).replace("250.00", "5").replace("30.00", "5"))
+  tab.click("Replace")
+  tab.click("Queue")
+  expect tab.texts(css(".news .move")) == ["Bo walks away"]
+  tab.click("Undo")
+  expect tab.texts(css(".news .move")) == ["Bo comes back"]
+  tab.click("Redo")
+  expect tab.texts(css(".news .move")) == ["Bo walks away"]
+}

@@ -49,8 +49,7 @@ spec fn tells_of(
     and move.to == choice_in(after, later)
 }
 
-// Someone who's in only one of the two studies hasn't moved. Unrelated studies use the same ids, so
-// the name has to match too.
+// Compares two versions of one study. Someone who's in only one of them hasn't moved.
 pub fn moves(before: Study, after: Study) -> List<Move> {
   // Everyone who's listed did move, from and to the plans that it says.
   claim every move in result {
@@ -74,9 +73,7 @@ pub fn moves(before: Study, after: Study) -> List<Move> {
 
   var found = List<Move>()
   for prospect in after.prospects {
-    earlier = before.prospects.first_where(
-      other => other.id == prospect.id and other.name == prospect.name
-    ) else continue
+    earlier = before.prospects.first_where(other => other.id == prospect.id) else continue
     from = choose(before.plans, before.verdicts, earlier)
     to = choose(after.plans, after.verdicts, prospect)
     if from != to {
@@ -85,6 +82,14 @@ pub fn moves(before: Study, after: Study) -> List<Move> {
   }
 
   found
+}
+
+// For when one study takes another's place. It may be a cofounder's copy, but unrelated studies use
+// the same ids, so the name has to match too.
+pub fn moves_between_studies(before: Study, after: Study) -> List<Move> {
+  moves(before, after).filter(
+    move => before.prospects.any(each => each.id == move.prospect_id and each.name == move.name)
+  )
 }
 
 pub fn supposing(study: Study, id: FeatureId, tier: Tier) -> Study {

@@ -21,7 +21,9 @@ test "removing one prospect doesn't move the next" {
 }
 
 test "strangers who share an id aren't taken for one person" {
-  expect told(study_of([("Ada", 5, "")]), study_of([("Bo", 50, "")])).is_empty()
+  ours = study_of([("Ada", 5, "")])
+  expect moves_between_studies(ours, study_of([("Bo", 50, "")])).is_empty()
+  expect moves_between_studies(ours, study_of([("Ada", 50, "")])).map(move => move.name) == ["Ada"]
 }
 
 test "each direction is worded for one person and for several" {
