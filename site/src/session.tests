@@ -58,3 +58,13 @@ test "the queue goes on when nothing can be saved" {
   tab.click("Put it in Team")
   expect tab.texts(css(".face .eyebrow")) == ["Feature 3 of 12"]
 }
+
+test "Undo in a tab that was asleep doesn't erase what another tab saved" {
+  tab = open_tab("/")
+  tab.click("Put it in Business")
+  text = tab.stored(:local, "study") else panic("a verdict is saved")
+  newer = text.replace("Golden Wok", "Silver Wok")
+  tab.store(:local, "study", newer, is_heard: false)
+  tab.click("Undo")
+  expect tab.stored(:local, "study") == newer
+}
