@@ -1,3 +1,4 @@
+import json
 import test_tabs { css, open_tab }
 
 with test_tabs
@@ -67,4 +68,48 @@ test "Undo in a tab that was asleep doesn't erase what another tab saved" {
   tab.store(:local, "study", newer, is_heard: false)
   tab.click("Undo")
   expect tab.stored(:local, "study") == newer
+}
+
+// What another tab has saved, in which the example's ids stand for other features.
+fn someone_elses_study() -> Text {
+  var other = Study(example().plans)
+  other.record(Interview { name: "Ada", budget: 90, needs: List.filled_by(12, n => "F{n}") })
+  for feature in copy other.features { other.place(feature.id, :middle) }
+  json.encode(other)
+}
+
+// Each has the keys that set the scene, the clicks that lead up to it, and the control to press.
+const presses: List<(Text, List<Text>, Text)> = [
+  ("", [], "Put it in Business"),
+  ("", [], "Decide later"),
+  ("", [], "Use your own interviews"),
+  ("3", [], "Undo"),
+  ("3", ["Undo"], "Redo"),
+  ("3", ["Change Multiple locations"], "Move to Starter"),
+  ("3", ["Change Multiple locations"], "Back to the queue"),
+  ("3", ["Interviews"], "Load example"),
+  ("111111111111", [], "Deal them again"),
+  ("111111111111", ["Result"], "Move Multiple locations to Business"),
+  ("323311112211", ["Result", css("summary")], "Use this table"),
+  ("", ["Interviews"], "Save a file"),
+]
+
+test "no press on a screen that's out of date changes the study, and each catches the tab up" {
+  set_time_limit(120s)
+  newer = someone_elses_study()
+  var harmful = List<Text>()
+  for (keys, clicks, control) in presses {
+    tab = open_tab("/", browser: control)
+    for key in keys.chars { tab.press("{key}") }
+    for target in clicks { tab.click(target) }
+    tab.store(:local, "study", newer, is_heard: false)
+    tab.click(control)
+    is_harmless = tab.stored(:local, "study") == newer
+      and tab.has_text(css("main"), "F11")
+      and tab.downloads().all(file => file.text() == newer)
+    if not is_harmless { harmful.push(control) }
+    tab.close()
+  }
+
+  expect harmful == []
 }
