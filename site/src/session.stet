@@ -1,6 +1,7 @@
 // The study that's open, and what follows from it.
 import storage
 import extra/undo
+import widgets/toasts
 import ./rules/choice { Prospect }
 import ./rules/example { example }
 import ./rules/forecast { forecast }
@@ -43,10 +44,28 @@ fn forget_history() {
   @news = none
 }
 
+// A tab that the browser has put to sleep doesn't hear of other tabs' saves.
+pub fn catch_up() { @saved.read_again() }
+
+// Catches up, and says so if the screen was out of date. A press that was made on it is dropped,
+// since its ids and figures may stand for something else by now.
+fn was_behind() -> Bool {
+  shown = copy @study
+  catch_up()
+  if @study == shown { return false }
+  toasts.show("Another tab had changed the study. This is how it stands now, so try again.")
+  true
+}
+
+// A change that takes one press, such as a verdict.
+fn decide(headline: Str, make_change: fn(edit Study)) {
+  if not was_behind() { change(headline, make_change) }
+}
+
 fn current() -> Version { Version { study: @study, lineage: @lineage } }
 
 fn change<E>(headline: Str, make_change: fn(edit Study) fails E) fails E {
-  @saved.read_again()
+  catch_up()
   var changed = current()
   make_change(edit changed.study)
   step_to(changed, headline)
@@ -72,11 +91,13 @@ fn save(next: Version, headline: Str) {
 }
 
 pub fn step_back() {
+  if was_behind() { return }
   var earlier = current()
   if @history.undo(edit earlier) { save(earlier, "Undone.") }
 }
 
 pub fn step_forward() {
+  if was_behind() { return }
   var later = current()
   if @history.redo(edit later) { save(later, "Redone.") }
 }
@@ -84,7 +105,7 @@ pub fn step_forward() {
 fn name_of(id: FeatureId) -> Text { @study.feature(id)?.name else "" }
 
 pub fn place(id: FeatureId, tier: Tier, before: FeatureId? = none) {
-  change(
+  decide(
     "{name_of(id)} goes in {@study.plans.at(tier).name}.",
     it => it.place(id, tier, before: before),
   )
@@ -92,19 +113,19 @@ pub fn place(id: FeatureId, tier: Tier, before: FeatureId? = none) {
 
 pub fn make_changes(changes: [Change]) {
   headline = "{listed(changes.map(each => name_of(each.id)))} moved."
-  change(headline, it => it = with_changes(it, changes))
+  decide(headline, it => it = with_changes(it, changes))
 }
 
 pub fn reopen(id: FeatureId) {
-  change("{name_of(id)} goes back in the queue.", it => it.reopen(id))
+  decide("{name_of(id)} goes back in the queue.", it => it.reopen(id))
 }
 
 pub fn reopen_all() {
-  change("Every feature goes back in the queue.", it => it.reopen_all())
+  decide("Every feature goes back in the queue.", it => it.reopen_all())
 }
 
 pub fn postpone(id: FeatureId) {
-  change("{name_of(id)} goes to the back of the queue.", it => it.postpone(id))
+  decide("{name_of(id)} goes to the back of the queue.", it => it.postpone(id))
 }
 
 pub fn set_plans(plans: NamedPlans) {
@@ -144,6 +165,6 @@ pub fn remove_feature(id: FeatureId) {
 }
 
 pub fn replace_study(other: Study, headline: Str) {
-  @saved.read_again()
+  catch_up()
   step_to(Version { study: other, lineage: @lineage + 1 }, headline)
 }

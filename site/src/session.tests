@@ -58,6 +58,8 @@ test "the queue goes on when nothing can be saved" {
   tab.click("Put it in Business")
   tab.click("Put it in Team")
   expect tab.texts(css(".face .eyebrow")) == ["Feature 3 of 12"]
+  tab.click("Undo")
+  expect tab.texts(css(".face .eyebrow")) == ["Feature 2 of 12"]
 }
 
 test "Undo in a tab that was asleep doesn't erase what another tab saved" {
@@ -68,6 +70,7 @@ test "Undo in a tab that was asleep doesn't erase what another tab saved" {
   tab.store(:local, "study", newer, is_heard: false)
   tab.click("Undo")
   expect tab.stored(:local, "study") == newer
+  expect tab.screen().contains("Another tab had changed the study.")
 }
 
 // What another tab has saved, in which the example's ids stand for other features.

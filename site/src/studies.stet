@@ -13,6 +13,7 @@ pub live is_example = session.study.prospects == example().prospects
 
 // Undo doesn't outlast a reload, so ask before someone's own interviews go.
 fn may_replace() -> Bool {
+  session.catch_up()
   if @is_example or session.study.prospects.is_empty() { return true }
   await dialog.confirm(
     "Replace your interviews?",
@@ -51,5 +52,6 @@ pub action open_file(file: File) {
 }
 
 pub fn download() {
+  session.catch_up()
   Files.download(File([json.encode(session.study)], "which-plan-gets-it.json"))
 }
