@@ -16,3 +16,55 @@ test "saving an interview doesn't undo what another tab has changed in it" {
   one.click("Save")
   expect other.texts(css("tbody tr"))[0].starts_with("Wen Golden Wok $500")
 }
+
+table Form  | screen: Str  | opener: Str               | field: Str     | button: Str {
+  interview | "Interviews" | "Edit Wen"                | "Company"      | "Save"
+  dismissal | "Interviews" | "Edit Wen"                | "Company"      | "Remove"
+  feature   | "Interviews" | "Edit Multiple locations" | "What it does" | "Save"
+  deletion  | "Interviews" | "Edit Multiple locations" | "What it does" | "Remove"
+  plans     | "Queue"      | "Edit Team"               | "Plan 1"       | "Save"
+}
+
+// Each is another tab's change to the saved text, and the forms that were showing what it changed.
+const outside_changes: List<(Text, Text, List<Form>)> = [
+  (`"budget":140.00`, `"budget":500.00`, [:interview, :dismissal]),
+  (`"Wen"`, `"A stranger"`, [:interview, :dismissal]),
+  (`"Multiple locations"`, `"Any site"`, [:interview, :dismissal, :feature, :deletion]),
+  ("runs several sites", "runs every site", [:feature, :deletion]),
+  (`"price":199.00`, `"price":250.00`, [:plans]),
+  (`"Rosa"`, `"Rosalind"`, []),
+]
+
+test "a form saves only if what it showed is unchanged, and otherwise keeps what was typed" {
+  set_time_limit(120s)
+  tab = open_tab("/")
+  tab.press("3")
+  start = tab.stored(:local, "study") else panic("a verdict is saved")
+  var wrong = List<Text>()
+  for form in Form.all {
+    tab.click(form.screen)
+    for at, (from, to, showing) in outside_changes {
+      tab.store(:local, "study", start)
+      tab.click(form.opener)
+      tab.type(form.field, "Typed here")
+      newer = start.replace(from, to)
+      tab.store(:local, "study", newer, is_heard: at % 2 == 0)
+      tab.click(form.button)
+      saved = tab.stored(:local, "study") else ""
+      is_open = tab.count(css("dialog")) == 1
+      is_right = if showing.has(form) {
+        saved == newer
+          and is_open
+          and tab.value(form.field) == "Typed here"
+          and tab.has_text(css("dialog"), "Another tab has changed")
+      } else {
+        not is_open and saved != newer and saved.contains(to)
+      }
+
+      if not is_right { wrong.push("{form.name} after {to}") }
+      if is_open { tab.click("Cancel") }
+    }
+  }
+
+  expect wrong == []
+}
