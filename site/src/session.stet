@@ -2,17 +2,16 @@
 import storage
 import extra/undo
 import widgets/toasts
-import ./rules/choice { Prospect }
 import ./rules/example { example }
 import ./rules/forecast { forecast }
 import ./rules/ladder { standings }
 import ./rules/moves { Move, moves, moves_between_studies }
 import ./rules/names { Name }
-import ./rules/plans { FeatureId, NamedPlans, Tier }
+import ./rules/plans { FeatureId, NamedPlans, Plans, Tier }
 import ./rules/queue { queue }
 import ./rules/reading { read_saved }
 import ./rules/search { Change, with_changes }
-import ./rules/study { Interview, Study }
+import ./rules/study { Feature, Interview, Study, Transcript }
 import ./rules/words { dollars, listed }
 
 // What was done last, and who it moved.
@@ -128,40 +127,56 @@ pub fn postpone(id: FeatureId) {
   decide("{name_of(id)} goes to the back of the queue.", it => it.postpone(id))
 }
 
-pub fn set_plans(plans: NamedPlans) {
-  change(
-    "The plans cost {listed(Tier.all.map(tier => dollars(plans.price(tier))))}.",
-    it => it = it.priced_at(plans),
-  )
-}
-
-pub fn record(interview: Interview, replacing: Int?) {
-  change(
-    "{interview.name}'s interview was saved.",
-    it => it.record(interview, replacing: replacing),
-  )
-}
-
 pub fn record_all(interviews: [Interview]) {
   change("Added {listed(interviews.map(interview => interview.name))}.", it => {
     for interview in interviews { it.record(interview) }
   })
 }
 
-pub fn remove_prospect(prospect: Prospect) {
-  change("{prospect.name} was removed.", it => it.remove_prospect(prospect.id))
-}
-
 pub fn add_feature(name: Name, summary: Str) {
   change("{name} joins the queue.", it => it.add_feature(name, summary))
 }
 
-pub fn revise_feature(id: FeatureId, name: Name, summary: Str) {
-  change("{name} was edited.", it => it.revise_feature(id, name, summary))
+// A form can stay open while another tab changes what it shows, or gives its id to something else.
+// So each edit below takes what the form had `seen`, and fails with this if that's no longer there.
+pub data Outdated {}
+
+pub const outdated_message = "Another tab has changed this since you opened it, so nothing was saved. Copy what you need, and open it again."
+
+pub fn set_plans(seen: Plans, plans: NamedPlans) {
+  change("The plans cost {listed(Tier.all.map(tier => dollars(plans.price(tier))))}.", it => {
+    if it.plans != seen { fail Outdated {} }
+    it = it.priced_at(plans)
+  })
 }
 
-pub fn remove_feature(id: FeatureId) {
-  change("{name_of(id)} was removed.", it => it.remove_feature(id))
+// It adds a prospect if none was seen.
+pub fn record(seen: Transcript?, interview: Interview) {
+  change("{interview.name}'s interview was saved.", it => {
+    if seen is some(earlier) and not it.has_transcript(earlier) { fail Outdated {} }
+    it.record(interview, replacing: seen?.prospect.id)
+  })
+}
+
+pub fn remove_prospect(seen: Transcript) {
+  change("{seen.prospect.name} was removed.", it => {
+    if not it.has_transcript(seen) { fail Outdated {} }
+    it.remove_prospect(seen.prospect.id)
+  })
+}
+
+pub fn revise_feature(seen: Feature, name: Name, summary: Str) {
+  change("{name} was edited.", it => {
+    if not it.features.has(seen) { fail Outdated {} }
+    it.revise_feature(seen.id, name, summary)
+  })
+}
+
+pub fn remove_feature(seen: Feature) {
+  change("{seen.name} was removed.", it => {
+    if not it.features.has(seen) { fail Outdated {} }
+    it.remove_feature(seen.id)
+  })
 }
 
 pub fn replace_study(other: Study, headline: Str) {

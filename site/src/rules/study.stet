@@ -16,6 +16,9 @@ pub data Interview {
   needs: List<Name>,
 }
 
+// A prospect who's in a study, with the names that their needs have there.
+pub data Transcript { prospect: Prospect, needs: List<Text> }
+
 pub data NameTaken {}
 
 pub type Study {
@@ -213,6 +216,14 @@ pub fn Study.remove_prospect(edit self, id: Int) {
 
 pub fn Study.needs_of(self, prospect: Prospect) -> List<Feature> {
   prospect.needs.filter_map(need => @feature(need))
+}
+
+pub fn Study.transcript(self, prospect: Prospect) -> Transcript {
+  Transcript { prospect, needs: @needs_of(prospect).map(need => need.name) }
+}
+
+pub fn Study.has_transcript(self, transcript: Transcript) -> Bool {
+  @prospects.has(transcript.prospect) and @transcript(transcript.prospect) == transcript
 }
 
 spec fn is_called(id: FeatureId, name: Str, features: [Feature]) -> Bool {

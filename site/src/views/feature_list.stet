@@ -3,7 +3,7 @@ import unicode
 import widgets/dialog
 import widgets/toasts
 import ../rules/names { read_name }
-import ../rules/study { Feature }
+import ../rules/study { Feature, NameTaken }
 import ../session
 
 type Editing = nothing | newcomer | feature(Feature)
@@ -64,18 +64,25 @@ view FeatureForm(feature: Feature?, on.close) {
 
     {
       match feature {
-        some(known) => session.revise_feature(known.id, new_name, new_summary)
+        some(known) => session.revise_feature(known, new_name, new_summary)
         none => session.add_feature(new_name, new_summary)
       }
 
       on.close()
-    } catch _ {
-      @problem = "There's already a feature with that name."
+    } catch refusal {
+      @problem = match refusal {
+        NameTaken(_) => "There's already a feature with that name."
+        session.Outdated(_) => session.outdated_message
+      }
     }
   }
 
   fn remove(known: Feature) {
-    session.remove_feature(known.id)
+    session.remove_feature(known) catch session.Outdated(_) {
+      @problem = session.outdated_message
+      return
+    }
+
     toasts.show("{known.name} was taken off everyone's needs. Undo brings it back.")
     on.close()
   }

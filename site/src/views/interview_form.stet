@@ -3,22 +3,20 @@ import unicode
 import widgets/combobox { MultiSelect, Option }
 import widgets/dialog
 import widgets/toasts
-import ../rules/choice { Prospect }
 import ../rules/money { Price }
 import ../rules/names { read_name }
-import ../rules/study { Interview }
+import ../rules/study { Interview, Transcript }
 import ../session
 
 // Adds a prospect, or rewrites the one that it's given.
-pub view InterviewForm(prospect: Prospect?, on.close) {
-  var name: Text = prospect?.name else ""
-  var company: Text = prospect?.company else ""
-  var quote: Text = prospect?.quote else ""
-  var budget: Price? = prospect?.budget
-  var needs: List<Text> =
-    prospect.map(known => session.study.needs_of(known).map(need => need.name)) else []
+pub view InterviewForm(seen: Transcript?, on.close) {
+  var name: Text = seen?.prospect.name else ""
+  var company: Text = seen?.prospect.company else ""
+  var quote: Text = seen?.prospect.quote else ""
+  var budget: Price? = seen?.prospect.budget
+  var needs: List<Text> = seen?.needs else []
   var problem = ""
-  title = if prospect is none { "New interview" } else { "Edit interview" }
+  title = if seen is none { "New interview" } else { "Edit interview" }
 
   fn save() {
     new_name = read_name(@name) else {
@@ -35,16 +33,24 @@ pub view InterviewForm(prospect: Prospect?, on.close) {
         needs: @needs.filter_map(need => read_name(need)),
       }
 
-      session.record(interview, prospect?.id)
+      session.record(seen, interview) catch session.Outdated(_) {
+        @problem = session.outdated_message
+        return
+      }
+
       on.close()
     } else {
       @problem = "Say the most that they'd pay a month."
     }
   }
 
-  fn remove(known: Prospect) {
-    session.remove_prospect(known)
-    toasts.show("{known.name} was removed. Undo brings them back.")
+  fn remove(known: Transcript) {
+    session.remove_prospect(known) catch session.Outdated(_) {
+      @problem = session.outdated_message
+      return
+    }
+
+    toasts.show("{known.prospect.name} was removed. Undo brings them back.")
     on.close()
   }
 
@@ -63,7 +69,7 @@ pub view InterviewForm(prospect: Prospect?, on.close) {
       </label>
       if not @problem.is_empty() { <p class="danger" role="alert">{@problem}</p> }
       <footer>
-        if prospect is some(known) {
+        if seen is some(known) {
           <button type="button" class="ghost danger apart" on.click={remove(known)}>
             "Remove"
           </button>

@@ -32,6 +32,8 @@ fn read_plans(entries: [PlanEntry]) -> Reading {
 }
 
 pub view PlansForm(focused: Tier, on.close) {
+  var seen = session.study.plans
+  var is_outdated = false
   var entries: List<PlanEntry> = Tier.all.map(tier => PlanEntry {
     name: session.study.plans.at(tier).name,
     price: session.study.plans.price(tier),
@@ -41,7 +43,11 @@ pub view PlansForm(focused: Tier, on.close) {
 
   fn save() {
     :good(plans) = @reading else return
-    session.set_plans(plans)
+    session.set_plans(@seen, plans) catch session.Outdated(_) {
+      @is_outdated = true
+      return
+    }
+
     on.close()
   }
 
@@ -72,6 +78,9 @@ pub view PlansForm(focused: Tier, on.close) {
           :bad(message) => <span class="danger">{message}</span>
         }
       </div>
+      if @is_outdated {
+        <p class="danger" role="alert">{session.outdated_message}</p>
+      }
       <footer>
         <button type="button" on.click={on.close()}>"Cancel"</button>
         <button class="primary" disabled={@reading is :bad(_)}>"Save"</button>

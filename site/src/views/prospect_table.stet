@@ -5,6 +5,7 @@ import ../rules/choice { Prospect }
 import ../rules/ladder { Standing, rung }
 import ../rules/money { Price }
 import ../rules/reasons { stance }
+import ../rules/study { Transcript }
 import ../rules/words { dollars }
 import ../session
 import ./interview_form { InterviewForm }
@@ -22,7 +23,7 @@ fn row_for(standing: Standing) -> Row {
   Row { id, name, company, budget, needs, rung: rung(standing.outlook.likely) }
 }
 
-type Editing = nobody | newcomer | several | prospect(Prospect)
+type Editing = nobody | newcomer | several | prospect(Transcript)
 
 pub view ProspectTable() {
   var editing = Editing.nobody
@@ -54,7 +55,11 @@ pub view ProspectTable() {
     >
       view cell(row, field) {
         standing = session.ladder.first_where(each => each.prospect.id == row.id) else return
-        <Cell standing={standing} field={field} on.edit={@editing = :prospect(standing.prospect)}/>
+        <Cell
+          standing={standing}
+          field={field}
+          on.edit={@editing = :prospect(session.study.transcript(standing.prospect))}
+        />
       }
     </data_table.Table>
     if @table.page_count > 1 { <data_table.Footer table={@table}/> }
@@ -62,10 +67,10 @@ pub view ProspectTable() {
   match @editing {
     :nobody => {}
     :several => <PasteForm on.close={@editing = :nobody}/>
-    :newcomer => <InterviewForm key="new" prospect={none} on.close={@editing = :nobody}/>
-    :prospect(prospect) => <InterviewForm
-      key={prospect.id}
-      prospect={prospect}
+    :newcomer => <InterviewForm key="new" seen={none} on.close={@editing = :nobody}/>
+    :prospect(seen) => <InterviewForm
+      key={seen.prospect.id}
+      seen={seen}
       on.close={@editing = :nobody}
     />
   }
