@@ -110,3 +110,15 @@ test "a file's strangers haven't moved, as it's opened, undone or redone" {
   tab.click("Redo")
   expect tab.texts(css(".news .move")) == ["Bo walks away"]
 }
+
+test "features that were listed before any interview aren't replaced without asking" {
+  tab = open_tab("/")
+  tab.click("Use your own interviews")
+  tab.click("Add a feature")
+  tab.type("Name", "Kiosk mode")
+  tab.click("Save")
+  tab.click("Load example")
+  expect tab.count(css("dialog")) == 1
+  tab.click("Cancel")
+  expect tab.is_visible("1 feature")
+}
