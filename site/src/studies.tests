@@ -122,3 +122,48 @@ test "features that were listed before any interview aren't replaced without ask
   tab.click("Cancel")
   expect tab.is_visible("1 feature")
 }
+
+// Each has the clicks that open a form, and the field that's typed in.
+const own_work: List<(List<Text>, Text, Text)> = [
+  (["Interviews", "Edit Rosa"], "In their words", "My own words"),
+  (["Interviews", "Add a feature"], "Name", "My own feature"),
+  (["Interviews", "Edit Audit log"], "Name", "My own name"),
+  (["Interviews", "Edit Audit log"], "What it does", "My own summary"),
+  (["Use your own interviews", "Add a feature"], "Name", "My first feature"),
+  (["Edit Team"], "Plan 2", "My own plan"),
+  (["Edit Team"], "Price 2", "87.65"),
+]
+
+test "replacing the study asks first just when something that was typed would go" {
+  set_time_limit(120s)
+  var wrong = List<Text>()
+  for (clicks, field, typed) in own_work {
+    tab = open_tab("/", browser: typed)
+    tab.click("Interviews")
+    tab.click("Save a file")
+    tab.click("Queue")
+    for target in clicks { tab.click(target) }
+    tab.type(field, typed)
+    tab.click("Save")
+    tab.click("Interviews")
+    mine = tab.stored(:local, "study") else panic("the edit is saved")
+    expect mine.contains(typed)
+    for way in ["Start blank", "Load example", "Open a file"] {
+      tab.store(:local, "study", mine)
+      if way == "Open a file" {
+        choose_file(tab, tab.downloads()[0].text())
+      } else {
+        tab.click(way)
+      }
+
+      has_asked = tab.count(css("dialog")) == 1
+      if has_asked { tab.click("Replace") }
+      is_gone = not (tab.stored(:local, "study") else "").contains(typed)
+      if has_asked != is_gone { wrong.push("{way}: {typed}") }
+    }
+
+    tab.close()
+  }
+
+  expect wrong == []
+}
