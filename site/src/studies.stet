@@ -3,7 +3,8 @@ import browser
 import json
 import widgets/dialog
 import widgets/toasts
-import ./rules/example { example }
+import ./rules/example { example, would_lose_work }
+import ./rules/plans { Plans }
 import ./rules/reading { read_file }
 import ./rules/study { Study }
 import ./screens
@@ -11,13 +12,14 @@ import ./session
 
 pub live is_example = session.study.prospects == example().prospects
 
-// Undo doesn't outlast a reload, so ask before someone's own interviews go.
-fn may_replace() -> Bool {
+// Undo doesn't outlast a reload, so ask before someone's own work goes. With no `plans`, the
+// present ones are kept.
+fn may_replace(plans: Plans?) -> Bool {
   session.catch_up()
-  if @is_example or session.study.prospects.is_empty() { return true }
+  if not would_lose_work(session.study, plans else session.study.plans) { return true }
   await dialog.confirm(
-    "Replace your interviews?",
-    detail: "Undo can bring them back until you leave this page. To keep them, save them to a file first.",
+    "Replace your study?",
+    detail: "Undo can bring it back for a while, but not once you leave this page. To keep it, save it to a file first.",
     accept: "Replace",
     is_destructive: true,
   )
@@ -26,7 +28,7 @@ fn may_replace() -> Bool {
 pub action start_blank() {
   skip if running
 
-  if not await may_replace() { return }
+  if not await may_replace(none) { return }
   session.replace_study(Study(session.study.plans), "You've started a blank study.")
   screens.show(:interviews)
 }
@@ -34,7 +36,7 @@ pub action start_blank() {
 pub action open_example() {
   skip if running
 
-  if await may_replace() { session.replace_study(example(), "This is the example.") }
+  if await may_replace(example().plans) { session.replace_study(example(), "This is the example.") }
 }
 
 pub action open_file(file: File) {
@@ -46,7 +48,7 @@ pub action open_file(file: File) {
     return
   }
 
-  if await may_replace() {
+  if await may_replace(opened.plans) {
     session.replace_study(opened, "The study was opened from a file.")
   }
 }
