@@ -68,3 +68,15 @@ test "a form saves only if what it showed is unchanged, and otherwise keeps what
 
   expect wrong == []
 }
+
+test "Escape in the list of needs doesn't throw the interview away" {
+  tab = open_tab("/")
+  tab.click("Interviews")
+  tab.click("Add an interview")
+  tab.type("In their words", "Notes from an hour's call.")
+  tab.type("Won't buy without", "Kiosk")
+  tab.press("escape")
+  expect tab.has_text(css("body"), "Discard what you've typed?")
+  tab.click("Keep editing")
+  expect tab.value("In their words") == "Notes from an hour's call."
+}
