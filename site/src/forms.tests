@@ -1,5 +1,5 @@
 // What all the forms have to do, so that nobody's work is lost.
-import test_tabs { css, open_tab }
+import test_tabs { BrowserTab, css, open_tab }
 
 with test_tabs
 
@@ -79,4 +79,68 @@ test "Escape in the list of needs doesn't throw the interview away" {
   expect tab.has_text(css("body"), "Discard what you've typed?")
   tab.click("Keep editing")
   expect tab.value("In their words") == "Notes from an hour's call."
+}
+
+// Every form, with its screen and each of its fields.
+const fields_by_form: List<(Text, Text, List<Text>)> = [
+  ("Interviews", "Add an interview", ["Name", "Monthly budget, $"]),
+  (
+    "Interviews",
+    "Edit Wen",
+    ["Name", "Monthly budget, $", "Won't buy without", "Company", "In their words"],
+  ),
+  ("Interviews", "Paste notes", [css("#notes")]),
+  ("Interviews", "Add a feature", ["Name"]),
+  ("Interviews", "Edit Audit log", ["Name", "What it does"]),
+  ("Queue", "Edit Team", ["Plan 1", "Price 3"]),
+]
+
+type Exit = escape | click_outside | reload
+
+// Returns whether that dropped the form without a question.
+fn leaves_quietly(tab: BrowserTab, exit: Exit) -> Bool {
+  asked = tab.browser_messages().size
+  match exit {
+    :escape => tab.press("escape")
+    :click_outside => {
+      tab.point_at(css("dialog"), -40.0, 10.0)
+      tab.pointer_down()
+      tab.pointer_up()
+    }
+    :reload => tab.reload()
+  }
+
+  is_quiet = tab.count(css("dialog")) == 0 and tab.browser_messages().size == asked
+  if tab.is_visible("Discard") {
+    tab.click("Discard")
+  } else if tab.is_visible("Cancel") {
+    tab.click("Cancel")
+  }
+
+  expect tab.count(css("dialog")) == 0 and tab.is_disabled("Undo")
+  is_quiet
+}
+
+test "a form is only left without a question by Cancel, or if nothing was typed" {
+  set_time_limit(180s)
+  tab = open_tab("/")
+  var lost = List<Text>()
+  for (screen, opener, fields) in fields_by_form {
+    for exit in Exit.all {
+      for field in fields {
+        tab.click(screen)
+        tab.click(opener)
+        tab.type(field, "777")
+        tab.focus("Cancel")
+        if leaves_quietly(tab, exit) { lost.push("{opener}, {field}: {exit.name}") }
+      }
+
+      if exit == :click_outside { continue }
+      tab.click(screen)
+      tab.click(opener)
+      expect leaves_quietly(tab, exit)
+    }
+  }
+
+  expect lost == []
 }
