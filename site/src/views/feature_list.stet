@@ -1,10 +1,10 @@
 import icons { Icon }
 import unicode
-import widgets/dialog
 import widgets/toasts
 import ../rules/names { read_name }
 import ../rules/study { Feature, NameTaken }
 import ../session
+import ./form_dialog { FormDialog }
 
 type Editing = nothing | newcomer | feature(Feature)
 
@@ -87,8 +87,7 @@ view FeatureForm(feature: Feature?, on.close) {
     on.close()
   }
 
-  <dialog.AlertDialog aria-label={title} on.close={on.close()}>
-    <h2>{title}</h2>
+  <FormDialog title={title} entries={(@name, @summary)} on.close={on.close()}>
     <form on.submit={save()}>
       <label>"Name" <input autofocus maxlength="60" value={edit @name}/></label>
       <label>
@@ -105,5 +104,5 @@ view FeatureForm(feature: Feature?, on.close) {
         <button class="primary">"Save"</button>
       </footer>
     </form>
-  </dialog.AlertDialog>
+  </FormDialog>
 }

@@ -1,12 +1,12 @@
 import text_search
 import unicode
 import widgets/combobox { MultiSelect, Option }
-import widgets/dialog
 import widgets/toasts
 import ../rules/money { Price }
 import ../rules/names { read_name }
 import ../rules/study { Interview, Transcript }
 import ../session
+import ./form_dialog { FormDialog }
 
 // Adds a prospect, or rewrites the one that it's given.
 pub view InterviewForm(seen: Transcript?, on.close) {
@@ -54,9 +54,11 @@ pub view InterviewForm(seen: Transcript?, on.close) {
     on.close()
   }
 
-  // A stray click outside doesn't throw away what's been typed.
-  <dialog.AlertDialog aria-label={title} on.close={on.close()}>
-    <h2>{title}</h2>
+  <FormDialog
+    title={title}
+    entries={(@name, @budget, @needs, @company, @quote)}
+    on.close={on.close()}
+  >
     <form on.submit={save()}>
       <div class="pair">
         <label>"Name" <input autofocus maxlength="60" value={edit @name}/></label>
@@ -78,7 +80,7 @@ pub view InterviewForm(seen: Transcript?, on.close) {
         <button class="primary">"Save"</button>
       </footer>
     </form>
-  </dialog.AlertDialog>
+  </FormDialog>
 }
 
 view NeedsField(edit needs: List<Text>) {

@@ -1,9 +1,9 @@
-import widgets/dialog
 import widgets/toasts
 import ../rules/pasted { BadLine, read_interviews }
 import ../rules/study { Interview }
 import ../rules/words { listed }
 import ../session
+import ./form_dialog { FormDialog }
 
 type Reading = good(List<Interview>) | bad(BadLine)
 
@@ -22,8 +22,7 @@ pub view PasteForm(on.close) {
     on.close()
   }
 
-  <dialog.AlertDialog aria-label="Paste your notes" on.close={on.close()}>
-    <h2>"Paste your notes"</h2>
+  <FormDialog title="Paste your notes" entries={@text} on.close={on.close()}>
     <form on.submit={add()}>
       <label for="notes">"A line for each prospect: name, budget, and then their needs"</label>
       <textarea
@@ -46,7 +45,7 @@ pub view PasteForm(on.close) {
         <button class="primary" disabled={@interviews.is_empty()}>"Add them"</button>
       </footer>
     </form>
-  </dialog.AlertDialog>
+  </FormDialog>
 }
 
 // Counting the new features gives away a need that's been spelled in two ways.

@@ -1,11 +1,11 @@
 // The plans' names and prices, with what new prices would do before they're saved.
 import unicode
-import widgets/dialog
 import ../rules/forecast { forecast }
 import ../rules/money { Price }
 import ../rules/moves { moves }
 import ../rules/plans { Flaw, NamedPlans, Plan, Plans, Tier }
 import ../session
+import ./form_dialog { FormDialog }
 import ./parts { Moves }
 import ./revenue { Revenue }
 
@@ -51,8 +51,7 @@ pub view PlansForm(focused: Tier, on.close) {
     on.close()
   }
 
-  <dialog.Dialog aria-label="Plans and prices" on.close={on.close()}>
-    <h2>"Plans and prices"</h2>
+  <FormDialog title="Plans and prices" entries={@entries} on.close={on.close()}>
     <form on.submit={save()}>
       for index, tier in Tier.all key tier {
         <div class="pair">
@@ -86,7 +85,7 @@ pub view PlansForm(focused: Tier, on.close) {
         <button class="primary" disabled={@reading is :bad(_)}>"Save"</button>
       </footer>
     </form>
-  </dialog.Dialog>
+  </FormDialog>
 }
 
 view Effect(plans: NamedPlans) {
