@@ -31,3 +31,9 @@ expect read_interviews("").is_empty()
 test "no text makes the reader panic" (text: Text) {
   _ = read_interviews(text) catch _ {}
 }
+
+test "an amount that can't be read for certain is refused, and not taken for another" {
+  for line in ["Ada, $1,200 a month, SSO", "Ada, 49,50€, SSO", "Ada\t1.200\tSSO", "Ada\t0,500"] {
+    expect read_interviews(line) fails BadLine { line: 1, .. }
+  }
+}
