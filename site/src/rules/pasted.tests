@@ -37,3 +37,48 @@ test "an amount that can't be read for certain is refused, and not taken for ano
     expect read_interviews(line) fails BadLine { line: 1, .. }
   }
 }
+
+table Notation | thousands: Str | point: Str {
+  plain        | ""             | "."
+  american     | ","            | "."
+  german       | "."            | ","
+  french       | " "            | ","
+}
+
+table Unit | before: Str | after: Str {
+  bare     | ""          | ""
+  dollar   | "$"         | ""
+  euro     | ""          | "€"
+  code     | ""          | "USD"
+  monthly  | "$"         | "/mo"
+  in_words | "$"         | " a month"
+}
+
+table Gap | text: Str {
+  comma   | ","
+  spaced  | ", "
+  tab     | "\t"
+}
+
+type Whole = Int where 0 <= it <= 999_999
+type Cents = Int where 0 <= it <= 99
+
+test "however an amount is written, it's read as that amount or refused" (
+  whole: Whole,
+  cents: Cents?,
+  notation: Notation,
+  unit: Unit,
+  gap: Gap,
+) {
+  fraction = cents.map(it => "{notation.point}{it.zero_pad(2)}") else ""
+  digits = "{whole.with_commas().replace(",", notation.thousands)}{fraction}"
+  line = ["Ada", "{unit.before}{digits}{unit.after}", "SSO"].join(gap.text)
+  found = read_interviews(line) catch _ {
+    is_usual = notation == :plain or (notation == :american and gap == :tab)
+    expect not (is_usual and unit is :bare | :dollar)
+    return
+  }
+
+  budget = Money.units(whole * 100 + (cents else 0))
+  expect found == [Interview { name: "Ada", budget, needs: ["SSO"] }]
+}
