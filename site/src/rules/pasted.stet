@@ -10,15 +10,23 @@ pub data BadLine { line: Int, problem: Text }
 
 const headings: List<Text> = ["name", "prospect", "customer", "company", "who"]
 
+const digit_after_comma = "has a digit straight after a comma. Write the amount without a comma, or put a space before the need"
+
 // One bad line refuses them all, since a prospect who's quietly left out would skew every figure.
 pub fn read_interviews(text: Str) -> List<Interview> fails BadLine {
-  var reader = csv.reader(text, if text.has('\t') { '\t' } else { ',' })
+  has_tabs = text.has('\t')
+  var reader = csv.reader(text, if has_tabs { '\t' } else { ',' })
   var interviews = List<Interview>()
   while next_row(edit reader) {
     cells = reader.row.map(cell => Text(unicode.trim(cell)))
     if cells.all(cell => cell.is_empty()) { continue }
     if interviews.is_empty() and is_heading(cells) { continue }
     interviews.push(read_interview(cells, reader.line))
+
+    // In "Ada, $1,200 a month" the budget would otherwise be $1, with a need of "200 a month".
+    if not has_tabs and reader.row.get(2) is some(next) and next.bytes.first() is some('0'..='9') {
+      fail BadLine { line: reader.line, problem: digit_after_comma }
+    }
   }
 
   interviews
@@ -52,10 +60,12 @@ fn read_needs(cell: Str) -> List<Name> {
   cell.replace(";", ",").split(',').list().filter_map(part => read_name(part))
 }
 
-// A comma may only mark thousands, so that 49,50 isn't taken for 4,950.
+// A comma may only mark thousands, and a point only cents. So 49,50 isn't taken for 4,950, nor
+// 1.200 for 1.20.
 fn read_price(cell: Str) -> Price? {
   amount = cell.strip_prefix("$") else cell
-  groups = amount.cut('.').0.split(',').list()
-  if groups[1..].any(group => group.size != 3) { return none }
+  (whole, cents) = amount.cut('.')
+  if cents is some(digits) and (digits.size > 2 or digits.has(',')) { return none }
+  if whole.has(',') and whole.replace(",", "").to_int()?.with_commas() != whole { return none }
   Price.of(try Money.read(amount.replace(",", "")))
 }

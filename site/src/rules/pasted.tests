@@ -82,3 +82,9 @@ test "however an amount is written, it's read as that amount or refused" (
   budget = Money.units(whole * 100 + (cents else 0))
   expect found == [Interview { name: "Ada", budget, needs: ["SSO"] }]
 }
+
+test "a need may begin with a digit, after a space or a tab" {
+  for line in ["Ada, 50, 2FA", "Ada\t50\t2FA"] {
+    expect read_interviews(line) == [Interview { name: "Ada", budget: 50, needs: ["2FA"] }]
+  }
+}
