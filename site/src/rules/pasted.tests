@@ -88,3 +88,8 @@ test "a need may begin with a digit, after a space or a tab" {
     expect read_interviews(line) == [Interview { name: "Ada", budget: 50, needs: ["2FA"] }]
   }
 }
+
+test "needs on separate lines of a spreadsheet's cell are separate needs" {
+  expect read_interviews("Ada\t50\t\"SSO\nAudit log\"")
+    == [Interview { name: "Ada", budget: 50, needs: ["SSO", "Audit log"] }]
+}
