@@ -93,3 +93,17 @@ test "needs on separate lines of a spreadsheet's cell are separate needs" {
   expect read_interviews("Ada\t50\t\"SSO\nAudit log\"")
     == [Interview { name: "Ada", budget: 50, needs: ["SSO", "Audit log"] }]
 }
+
+table Divider | text: Str {
+  comma       | ", "
+  semicolon   | ";"
+  line        | "\n"
+  windows     | "\r\n"
+  next_cell   | "\"\t\""
+}
+
+test "needs are divided wherever the interview form would divide them" (dividers: List<Divider>) {
+  needs = List.filled_by(dividers.size, n => Name("Need {n}"))
+  cell = List.filled_by(needs.size, n => "{needs[n]}{dividers[n].text}").join("")
+  expect read_interviews("Ada\t50\t\"{cell}\"") == [Interview { name: "Ada", budget: 50, needs }]
+}
