@@ -57,7 +57,7 @@ fn read_interview(cells: [Text], line: Int) -> Interview fails BadLine {
 }
 
 fn read_needs(cell: Str) -> List<Name> {
-  cell.replace(";", ",").split(',').list().filter_map(part => read_name(part))
+  cell.replace(";", ",").replace("\n", ",").split(',').list().filter_map(part => read_name(part))
 }
 
 // A comma may only mark thousands, and a point only cents. So 49,50 isn't taken for 4,950, nor
