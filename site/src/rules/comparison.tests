@@ -1,4 +1,5 @@
 import ./helpers { id_of, study_of }
+import ./plans { Plan, Plans }
 
 fn downloaded(study: Study) -> List<Text> {
   csv.rows(comparison_csv(study), ',').map(cells => cells.join(" | "))
@@ -21,5 +22,15 @@ test "the download says what's undecided, and gives a range until it's settled" 
     "SSO | No | No | Yes",
     "Customers | 0 customers, $0 | 2 customers, $60 | 1 customer, $100",
     "Revenue a month | $160 | Settled | ",
+  ]
+}
+
+test "a name that a spreadsheet would turn into a date or a number is marked as words" {
+  study = study_of([("Ada", 100, "24/7")])
+  by_seats = study.priced_at(Plans { ..study.plans, low: Plan { name: "1-5", price: 10 } })
+  expect downloaded(by_seats)[..3] == [
+    "Feature | '1-5 | Team | Business",
+    "Price a month | $10 | $30 | $100",
+    "'24/7 | Undecided | Undecided | Undecided",
   ]
 }
