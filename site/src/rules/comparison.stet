@@ -61,8 +61,11 @@ pub fn takings_text(study: Study, tier: Tier) -> Text {
 }
 
 pub fn comparison_csv(study: Study) -> Text {
-  var out = csv.Writer.for_people(',')
-  out.write_row(row("Feature", tier => study.plans.at(tier).name))
+  // Names are marked as words, or a spreadsheet would take 24/7 for a date. Amounts aren't.
+  var heading = csv.Writer.for_people(',', [:words, :words, :words, :words])
+  heading.write_row(row("Feature", tier => study.plans.at(tier).name))
+
+  var out = csv.Writer.for_people(',', [:words])
   out.write_row(row("Price a month", tier => dollars(study.plans.price(tier))))
   for line in comparison(study) { out.write_row(row(line.name, tier => cell_text(line, tier))) }
   out.write_row(row("Customers", tier => takings_text(study, tier)))
@@ -72,7 +75,7 @@ pub fn comparison_csv(study: Study) -> Text {
   out.write_row(["Revenue a month", revenue_text(revenue), status, ""])
 
   // Excel needs this mark to read the file as UTF-8.
-  "\u{feff}{out.take_text()}"
+  "\u{feff}{heading.take_text()}{out.take_text()}"
 }
 
 fn row(heading: Str, cell: fn(Tier) -> Text) -> List<Text> {
