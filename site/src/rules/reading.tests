@@ -75,3 +75,17 @@ test "whatever the names were, the mended study earns the same" (spellings: [Spe
   study = read_saved(text) else panic("any names can be mended")
   expect earnings(study) == 130 and study.verdicts == sample().verdicts
 }
+
+test "a new feature isn't put off because a file had put off its id" {
+  text = altered(`"postponed":[4]`, `"postponed":[6,4]`)
+  expect read_saved(text) == sample()
+  var study = read_file(text)
+  study.add_feature("Chat", "")
+  expect study.postponed == [id_of(study, "SSO 2")]
+}
+
+test "a file that has no ids left to give isn't opened" {
+  expect read_file(
+    altered(`"next_id":6`, "\"next_id\":{Int.max_value()}")
+  ) fails Refusal.not_a_study
+}
