@@ -11,6 +11,9 @@ pub table Refusal | message: Str {
 }
 
 pub fn read_file(text: Str) -> Study fails Refusal {
+  // Whatever is opened has more ids left than anyone could use.
+  claim if succeeds { result.next_id + 1_000_000_000_000 <= Int.max_value() }
+
   if json.try_decode<Study>(text) is some(study) { return study }
   fail if mended(text) is none { Refusal.not_a_study } else { Refusal.breaks_rules }
 }

@@ -29,7 +29,7 @@ pub type Study {
   pub readonly verdicts: Verdicts = Map(),
   // The features that were sent to the back of the queue, earliest first.
   pub readonly postponed: List<FeatureId> = [],
-  next_id: Int = 1,
+  pub readonly next_id: Int = 1,
 }
   // Every need is a listed feature, so the queue gets round to it.
   // allow(slow-guard): A study has dozens of features and prospects.
@@ -40,6 +40,9 @@ pub type Study {
   claim every feature in @features { feature.id < @next_id }
   claim every prospect in @prospects { prospect.id < @next_id }
   claim every id, _ in @verdicts { id < @next_id }
+  // Only a listed feature is put off, so a new one can't inherit that either.
+  // allow(slow-guard): As above.
+  claim every id in @postponed { @features.any(feature => feature.id == id) }
   // allow(slow-guard): As above.
   claim every i in 0..@features.size {
     every j in 0..i { @features[i].id != @features[j].id }
