@@ -26,7 +26,7 @@ The brief left these open, and this is how they were decided.
 - **The range is a pair of bounds.** It adds up each prospect's own worst and best, so no single table may reach either end.
 - **Expected revenue is a month's, in dollars, from these prospects alone.** It assumes that they do what they said.
 - **Each plan costs more than the one below it.** The first may be free.
-- **Every plan, feature and prospect has a name.** No two plans share one, nor two features, whatever their case or the spaces around them. Nobody lists a need twice. A file that breaks one of these isn't opened. Such files used to be, so if the browser's own copy breaks one, it's mended: a second "SSO" becomes "SSO 2", a blank name "Unnamed plan", and so on. A name's length isn't checked.
+- **Every plan, feature and prospect has a name.** No two plans share one, nor two features, whatever their case or the spaces around them. Nobody lists a need twice. A file that breaks one of these isn't opened. Such files used to be, so if the browser's own copy breaks one, it's mended: a second "SSO" becomes "SSO 2", a blank name "Unnamed plan", and so on. An id that's put off but isn't a feature's is dropped from either. A name's length isn't checked.
 - **A plan's own takings are shown only once nobody could still move,** into any plan or out of it.
 - **Someone has moved** if their choice differs before and after a change. When a file or the example takes a study's place, only those who have the same name and id in both are compared.
 - **A pasted amount is read exactly, or its line is refused.** A point marks cents, and a comma thousands, but only in a spreadsheet's cell. So `Ada,50,2FA` needs a space before `2FA`.

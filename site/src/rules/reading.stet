@@ -10,18 +10,28 @@ pub table Refusal | message: Str {
   breaks_rules    | "That study wasn't opened, because a name in it is blank or used twice, or a need is listed twice."
 }
 
+// The page counts ids up from 1, so no study that it saved comes near this.
+const most_ids = 1_000_000_000_000
+
 pub fn read_file(text: Str) -> Study fails Refusal {
   // Whatever is opened has more ids left than anyone could use.
   claim if succeeds { result.next_id + 1_000_000_000_000 <= Int.max_value() }
 
-  if json.try_decode<Study>(text) is some(study) { return study }
-  fail if mended(text) is none { Refusal.not_a_study } else { Refusal.breaks_rules }
+  study = json.try_decode<Study>(text) else read_older_file(text)
+  if study.next_id > most_ids { fail Refusal.not_a_study }
+  study
+}
+
+fn read_older_file(text: Str) -> Study fails Refusal {
+  found = parsed(text) else fail Refusal.not_a_study
+  checked(found)
+    else fail if mended(found) is none { Refusal.not_a_study } else { Refusal.breaks_rules }
 }
 
 // The page used to open files without checking their names and needs, so a browser may hold work
 // that began with one. That's mended, since refusing it would put the example in its place.
 pub fn read_saved(text: Str) -> Study? {
-  if json.try_decode<Study>(text) is some(study) { study } else { mended(text) }
+  if json.try_decode<Study>(text) is some(study) { study } else { mended(try parsed(text)) }
 }
 
 // A Study as it was saved then.
@@ -36,9 +46,18 @@ data Unchecked {
 
 Unchecked is Json
 
+// An id that's put off but isn't a feature's means nothing, so it's dropped.
+fn parsed(text: Str) -> Unchecked? {
+  found = try json.try_decode<Unchecked>(text)
+  postponed = found.postponed.filter(id => found.features.any(feature => feature.id == id))
+  Unchecked { ..found, postponed }
+}
+
+fn checked(found: Unchecked) -> Study? { json.try_decode<Study>(json.encode(found)) }
+
 // Changes only names and repeated needs, so nobody's choice changes.
-fn mended(text: Str) -> Study? {
-  var found = try json.try_decode<Unchecked>(text)
+fn mended(broken: Unchecked) -> Study? {
+  var found = copy broken
   Plans { low, middle, top } = copy found.plans
   plan_names = told_apart([low.name, middle.name, top.name], "Unnamed plan")
   found.plans = Plans {
@@ -54,7 +73,7 @@ fn mended(text: Str) -> Study? {
     prospect.needs = Set.of(prospect.needs).keys()
   }
 
-  json.try_decode<Study>(json.encode(found))
+  checked(found)
 }
 
 // A name that's repeated gets a number that makes it unlike any other, as in "SSO 2".

@@ -137,9 +137,15 @@ pub fn Study.reopen_all(edit self) {
 }
 
 pub fn Study.postpone(edit self, id: FeatureId) {
-  claim @postponed == (old @postponed).filter(other => other != id) + [id]
+  claim if @features.any(feature => feature.id == id) {
+    @postponed == (old @postponed).filter(other => other != id) + [id]
+  } else {
+    @postponed == old @postponed
+  }
+
   claim identical(self, Study { ..old self, postponed: @postponed })
 
+  if @feature(id) is none { return }
   @postponed.retain(other => other != id)
   @postponed.push(id)
 }
