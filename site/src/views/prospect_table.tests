@@ -80,3 +80,14 @@ test "someone who's renamed in the edit that moves them is still reported" {
   tab.click("Undo")
   expect tab.texts(css(".news .move")) == ["Wen walks away"]
 }
+
+test "a need that's a long link doesn't push the Edit buttons out of sight" {
+  tab = open_tab("/")
+  tab.click("Interviews")
+  tab.click("Paste notes")
+  link = "https://example.com/notes/{"0123456789".repeat(8)}"
+  tab.paste(css("#notes"), "Zoe, 500, {link}")
+  tab.click("Add them")
+  (button, panel) = (tab.bounding_box("Edit Zoe"), tab.bounding_box(css(".prospects")))
+  expect button.x + button.width <= panel.x + panel.width
+}
