@@ -70,3 +70,27 @@ test "a study of sixty prospects and forty features is played to its end" {
   expect tab.texts(css(".plan-head"))[1] == "Team $79 48 customers, $3,792"
   expect tab.has_text(css(".ceiling"), "The best table that was found")
 }
+
+test "no name is too long for any screen" {
+  set_time_limit(120s)
+  tab = open_tab("/")
+  tab.press("3")
+  var text = tab.stored(:local, "study") else panic("a verdict is saved")
+  for name in ["Wen", "Golden Wok", "Multiple locations", "Payroll export", "Business"] {
+    text = text.replace(name, "{name} {"W".repeat(80)}")
+  }
+
+  tab.store(:local, "study", text)
+  var spills = List<Text>()
+  for width in [1280, 390] {
+    tab.resize(width, 800)
+    for screen in ["Interviews", "Queue", "Result"] {
+      tab.click(screen)
+      if tab.overflows_horizontally(css("html, .panel, .deal .option, .face, :has(> table)")) {
+        spills.push("{screen} at {width}")
+      }
+    }
+  }
+
+  expect spills == []
+}
