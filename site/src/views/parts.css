@@ -5,6 +5,7 @@
   border-radius: 0.4rem;
   background: var(--tier-soft);
   font-size: 0.82rem;
+  overflow-wrap: anywhere;
 }
 .tag small { color: var(--tier); font-size: 0.72rem; font-weight: 600 }
 .tag.undecided { border: 1px dashed var(--input); background: none }
