@@ -25,7 +25,10 @@ pub fn Line.is_decided(self) -> Bool { @top }
 // The cheapest plan's features come first, and undecided ones last.
 pub fn comparison(study: Study) -> List<Line> {
   claim result.size == study.features.size
-  claim every feature in study.features { result.any(line => line.id == feature.id) }
+  claim every feature in study.features {
+    result.any(line => line.id == feature.id and line.name == feature.name)
+  }
+
   claim every line in result {
     (not line.low or line.middle) and (not line.middle or line.top)
   }

@@ -72,9 +72,7 @@ pub Study is Json
 pub fn Study.new(plans: NamedPlans) -> Study { Study { plans } }
 
 pub fn Study.priced_at(take self, plans: NamedPlans) -> Study {
-  claim result.plans == plans
-    and identical(result.verdicts, old @verdicts)
-    and identical(result.prospects, old @prospects)
+  claim identical(result, Study { ..old self, plans })
 
   Study { ..self, plans }
 }
@@ -107,6 +105,7 @@ pub fn Study.place(edit self, id: FeatureId, tier: Tier, before: FeatureId? = no
   }
 
   claim identical(@prospects, old @prospects) and is_permutation(@features, old @features)
+  claim @plans == old @plans
 
   from = @features.find_where(feature => feature.id == id) else return
   moved = @features.remove(from)
@@ -156,10 +155,14 @@ pub fn Study.add_feature(edit self, name: Name, summary: Str) {
     @features.last() is some(added)
       and @features == old @features + [added]
       and added.name == name
+      and added.summary == summary
       and not @verdicts.has(added.id)
+      and not @postponed.has(added.id)
+  } else {
+    @features == old @features
   }
 
-  claim identical(@verdicts, old @verdicts) and identical(@prospects, old @prospects)
+  claim identical(self, Study { ..old self, features: @features, next_id: @next_id })
 
   if @feature_named(name) is not none { fail NameTaken {} }
   _ = @list_feature(name, summary)
@@ -167,7 +170,12 @@ pub fn Study.add_feature(edit self, name: Name, summary: Str) {
 
 pub fn Study.revise_feature(edit self, id: FeatureId, name: Name, summary: Str) {
   claim fails == (old @features).any(other => other.id != id and is_same_name(other.name, name))
-  claim identical(@verdicts, old @verdicts) and identical(@prospects, old @prospects)
+  claim @features.size == old @features.size and every at, before in old @features {
+    @features[at]
+      == if succeeds and before.id == id { Feature { id, name, summary } } else { before }
+  }
+
+  claim identical(self, Study { ..old self, features: @features })
 
   if @feature_named(name) is some(namesake) and namesake.id != id { fail NameTaken {} }
   at = @features.find_where(feature => feature.id == id) else return
@@ -179,10 +187,11 @@ pub fn Study.remove_feature(edit self, id: FeatureId) {
   claim @features == (old @features).filter(feature => feature.id != id)
   claim is_without(@verdicts, old @verdicts, id)
   claim @prospects.size == old @prospects.size and every at, before in old @prospects {
-    @prospects[at].id == before.id
-      and @prospects[at].budget == before.budget
+    @prospects[at] == Prospect { ..before, needs: @prospects[at].needs }
       and @prospects[at].needs == before.needs.filter(need => need != id)
   }
+
+  claim @plans == old @plans
 
   for edit prospect in @prospects { prospect.needs.retain(need => need != id) }
   @features.retain(feature => feature.id != id)
@@ -198,10 +207,14 @@ pub fn Study.record(edit self, interview: Interview, replacing: Int? = none) {
     == old @prospects.size
       + if (old @prospects).any(other => other.id == replacing) { 0 } else { 1 }
   claim identical(@verdicts, old @verdicts)
+  claim @plans == old @plans and every feature in old @features { @features.has(feature) }
 
-  // The prospect is kept with that budget, and with just the needs that were written down.
+  // The prospect is kept with those notes and that budget, and with just the needs that were
+  // written down.
   claim any saved in @prospects {
     saved.name == interview.name
+      and saved.company == interview.company
+      and saved.quote == interview.quote
       and saved.budget == interview.budget
       and stand_for(saved.needs, interview.needs, @features)
   }
@@ -218,7 +231,7 @@ pub fn Study.record(edit self, interview: Interview, replacing: Int? = none) {
 
 pub fn Study.remove_prospect(edit self, id: Int) {
   claim @prospects == (old @prospects).filter(prospect => prospect.id != id)
-  claim identical(@verdicts, old @verdicts) and identical(@features, old @features)
+  claim identical(self, Study { ..old self, prospects: @prospects })
 
   @prospects.retain(prospect => prospect.id != id)
 }
@@ -253,6 +266,7 @@ spec fn stand_for(ids: [FeatureId], names: [Name], features: [Feature]) -> Bool 
 
 fn Study.ids_for(edit self, names: [Name]) -> List<FeatureId> {
   claim stand_for(result, names, @features)
+  claim every feature in old @features { @features.has(feature) }
   claim every id in result { @features.any(feature => feature.id == id) }
   claim every i in 0..result.size {
     every j in 0..i { result[i] != result[j] }
