@@ -53,3 +53,10 @@ test "a close call is only shown when nothing would earn more" {
   study.remove_prospect(study.prospects[1].id)
   expect advised(study) == (:nothing, [])
 }
+
+test "of two changes that earn the same, the one that wins more customers comes first" {
+  var study = study_of([("Ada", 30, "SSO"), ("Bo", 10, "Chat"), ("Cy", 10, "Chat")])
+  study.place(id_of(study, "SSO"), :low)
+  study.place(id_of(study, "Chat"), :top)
+  expect advised(study) == (:improvements, ["Chat 20.00", "SSO 20.00"])
+}
