@@ -13,6 +13,18 @@ To run it, you need Stet and Node 22.15 or later. Stet's pages are experimental,
     stet prove          # proves the claims
     stet release        # writes the site to site/dist
 
+## Questions for the owner
+
+The brief doesn't settle these, so each is left as it was built.
+
+- **Should the range only have ends that one table can reach?** The example opens at $116–$1,228, though no table earns more than $1,120. Exact ends would take a search after every verdict, which a large study can't finish.
+- **Should the ladder's counts be marked as uncertain?** A rung says "8 at $29" while those eight could still move. Their tokens are dashed, but only the result's table says "8 likely, so far".
+- **Should everyone who'd move be named?** Past four, a list reads "Ada, Bo, Cy and 2 others". The ladder shows the rest for the top card, but nothing does for a suggestion, a price or a verdict's menu until the change is made.
+- **Should names that only look alike be one name?** "Audit log" with two spaces is a second feature, and a zero-width space passes for a name. A stricter rule would refuse some files that this page has saved.
+- **Should pasting the same notes twice be refused?** Prospects may share a name, so everyone is added again and revenue doubles.
+- **Should verdicts on the example be protected?** They count as practice, so starting another study drops them without asking.
+- **Is the browser's copy safe enough?** A browser that's killed can lose its last minute of saves. A copy that can't be read is set aside under the key "study.unread" at the next change, and the page has no way to hand it back.
+
 ## The rules
 
 - A higher plan always includes everything in the plans below it.
@@ -31,38 +43,38 @@ The brief left these open, and this is how they were decided.
 - **Someone has moved** if their choice differs before and after a change. When a file or the example takes a study's place, only those who have the same name and id in both are compared.
 - **A pasted amount is read exactly, or its line is refused.** A point marks cents, and a comma thousands, but only in a spreadsheet's cell. So `Ada,50,2FA` needs a space before `2FA`.
 - **The page asks before it replaces anything that you typed:** an interview, a feature, or a plan's name or price. Verdicts on the example don't count. It also asks before Escape or a reload drops a form that you've changed.
-- **Tabs share one study.** A tab that was asleep catches up at the next press, and drops that press if it would have changed a verdict. A form isn't saved if another tab has changed what it was showing.
+- **Tabs share one study.** A tab that was asleep catches up at the next press, and drops that press if it was a verdict, a putting off, Undo or Redo. A form isn't saved if another tab has changed what it was showing.
 - **A verdict is worth reconsidering** if moving that one feature earns more, or wins customers at no cost. If none does, the page shows the cheapest changes that would lift someone or bring them back. It shows four at most, and none until the queue is empty.
 
 ## What's proved
 
 These hold for every study, whenever the code returns an answer. The claims are in site/src/rules. Choices, payments and the queue's measure are each written out a second time for the claims, without the code's helpers, so that one slip can't change both.
 
-- **Plans.** Whatever a plan includes, every dearer plan includes too. The comparison has a row for every feature, and its ticks follow the verdicts.
+- **Plans.** Whatever a plan includes, every dearer plan includes too. The comparison has a row for every feature, under its name, and its ticks follow the verdicts.
 - **Choices.** Once a prospect's needs are decided, they take the cheapest plan that they can afford and that has them all, and walk away only if there's none. Before that, their likely choice is the same rule applied to the verdicts so far. Nobody is counted at more than their budget, and revenue is the sum of the chosen plans' prices. The ladder has everyone once, by budget.
 - **The range.** However the remaining features are decided, revenue ends inside it, and a prospect who's called settled doesn't move. Its ends are exactly the sums of each prospect's worst and best, and each of those can happen. It's written as one figure only if its ends are equal, and they are once the queue is empty.
 - **Takings.** A plan's takings are its price times its customers. They're given only if no later verdict could change either figure, and always once the queue is empty. The three add up to the revenue.
-- **Moves.** The list of moves has everyone whose choice changed, once, and nobody else. Up means a dearer plan and down a cheaper one, and each direction's sentence is made from the names of those who went that way. A verdict moves only those who need the feature, and a first verdict only lifts people or loses them.
+- **Moves.** Within a study, the list of moves has everyone whose choice changed, once, and nobody else. Who is compared when one study replaces another is only tested. Up means a dearer plan and down a cheaper one, and each direction's sentence is made from the names of those who went that way. A verdict moves only those who need the feature, and a first verdict only lifts people or loses them.
 - **The queue.** It holds each undecided feature once, ordered by the gap between the halves, and then by how many big spenders need it. Those that you put off come last, in turn. No other line between big and small spenders would cut more evenly.
-- **Suggestions.** There are none until the queue is empty. Then they're improvements if there are any, and otherwise changes that lift someone or bring them back. Each earns what it says, and there are four at most, best first. One is left out only for one as good of the same feature, or for four that are as good. "As good" is by revenue alone.
+- **Suggestions.** There are none until the queue is empty. Then they're improvements if there are any, and otherwise changes that lift someone or bring them back. Each earns what it says, and there are four at most, best first. One is left out only for one as good of the same feature, or for four that are as good. "As good" is by revenue alone, and that a tie goes to the one that wins more customers is only tested.
 - **The best table.** The changes that "Use this table" makes earn the figure that's shown, which is no less than yours. If the search finishes, no table earns more. A large study can run out of steps, and the page then says "the best table that was found". That the example's search finishes is only tested.
-- **Edits.** Placing, reopening or removing a feature changes no other verdict, and adding or renaming one changes none. An interview is kept with its budget and just the needs that it names, and changes nobody else's. No edit leaves a need that isn't a listed feature or is listed twice, a blank name, or two plans or features of one name. A feature's name is refused only if it's blank or taken. What counts as blank, and as the same name, is only tested.
+- **Edits.** Placing, reopening or removing a feature changes no other verdict, and adding or renaming one changes none. A feature is kept with the name and summary that it's given. An interview is kept with its notes, its budget and just the needs that it names, and changes nobody else's. Only repricing changes the plans. No edit leaves a need that isn't a listed feature or is listed twice, an unlisted feature put off, a blank name, or two plans or features of one name. A feature's name is refused only if it's blank or taken. What counts as blank, and as the same name, is only tested.
 
 ## What's checked at run time
 
-A study that's read from a file or from the browser is checked against those rules for edits, and for its prices and ids. So is one that has just been mended. That a good file is accepted, and that mending changes only names and repeated needs, are only tested.
+A study that's read from a file or from the browser is checked against those rules for edits, and for its prices and ids. So is one that has just been mended. A file is refused if it has too few ids left to give. That a good file is accepted, and that mending changes only names and repeated needs, are only tested.
 
 ## What's only tested
 
 No claim covers what's drawn, or that a view or a button passes the right study to the rules. So page tests read back the figures, lists and the ladder, and compare them with answers that were worked out separately, by hand or by a model that tries every table. That includes showing a range wherever revenue is uncertain.
 
-Also only tested are how amounts and lists of names are written, the reasons for a choice, which way a card says that a feature leans, reading pasted notes, the download, the forms, keys, dragging, undo, saving, two tabs, and fitting a phone. The largest study that's tested has 60 prospects and 40 features. Printing and dark mode have no tests.
+Also only tested are how amounts and lists of names are written, the reasons for a choice, which way a card says that a feature leans, reading pasted notes, the download, the forms, keys, dragging, undo, saving, two tabs, asking before work is dropped, and fitting a phone. The largest study that's tested has 60 prospects and 40 features. Printing and dark mode have no tests.
 
 ## The code
 
 - site/src/rules has plain functions, with their claims and tests. Start with plans.stet, choice.stet and forecast.stet.
 - site/src/session.stet holds the open study, and every change goes through it.
-- site/src/model.tests compares the page with the model.
+- site/src/model.tests compares the page with the model, and site/src/forms.tests has what every form must do.
 - site/src/views draws it, with a style sheet beside each file that needs one.
 
 The page uses Stet's look, data table, sortable board, undo, file button, icons, dialogs, toasts, tabs, menus, tooltips, shortcuts and MultiSelect. It leaves out `avatar`, whose color comes from a name, because a token's color here says which plan someone takes. The ladder and the revenue bar are drawn by hand, since there's no part for charts.
