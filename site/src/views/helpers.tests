@@ -1,4 +1,4 @@
-import test_tabs { BrowserTab, open_tab }
+import test_tabs { BrowserTab, css, open_tab }
 
 // Places the example's features by their keys, where "3" is Business. They're dealt in this order:
 // locations, payroll, sign-on, auto-scheduling, swaps, texts, phone, clock, approvals, audit, costs
@@ -7,4 +7,24 @@ pub fn open_and_place(keys: Str) -> BrowserTab {
   tab = open_tab("/")
   for key in keys.chars { tab.press("{key}") }
   tab
+}
+
+// Starts a blank study, on the Interviews screen, and pastes these notes into it.
+pub fn open_with_notes(notes: Str) -> BrowserTab {
+  tab = open_tab("/")
+  tab.click("Use your own interviews")
+  add_notes(tab, notes)
+  tab
+}
+
+// Leaves the form open.
+pub fn paste_notes(tab: BrowserTab, notes: Str) {
+  tab.click("Interviews")
+  tab.click("Paste notes")
+  tab.paste(css("#notes"), notes)
+}
+
+pub fn add_notes(tab: BrowserTab, notes: Str) {
+  paste_notes(tab, notes)
+  tab.click("Add them")
 }
