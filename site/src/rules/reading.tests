@@ -89,3 +89,12 @@ test "a file that has no ids left to give isn't opened" {
     altered(`"next_id":6`, "\"next_id\":{Int.max_value()}")
   ) fails Refusal.not_a_study
 }
+
+test "names that only look alike, or look blank, are neither refused nor mended" {
+  for name in ["SSO  2", "SSO\u{a0}2", "SSO\u{200b}", "\u{200b}"] {
+    text = altered(`"API"`, "\"{name}\"")
+    study = read_file(text)
+    expect json.encode(study) == text and read_saved(text) == study
+    expect read_saved(text.replace(`"needs":[1,2]`, `"needs":[1,2,1]`)) == study
+  }
+}
