@@ -1,6 +1,6 @@
 // The three plans, and which features each one has.
 import ./money { Price }
-import ./names { is_name, is_same_name }
+import ./names { is_name, is_same_name, looks_like }
 
 pub type Tier = low | middle | top
 
@@ -34,6 +34,30 @@ pub fn Plans.checked(low: Plan, middle: Plan, top: Plan) -> NamedPlans fails Fla
   if not are_named(low, middle, top) { fail Flaw.same_name }
   if not (low.price < middle.price < top.price) { fail Flaw.out_of_order }
   Plans { low, middle, top }
+}
+
+// Plans that were saved with look-alike names can keep them, but no others can be given any.
+pub fn Plans.revised(self, low: Plan, middle: Plan, top: Plan) -> NamedPlans fails Flaw {
+  spec stay_apart = (looks_like(@low.name, @middle.name) or not looks_like(low.name, middle.name))
+    and (looks_like(@low.name, @top.name) or not looks_like(low.name, top.name))
+    and (looks_like(@middle.name, @top.name) or not looks_like(middle.name, top.name))
+  claim succeeds
+    == (are_named(low, middle, top) and low.price < middle.price < top.price and stay_apart)
+  claim if succeeds {
+    (result.low, result.middle, result.top) == (low, middle, top)
+  }
+
+  plans = Plans.checked(low, middle, top)
+  pairs: List<(Tier, Tier)> = [(:low, :middle), (:low, :top), (:middle, :top)]
+  if pairs.any(((one, other)) => plans.look_alike(one, other) and not @look_alike(one, other)) {
+    fail Flaw.same_name
+  }
+
+  plans
+}
+
+fn Plans.look_alike(self, one: Tier, other: Tier) -> Bool {
+  looks_like(@at(one).name, @at(other).name)
 }
 
 pub fn Plans.at(self, tier: Tier) -> read Plan {

@@ -1,7 +1,8 @@
 // Reads a study from a file, or from the browser's storage. Decoding a Study checks all its claims.
 import json { Json }
+import unicode
 import ./choice { Prospect }
-import ./names { is_same_name, read_name }
+import ./names { is_name, is_same_name }
 import ./plans { FeatureId, Plan, Plans, Verdicts }
 import ./study { Feature, Study }
 
@@ -69,16 +70,20 @@ fn mended(broken: Unchecked) -> Study? {
   feature_names = told_apart(found.features.map(feature => feature.name), "Unnamed feature")
   for at, name in feature_names { found.features[at].name = name }
   for edit prospect in found.prospects {
-    prospect.name = read_name(prospect.name) else "Unnamed prospect"
+    prospect.name = trimmed(prospect.name, "Unnamed prospect")
     prospect.needs = Set.of(prospect.needs).keys()
   }
 
   checked(found)
 }
 
+fn trimmed(name: Str, if_blank: Str) -> Text {
+  if is_name(name) { unicode.trim(name) } else { if_blank }
+}
+
 // A name that's repeated gets a number that makes it unlike any other, as in "SSO 2".
 fn told_apart(names: [Text], if_blank: Str) -> List<Text> {
-  var usable = names.map(name => Text(read_name(name) else if_blank))
+  var usable = names.map(name => trimmed(name, if_blank))
   for at in 0..usable.size {
     name = copy usable[at]
     if not usable[..at].any(earlier => is_same_name(earlier, name)) { continue }

@@ -2,7 +2,7 @@
 import json { Json }
 import ./choice { Prospect }
 import ./money { Price }
-import ./names { Name, is_name, is_same_name }
+import ./names { Name, is_name, is_same_name, look, looks_like }
 import ./plans { FeatureId, NamedPlans, Plans, Tier, Verdicts, are_named, includes }
 
 pub data Feature { key id: FeatureId, name: Text, summary: Text = "" }
@@ -81,8 +81,11 @@ pub fn Study.feature(self, id: FeatureId) -> read Feature? {
   @features.first_where(feature => feature.id == id)
 }
 
+// Of an older study's look-alikes, this is the one that has the very name, or else the first.
 pub fn Study.feature_named(self, name: Str) -> read Feature? {
+  wanted = look(name)
   @features.first_where(feature => is_same_name(feature.name, name))
+    else @features.first_where(feature => look(feature.name) == wanted)
 }
 
 // The features that this plan has and those below it don't.
@@ -150,7 +153,7 @@ pub fn Study.postpone(edit self, id: FeatureId) {
 }
 
 pub fn Study.add_feature(edit self, name: Name, summary: Str) {
-  claim fails == (old @features).any(feature => is_same_name(feature.name, name))
+  claim fails == (old @features).any(feature => looks_like(feature.name, name))
   claim if succeeds {
     @features.last() is some(added)
       and @features == old @features + [added]
@@ -169,7 +172,10 @@ pub fn Study.add_feature(edit self, name: Name, summary: Str) {
 }
 
 pub fn Study.revise_feature(edit self, id: FeatureId, name: Name, summary: Str) {
-  claim fails == (old @features).any(other => other.id != id and is_same_name(other.name, name))
+  // A feature can always keep its name, even beside an older study's look-alike.
+  spec keeps_name = (old @features).any(own => own.id == id and is_same_name(own.name, name))
+  spec is_taken = (old @features).any(other => other.id != id and looks_like(other.name, name))
+  claim fails == (is_taken and not keeps_name)
   claim @features.size == old @features.size and every at, before in old @features {
     @features[at]
       == if succeeds and before.id == id { Feature { id, name, summary } } else { before }
@@ -177,7 +183,11 @@ pub fn Study.revise_feature(edit self, id: FeatureId, name: Name, summary: Str) 
 
   claim identical(self, Study { ..old self, features: @features })
 
-  if @feature_named(name) is some(namesake) and namesake.id != id { fail NameTaken {} }
+  is_renamed = not (@feature(id) is some(own) and is_same_name(own.name, name))
+  if is_renamed and @features.any(other => other.id != id and looks_like(other.name, name)) {
+    fail NameTaken {}
+  }
+
   at = @features.find_where(feature => feature.id == id) else return
   @features[at] = Feature { id, name, summary }
 }
@@ -208,6 +218,9 @@ pub fn Study.record(edit self, interview: Interview, replacing: Int? = none) {
       + if (old @prospects).any(other => other.id == replacing) { 0 } else { 1 }
   claim identical(@verdicts, old @verdicts)
   claim @plans == old @plans and every feature in old @features { @features.has(feature) }
+
+  // A need is only listed as a new feature if none looks like it.
+  claim adds_no_look_alike(@features, old @features)
 
   // The prospect is kept with those notes and that budget, and with just the needs that were
   // written down.
@@ -248,10 +261,18 @@ pub fn Study.has_transcript(self, transcript: Transcript) -> Bool {
   @prospects.has(transcript.prospect) and @transcript(transcript.prospect) == transcript
 }
 
-spec fn is_called(id: FeatureId, name: Str, features: [Feature]) -> Bool {
-  any feature in features {
-    feature.id == id and (feature.name == name or is_same_name(feature.name, name))
+spec fn adds_no_look_alike(now: [Feature], before: [Feature]) -> Bool {
+  every feature in now {
+    before.has(feature) or every other in now {
+      other.id == feature.id or not looks_like(other.name, feature.name)
+    }
   }
+}
+
+// A name stands for the feature that has it, and only if there's none for one that looks like it.
+spec fn is_called(id: FeatureId, name: Str, features: [Feature]) -> Bool {
+  (any feature in features { feature.id == id and looks_like(feature.name, name) })
+    and every feature in features { feature.id == id or not is_same_name(feature.name, name) }
 }
 
 // Each name has its feature among the ids, and each id is there for one of the names.
@@ -266,6 +287,7 @@ spec fn stand_for(ids: [FeatureId], names: [Name], features: [Feature]) -> Bool 
 
 fn Study.ids_for(edit self, names: [Name]) -> List<FeatureId> {
   claim stand_for(result, names, @features)
+  claim adds_no_look_alike(@features, old @features)
   claim every feature in old @features { @features.has(feature) }
   claim every id in result { @features.any(feature => feature.id == id) }
   claim every i in 0..result.size {
@@ -290,7 +312,7 @@ fn Study.ids_for(edit self, names: [Name]) -> List<FeatureId> {
 }
 
 fn Study.list_feature(edit self, name: Name, summary: Str) -> FeatureId {
-  proved require every feature in @features { not is_same_name(feature.name, name) }
+  proved require every feature in @features { not looks_like(feature.name, name) }
 
   id = @next_id
   @features.push(Feature { id, name, summary })

@@ -57,7 +57,7 @@ view FeatureForm(feature: Feature?, on.close) {
 
   fn save() {
     new_summary = unicode.trim(@summary)
-    new_name = read_name(@name) else {
+    new_name = read_name(@name, offered: [feature?.name else ""]) else {
       @problem = "Give the feature a name."
       return
     }

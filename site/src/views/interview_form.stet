@@ -3,7 +3,7 @@ import unicode
 import widgets/combobox { MultiSelect, Option }
 import widgets/toasts
 import ../rules/money { Price }
-import ../rules/names { read_name }
+import ../rules/names { read_name, tidied }
 import ../rules/study { Interview, Transcript }
 import ../session
 import ./form_dialog { FormDialog }
@@ -19,18 +19,19 @@ pub view InterviewForm(seen: Transcript?, on.close) {
   title = if seen is none { "New interview" } else { "Edit interview" }
 
   fn save() {
-    new_name = read_name(@name) else {
+    new_name = read_name(@name, offered: [seen?.prospect.name else ""]) else {
       @problem = "Give the prospect a name."
       return
     }
 
     if @budget is some(budget) {
+      offered = session.study.features.map(feature => feature.name)
       interview = Interview {
         name: new_name,
         company: unicode.trim(@company),
         quote: unicode.trim(@quote),
         budget,
-        needs: @needs.filter_map(need => read_name(need)),
+        needs: @needs.filter_map(need => read_name(need, offered: offered)),
       }
 
       session.record(seen, interview) catch session.Outdated(_) {
@@ -87,7 +88,7 @@ view NeedsField(edit needs: List<Text>) {
   var typed = ""
   live matches = session.study.features
     .map(feature => feature.name)
-    .filter(name => text_search.contains(name, @typed))
+    .filter(name => text_search.contains(tidied(name), tidied(@typed)))
 
   <div class="needs">
     <label for="needs">"Won't buy without"</label>

@@ -1,8 +1,8 @@
 // The plans' names and prices, with what new prices would do before they're saved.
-import unicode
 import ../rules/forecast { forecast }
 import ../rules/money { Price }
 import ../rules/moves { moves }
+import ../rules/names { read_name }
 import ../rules/plans { Flaw, NamedPlans, Plan, Plans, Tier }
 import ../session
 import ./form_dialog { FormDialog }
@@ -19,14 +19,16 @@ table advice_for(flaw: Flaw) -> Str {
 
 type Reading = good(NamedPlans) | bad(message: Text)
 
-fn read_plans(entries: [PlanEntry]) -> Reading {
+fn read_plans(seen: Plans, entries: [PlanEntry]) -> Reading {
   var plans = List<Plan>()
-  for entry in entries {
+  for index, entry in entries {
     price = entry.price else return :bad("Give each plan a price, which may be 0.")
-    plans.push(Plan { name: unicode.trim(entry.name), price })
+    name = read_name(entry.name, offered: [seen.at(Tier.all[index]).name])
+      else return :bad(advice_for(:no_name))
+    plans.push(Plan { name, price })
   }
 
-  Reading.good(Plans.checked(plans[0], plans[1], plans[2])) catch flaw {
+  Reading.good(seen.revised(plans[0], plans[1], plans[2])) catch flaw {
     Reading.bad(advice_for(flaw))
   }
 }
@@ -39,7 +41,7 @@ pub view PlansForm(focused: Tier, on.close) {
     price: session.study.plans.price(tier),
   })
 
-  live reading = read_plans(@entries)
+  live reading = read_plans(@seen, @entries)
 
   fn save() {
     :good(plans) = @reading else return
