@@ -28,3 +28,18 @@ pub fn add_notes(tab: BrowserTab, notes: Str) {
   paste_notes(tab, notes)
   tab.click("Add them")
 }
+
+// Gives each card that's dealt to the plan that's paired with its name.
+pub fn place_all(tab: BrowserTab, verdicts: [(Str, Str)]) {
+  tab.click("Queue")
+  for _ in verdicts {
+    dealt = tab.texts(css(".face h2"))[0]
+    (_, plan) = verdicts.first_where(((name, _)) => name == dealt) else panic("it has a verdict")
+    tab.click("Put it in {plan}")
+  }
+}
+
+pub fn shown_revenue(tab: BrowserTab) -> Text {
+  tab.click("Queue")
+  tab.texts(css(".headline .revenue"))[0]
+}

@@ -1,4 +1,5 @@
 import test_tabs { css, open_tab }
+import ./helpers { add_notes, open_with_notes, paste_notes, place_all, shown_revenue }
 
 with test_tabs
 
@@ -16,4 +17,40 @@ test "pasted notes are checked as they're typed, and added as one step" {
   expect tab.texts(css(".who b"))[..3] == ["Bo", "Ada", "Ingrid"] and tab.is_visible("13 features")
   tab.click("Undo")
   expect tab.is_visible("12 interviews") and tab.is_visible("12 features")
+}
+
+test "notes that are pasted again add only the new lines" {
+  notes = "Ada, 250, SSO, Export\nBo, 40, Export"
+  tab = open_with_notes(notes)
+  place_all(tab, [("SSO", "Business"), ("Export", "Starter")])
+  expect shown_revenue(tab) == "$228"
+
+  paste_notes(tab, notes)
+  expect tab.is_disabled("Add them")
+  expect tab.texts(css(".reading p"))
+    == ["Adds nobody.", "Ada and Bo are left out, as repeats of an interview or an earlier line."]
+  tab.click("Cancel")
+
+  paste_notes(tab, "ada, $250.00, export, sso\nBo, 40, Export\nCy, 90, Export\nCy, 90, Export")
+  expect tab.texts(css(".reading p")) == [
+    "Adds Cy, with 0 new features.",
+    "ada, Bo and Cy are left out, as repeats of an interview or an earlier line.",
+  ]
+  tab.click("Add them")
+  expect tab.texts(css(".who b")) == ["Ada", "Cy", "Bo"] and tab.is_visible("Added 1 interview.")
+  expect shown_revenue(tab) == "$257" and tab.texts(css(".news b")) == ["Added Cy."]
+  tab.click("Undo")
+  expect shown_revenue(tab) == "$228"
+}
+
+test "a line that shares only a name is pointed out, and added" {
+  tab = open_with_notes("Ada, 250, SSO")
+  paste_notes(tab, "Ada, 90, SSO")
+  expect tab.texts(css(".reading p")) == [
+    "Adds Ada, with 0 new features.",
+    "There's already someone called Ada, with another budget or other needs. This one is added too.",
+  ]
+  tab.click("Add them")
+  place_all(tab, [("SSO", "Team")])
+  expect shown_revenue(tab) == "$158"
 }
