@@ -4,6 +4,7 @@ import extra/undo
 import widgets/toasts
 import ./rules/example { example }
 import ./rules/forecast { forecast }
+import ./rules/intake { with_notes }
 import ./rules/ladder { standings }
 import ./rules/moves { Move, moves, moves_between_studies }
 import ./rules/names { Name }
@@ -128,9 +129,7 @@ pub fn postpone(id: FeatureId) {
 }
 
 pub fn record_all(interviews: [Interview]) {
-  change("Added {listed(interviews.map(interview => interview.name))}.", it => {
-    for interview in interviews { it.record(interview) }
-  })
+  change("Added {listed(interviews.map(interview => interview.name))}.", it => it = with_notes(it, interviews))
 }
 
 pub fn add_feature(name: Name, summary: Str) {

@@ -1,4 +1,5 @@
 import widgets/toasts
+import ../rules/intake { with_notes }
 import ../rules/pasted { BadLine, read_interviews }
 import ../rules/study { Interview }
 import ../rules/words { listed }
@@ -50,8 +51,7 @@ pub view PasteForm(on.close) {
 
 // Counting the new features gives away a need that's been spelled in two ways.
 fn summary(interviews: [Interview]) -> Text {
-  var after = copy session.study
-  for interview in interviews { after.record(interview) }
+  after = with_notes(session.study, interviews)
   new_features = after.features.size - session.study.features.size
   "Adds {listed(interviews.map(interview => interview.name))}, with {new_features.with_noun("new feature", "new features")}."
 }
