@@ -7,6 +7,9 @@ pub type Name = Text where is_name(it)
 
 // A run of spaces of any kind becomes one space, and those that have no width are dropped.
 pub fn tidied(text: Str) -> Text {
+  // Pasting compares every need with every feature, so the usual name takes a shortcut.
+  if text.bytes.all(byte => byte is ' '..='~') and not text.contains("  ") { return text.trim() }
+
   visible = text.replace("\u{200b}", "").replace("\u{2060}", "").replace("\u{feff}", "")
   unicode.words(visible).join(" ")
 }

@@ -84,8 +84,9 @@ pub fn Study.feature(self, id: FeatureId) -> read Feature? {
 // Of an older study's look-alikes, this is the one that has the very name, or else the first.
 pub fn Study.feature_named(self, name: Str) -> read Feature? {
   wanted = look(name)
-  @features.first_where(feature => is_same_name(feature.name, name))
-    else @features.first_where(feature => look(feature.name) == wanted)
+  first = try @features.first_where(feature => look(feature.name) == wanted)
+  if is_same_name(first.name, name) { return first }
+  @features.first_where(feature => is_same_name(feature.name, name)) else first
 }
 
 // The features that this plan has and those below it don't.
