@@ -20,7 +20,6 @@ The brief doesn't settle these, so each is left as it was built.
 - **Should the range only have ends that one table can reach?** The example opens at $116–$1,228, though no table earns more than $1,120. Exact ends would take a search after every verdict, which a large study can't finish.
 - **Should the ladder's counts be marked as uncertain?** A rung says "8 at $29" while those eight could still move. Their tokens are dashed, but only the result's table says "8 likely, so far".
 - **Should everyone who'd move be named?** Past four, a list reads "Ada, Bo, Cy and 2 others". The ladder shows the rest for the top card, but nothing does for a suggestion, a price or a verdict's menu until the change is made.
-- **Should pasting the same notes twice be refused?** Prospects may share a name, so everyone is added again and revenue doubles.
 - **Should verdicts on the example be protected?** They count as practice, so starting another study drops them without asking.
 - **Is the browser's copy safe enough?** A browser that's killed can lose its last minute of saves. A copy that can't be read is set aside under the key "study.unread" at the next change, and the page has no way to hand it back.
 
@@ -41,6 +40,7 @@ The brief left these open, and this is how they were decided.
 - **Names that look the same are one name.** In a name that's typed or pasted, a run of spaces of any kind is one space, and a zero-width space is nothing. A study that was saved with two such names keeps both, and a form keeps a name that you leave alone. There, a need in the interview form is the feature that's spelled exactly so, and a pasted one is the plainly spaced feature, or else the first that looks like it.
 - **A plan's own takings are shown only once nobody could still move,** into any plan or out of it.
 - **Someone has moved** if their choice differs before and after a change. When a file or the example takes a study's place, only those who have the same name and id in both are compared.
+- **A pasted line that repeats someone is left out.** That's a line whose name, budget and needs all match someone in the study, or an earlier line, whatever their case or the order of the needs. A line that shares only a name is added. The form names both kinds before anything is added. The interview form can add anyone.
 - **A pasted amount is read exactly, or its line is refused.** A point marks cents, and a comma thousands, but only in a spreadsheet's cell. So `Ada,50,2FA` needs a space before `2FA`.
 - **The page asks before it replaces anything that you typed:** an interview, a feature, or a plan's name or price. Verdicts on the example don't count. It also asks before Escape or a reload drops a form that you've changed.
 - **Tabs share one study.** A tab that was asleep catches up at the next press, and drops that press if it was a verdict, a putting off, Undo or Redo. A form isn't saved if another tab has changed what it was showing.
@@ -59,6 +59,7 @@ These hold for every study, whenever the code returns an answer. The claims are 
 - **Suggestions.** There are none until the queue is empty. Then they're improvements if there are any, and otherwise changes that lift someone or bring them back. Each earns what it says, and there are four at most, best first. One is left out only for one as good of the same feature, or for four that are as good. "As good" is by revenue alone, and that a tie goes to the one that wins more customers is only tested.
 - **The best table.** The changes that "Use this table" makes earn the figure that's shown, which is no less than yours. If the search finishes, no table earns more. A large study can run out of steps, and the page then says "the best table that was found". That the example's search finishes is only tested.
 - **Edits.** Placing, reopening or removing a feature changes no other verdict, and adding or renaming one changes none. A feature is kept with the name and summary that it's given. An interview is kept with its notes, its budget and just the needs that it names, and changes nobody else's. Only repricing changes the plans. No edit leaves a need that isn't a listed feature or is listed twice, an unlisted feature put off, a blank name, or two plans or features of one name. Adding, renaming or needing a feature makes no new look-alike, and nor does renaming a plan. A feature's name is refused only if it's blank or looks like another's, and a feature can always keep its own. What counts as blank, as the same name and as a look-alike is only tested.
+- **Adding pasted notes.** Afterwards, every line has a prospect with its name, budget and needs, so adding the same lines again changes nothing. Nobody who was there is lost or changed, and no verdict or plan. That a repeat is left out of notes that also have new lines, and whose names the form gives, are only tested.
 
 ## What's checked at run time
 

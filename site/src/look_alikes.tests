@@ -96,6 +96,13 @@ test "an older file opens with both of its look-alike features, and Bo keeps his
   expect tab.texts(css(".headline .revenue")) == ["$278"]
 }
 
+test "the notes that an older study was made from are still repeats" {
+  tab = open_tab("/")
+  tab.store(:local, "study", older_file)
+  paste_notes(tab, "Ada, 250, Audit log\nBo, 90, Audit  log")
+  expect tab.has_text(css(".reading"), "Ada and Bo are left out") and tab.is_disabled("Add them")
+}
+
 test "an older study opens as it was, and no form changes a name that's left alone" {
   set_time_limit(120s)
   tab = open_tab("/")

@@ -4,7 +4,7 @@ import extra/undo
 import widgets/toasts
 import ./rules/example { example }
 import ./rules/forecast { forecast }
-import ./rules/intake { with_notes }
+import ./rules/intake { Outcome, take_in }
 import ./rules/ladder { standings }
 import ./rules/moves { Move, moves, moves_between_studies }
 import ./rules/names { Name }
@@ -128,10 +128,6 @@ pub fn postpone(id: FeatureId) {
   decide("{name_of(id)} goes to the back of the queue.", it => it.postpone(id))
 }
 
-pub fn record_all(interviews: [Interview]) {
-  change("Added {listed(interviews.map(interview => interview.name))}.", it => it = with_notes(it, interviews))
-}
-
 pub fn add_feature(name: Name, summary: Str) {
   change("{name} joins the queue.", it => it.add_feature(name, summary))
 }
@@ -154,6 +150,14 @@ pub fn record(seen: Transcript?, interview: Interview) {
   change("{interview.name}'s interview was saved.", it => {
     if seen is some(earlier) and not it.has_transcript(earlier) { fail Outdated {} }
     it.record(interview, replacing: seen?.prospect.id)
+  })
+}
+
+pub fn record_all(seen: Outcome, interviews: [Interview]) {
+  change("Added {listed(seen.added)}.", it => {
+    intake = take_in(it, interviews)
+    if intake.outcome != seen { fail Outdated {} }
+    it = intake.study
   })
 }
 

@@ -30,11 +30,22 @@ fn meaning(line: Line) -> (Who, Bool, List<Bool>) {
 test "over any number of pastes, each different line is added once" (pastes: List<List<Line>>) {
   var study = Study(three_plans), kept = List<Line>()
   for lines in pastes {
+    var expected = Outcome {}
     for line in lines {
-      if not kept.any(other => meaning(other) == meaning(line)) { kept.push(line) }
+      name = interview_for(line).name
+      if kept.any(other => meaning(other) == meaning(line)) {
+        expected.left_out.push(name)
+        continue
+      }
+
+      if kept.any(other => other.who == line.who) { expected.namesakes.push(name) }
+      expected.added.push(name)
+      kept.push(line)
     }
 
-    study = with_notes(study, lines.map(interview_for))
+    intake = take_in(study, lines.map(interview_for))
+    expect intake.outcome == expected
+    study = intake.study
     expect study.prospects.map(prospect => (prospect.name, prospect.budget))
       == kept.map(interview_for).map(interview => (Text(interview.name), interview.budget))
   }

@@ -30,6 +30,10 @@ pub fn revenue_text(revenue: Forecast) -> Text {
 // A long list is cut short, as in "Ada, Bo, Cy and 2 others".
 pub fn listed(names: [Text]) -> Text {
   if names.size > 4 { return "{names[..3].join(", ")} and {names.size - 3} others" }
+  listed_in_full(names)
+}
+
+pub fn listed_in_full(names: [Text]) -> Text {
   last = names.last() else return ""
   if names.size == 1 { last } else { "{names[..names.size - 1].join(", ")} and {last}" }
 }

@@ -1,8 +1,8 @@
 import widgets/toasts
-import ../rules/intake { with_notes }
+import ../rules/intake { Intake, take_in }
 import ../rules/pasted { BadLine, read_interviews }
 import ../rules/study { Interview }
-import ../rules/words { listed }
+import ../rules/words { listed, listed_in_full }
 import ../session
 import ./form_dialog { FormDialog }
 
@@ -14,12 +14,19 @@ fn read_all(text: Str) -> Reading {
 
 pub view PasteForm(on.close) {
   var text = ""
+  var was_outdated = false
   live reading = read_all(@text)
   live interviews: List<Interview> = if @reading is :good(found) { found } else { [] }
+  live intake = take_in(session.study, @interviews)
 
   fn add() {
-    session.record_all(@interviews)
-    toasts.show("Added {@interviews.size.with_noun("interview", "interviews")}.", kind: :success)
+    seen = copy @intake.outcome
+    session.record_all(seen, @interviews) catch session.Outdated(_) {
+      @was_outdated = true
+      return
+    }
+
+    toasts.show("Added {seen.added.size.with_noun("interview", "interviews")}.", kind: :success)
     on.close()
   }
 
@@ -32,26 +39,57 @@ pub view PasteForm(on.close) {
         placeholder={"Ada, 250, Single sign-on, Audit log\nBo, 40, Export"}
         value={edit @text}
       ></textarea>
-      <p class="reading" role="status">
+      <div class="reading" role="status">
         if @reading is :bad(bad) {
           <span class="danger">"Line {bad.line} {bad.problem}."</span>
         } else if @interviews.is_empty() {
           <span class="muted">"Rows that are copied from a spreadsheet work too."</span>
         } else {
-          {summary(@interviews)}
+          <Summary intake={@intake}/>
         }
-      </p>
+      </div>
+      if @was_outdated {
+        <p class="danger" role="alert">
+          "Another tab had changed the study, so nothing was added. Check who's added now, and try again."
+        </p>
+      }
       <footer>
         <button type="button" on.click={on.close()}>"Cancel"</button>
-        <button class="primary" disabled={@interviews.is_empty()}>"Add them"</button>
+        <button class="primary" disabled={@intake.outcome.added.is_empty()}>"Add them"</button>
       </footer>
     </form>
   </FormDialog>
 }
 
-// Counting the new features gives away a need that's been spelled in two ways.
-fn summary(interviews: [Interview]) -> Text {
-  after = with_notes(session.study, interviews)
-  new_features = after.features.size - session.study.features.size
-  "Adds {listed(interviews.map(interview => interview.name))}, with {new_features.with_noun("new feature", "new features")}."
+view Summary(intake: Intake) {
+  outcome = intake.outcome
+
+  // Counting the new features gives away a need that's been spelled in two ways.
+  new_features = intake.study.features.size - session.study.features.size
+
+  if outcome.added.is_empty() {
+    <p>"Adds nobody."</p>
+  } else {
+    <p>
+      "Adds {listed(outcome.added)}, with {new_features.with_noun("new feature", "new features")}."
+    </p>
+  }
+  if not outcome.left_out.is_empty() { <p>{left_out_text(outcome.left_out)}</p> }
+  if not outcome.namesakes.is_empty() { <p>{namesakes_text(outcome.namesakes)}</p> }
+}
+
+fn left_out_text(names: [Text]) -> Text {
+  if names is [name] {
+    return "{name} is left out, as a repeat of an interview or an earlier line."
+  }
+
+  "{listed_in_full(names)} are left out, as repeats of an interview or an earlier line."
+}
+
+fn namesakes_text(names: [Text]) -> Text {
+  if names is [name] {
+    return "There's already someone called {name}, with another budget or other needs. This one is added too."
+  }
+
+  "There are already people called {listed_in_full(names)}, with other budgets or needs. These are added too."
 }

@@ -54,3 +54,41 @@ test "a line that shares only a name is pointed out, and added" {
   place_all(tab, [("SSO", "Team")])
   expect shown_revenue(tab) == "$158"
 }
+
+test "everyone who's left out or shares a name is named, and the interview form adds anyone" {
+  names = ["Ada", "Bo", "Cy", "Di", "Ed"]
+  notes = names.map(name => "{name}, 50").join("\n")
+  tab = open_with_notes(notes)
+  paste_notes(tab, "{notes}\n{notes.replace("50", "60")}")
+  expect tab.texts(css(".reading p")) == [
+    "Adds Ada, Bo, Cy and 2 others, with 0 new features.",
+    "Ada, Bo, Cy, Di and Ed are left out, as repeats of an interview or an earlier line.",
+    "There are already people called Ada, Bo, Cy, Di and Ed, with other budgets or needs. These are added too.",
+  ]
+  tab.click("Cancel")
+  tab.click("Add an interview")
+  tab.type("Name", "Ada")
+  tab.type("Monthly budget, $", "50")
+  tab.click("Save")
+  expect tab.is_visible("6 interviews")
+}
+
+test "two tabs that paste the same notes add them once" {
+  tab = open_with_notes("Ada, 250, SSO")
+  before = tab.stored(:local, "study")
+  add_notes(tab, "Bo, 40")
+  with_bo = tab.stored(:local, "study")
+
+  // This tab is asleep while the other adds Bo, so it still offers to.
+  tab.store(:local, "study", before)
+  paste_notes(tab, "Bo, 40\nCy, 90")
+  tab.store(:local, "study", with_bo, is_heard: false)
+  tab.click("Add them")
+  expect tab.stored(:local, "study") == with_bo and tab.has_text(css("dialog"), "nothing was added")
+  expect tab.texts(css(".reading p")) == [
+    "Adds Cy, with 0 new features.",
+    "Bo is left out, as a repeat of an interview or an earlier line.",
+  ]
+  tab.click("Add them")
+  expect tab.texts(css(".who b")) == ["Ada", "Cy", "Bo"]
+}
