@@ -92,3 +92,21 @@ test "two tabs that paste the same notes add them once" {
   tab.click("Add them")
   expect tab.texts(css(".who b")) == ["Ada", "Cy", "Bo"]
 }
+
+test "a grid's ticks are needs for the features that head their columns" {
+  rows = "Ada, 250, Yes, no, Export\nBo, 90, FALSE, x,"
+  for gap in [",", "\t"] {
+    tab = open_tab("/", browser: if gap == "," { "typed" } else { "copied" })
+    tab.click("Use your own interviews")
+    paste_notes(tab, rows.replace(",", gap))
+    expect tab.is_disabled("Add them")
+    expect tab.texts(css(".reading"))
+      == [`Line 1 has "Yes" with no heading above it. Start with a row such as Name, Budget, SSO.`]
+    tab.type(css("#notes"), "Name, Budget, SSO, Audit log, Other\n{rows}".replace(",", gap))
+    tab.click("Add them")
+    expect tab.is_visible("3 features")
+    expect tab.texts(css(".tag")) == ["SSO undecided", "Export undecided", "Audit log undecided"]
+    place_all(tab, [("SSO", "Business"), ("Audit log", "Team"), ("Export", "Team")])
+    expect shown_revenue(tab) == "$278"
+  }
+}
