@@ -107,3 +107,63 @@ test "needs are divided wherever the interview form would divide them" (dividers
   cell = List.filled_by(needs.size, n => "{needs[n]}{dividers[n].text}").join("")
   expect read_interviews("Ada\t50\t\"{cell}\"") == [Interview { name: "Ada", budget: 50, needs }]
 }
+
+table Cell | text: Str  | is_tick: Bool {
+  yes      | "Yes"      | true
+  y        | "Y"        | true
+  x        | "x"        | true
+  is_true  | "TRUE"     | true
+  no       | "No"       | false
+  n        | "N"        | false
+  is_false | "FALSE"    | false
+  blank    | ""         | false
+  remark   | "Yes soon" | false
+}
+
+type Casing = as_is | lower | upper | padded
+
+fn cased(text: Str, casing: Casing) -> Text {
+  match casing {
+    :as_is => text
+    :lower => text.lower_ascii()
+    :upper => text.upper_ascii()
+    :padded => "\u{a0}{text}\u{200b}"
+  }
+}
+
+data Column { has_heading: Bool, cell: Cell, casing: Casing }
+
+test "a tick means its column's heading, a cross means nothing, and each has to have a heading" (
+  columns: List<Column>,
+  gap: Gap,
+) {
+  var top: List<Text> = ["Name", "Budget"], row: List<Text> = ["Ada", "50"]
+  var needs = List<Name>(), is_clear = true
+  for at, column in columns {
+    top.push(if column.has_heading { "Feature  {at}" } else { "" })
+    row.push(cased(column.cell.text, column.casing))
+    if column.cell is not :blank | :remark and not column.has_heading { is_clear = false }
+    if column.cell.is_tick { needs.push("Feature {at}") }
+    if column.cell == :remark {
+      needs.push(
+        if column.casing == :padded { "Yes soon" } else { cased("Yes soon", column.casing) }
+      )
+    }
+  }
+
+  // A typed row of headings stops at its last one.
+  while top.last() == "" { _ = top.pop() }
+  text = "{top.join(gap.text)}\n{row.join(gap.text)}"
+  if is_clear {
+    expect read_interviews(text) == [Interview { name: "Ada", budget: 50, needs }]
+  } else {
+    expect read_interviews(text) fails BadLine { line: 2, .. }
+  }
+}
+
+test "a heading is one feature, and only a cell after the budget can be a tick" {
+  expect read_interviews("Who\tPays\t\"Roles, teams\nand groups\"\tX\nY\t50\tx\tx\nNo\t9\tn") == [
+    Interview { name: "Y", budget: 50, needs: ["Roles, teams and groups", "X"] },
+    Interview { name: "No", budget: 9, needs: [] },
+  ]
+}
