@@ -41,6 +41,7 @@ The brief left these open, and this is how they were decided.
 - **A plan's own takings are shown only once nobody could still move,** into any plan or out of it.
 - **Someone has moved** if their choice differs before and after a change. When a file or the example takes a study's place, only those who have the same name and id in both are compared.
 - **A pasted line that repeats someone is left out.** That's a line whose name, budget and needs all match someone in the study, or an earlier line, whatever their case or the order of the needs. A line that shares only a name is added. The form names both kinds before anything is added. The interview form can add anyone.
+- **Pasted notes can be a grid.** A row of headings comes first, and starts with Name, Prospect, Customer, Company or Who. Under it, a cell after the budget that says Yes, Y, x or TRUE, in any case, means the feature that heads its column, and No, N or FALSE means nothing. Either kind refuses its line if there's no heading above it. Any other cell is read as a list of needs, so a column of remarks becomes needs: leave it out.
 - **A pasted amount is read exactly, or its line is refused.** A point marks cents, and a comma thousands, but only in a spreadsheet's cell. So `Ada,50,2FA` needs a space before `2FA`.
 - **The page asks before it replaces anything that you typed:** an interview, a feature, or a plan's name or price. Verdicts on the example don't count. It also asks before Escape or a reload drops a form that you've changed.
 - **Tabs share one study.** A tab that was asleep catches up at the next press, and drops that press if it was a verdict, a putting off, Undo or Redo. A form isn't saved if another tab has changed what it was showing.

@@ -1,14 +1,16 @@
 // Reads interviews that were typed or copied from a spreadsheet. Each line has a name, a budget and
-// then the needs.
+// then the needs, which may be ticks under a row of headings.
 import csv
 import unicode
 import ./money { Money, Price }
-import ./names { Name, read_name }
+import ./names { Name, read_name, tidied }
 import ./study { Interview }
 
 pub data BadLine { line: Int, problem: Text }
 
-const headings: List<Text> = ["name", "prospect", "customer", "company", "who"]
+const first_headings: List<Text> = ["name", "prospect", "customer", "company", "who"]
+const ticks: List<Text> = ["yes", "y", "x", "true"]
+const crosses: List<Text> = ["no", "n", "false"]
 
 const digit_after_comma = "has a digit straight after a comma. Write the amount without a comma, or put a space before the need"
 
@@ -16,12 +18,16 @@ const digit_after_comma = "has a digit straight after a comma. Write the amount 
 pub fn read_interviews(text: Str) -> List<Interview> fails BadLine {
   has_tabs = text.has('\t')
   var reader = csv.reader(text, if has_tabs { '\t' } else { ',' })
-  var interviews = List<Interview>()
+  var interviews = List<Interview>(), headings = List<Text>()
   while next_row(edit reader) {
     cells = reader.row.map(cell => Text(unicode.trim(cell)))
     if cells.all(cell => cell.is_empty()) { continue }
-    if interviews.is_empty() and is_heading(cells) { continue }
-    interviews.push(read_interview(cells, reader.line))
+    if interviews.is_empty() and is_heading(cells) {
+      headings = cells
+      continue
+    }
+
+    interviews.push(read_interview(cells, headings, reader.line))
 
     // In "Ada, $1,200 a month" the budget would otherwise be $1, with a need of "200 a month".
     if not has_tabs and reader.row.get(2) is some(next) and next.bytes.first() is some('0'..='9') {
@@ -39,14 +45,18 @@ fn next_row(edit reader: csv.Reader) -> Bool fails BadLine {
 }
 
 fn is_heading(cells: [Text]) -> Bool {
-  headings.has(unicode.lower(cells[0])) and not cells.any(cell => read_price(cell) is not none)
+  first_headings.has(unicode.lower(cells[0]))
+    and not cells.any(cell => read_price(cell) is not none)
 }
 
-fn read_interview(cells: [Text], line: Int) -> Interview fails BadLine {
+fn read_interview(cells: [Text], headings: [Text], line: Int) -> Interview fails BadLine {
   name = read_name(cells[0]) else fail BadLine { line, problem: "has no name" }
   budget = read_price(cells.get(1) else "")
     else fail BadLine { line, problem: "needs an amount after the name, such as 49 or $49.50" }
-  needs = cells[2..].flat_map(cell => read_needs(cell))
+  var needs = List<Name>()
+  for column in 2..cells.size {
+    needs.append(read_cell(cells[column], headings.get(column) else "", line))
+  }
 
   // In "Ada, 1,200, SSO" the budget would otherwise be $1.
   if needs.any(need => Money.read(need) is not none) {
@@ -54,6 +64,17 @@ fn read_interview(cells: [Text], line: Int) -> Interview fails BadLine {
   }
 
   Interview { name, budget, needs }
+}
+
+fn read_cell(cell: Str, heading: Str, line: Int) -> List<Name> fails BadLine {
+  word = unicode.lower(tidied(cell))
+  if not (ticks.has(word) or crosses.has(word)) { return read_needs(cell) }
+  feature = read_name(heading) else fail BadLine {
+    line,
+    problem: "has \"{cell}\" with no heading above it. Start with a row such as Name, Budget, SSO",
+  }
+
+  if ticks.has(word) { [feature] } else { [] }
 }
 
 fn read_needs(cell: Str) -> List<Name> {
