@@ -1,4 +1,5 @@
 import test_tabs { css, open_tab, role }
+import ./helpers { open_and_place }
 
 with test_tabs
 
@@ -32,4 +33,13 @@ test "a prospect's column opens their notes" {
   expect tab.texts(css(".notes .why")) == [
     "Would pay $140. Walks away. They'd need Business for Multiple locations, and it's $59 over their budget.",
   ]
+}
+
+test "the rungs' counts are only likely until nobody could move" {
+  tab = open_and_place("323")
+  expect tab.texts(css(".rungs small"))
+    == ["3 likely at $199", "1 likely at $79", "7 likely at $29", "1 of 12 so far"]
+  for key in "311112211".chars { tab.press("{key}") }
+  expect tab.texts(css(".rungs small")) == ["4 at $199", "2 at $79", "4 at $29", "2 of 12"]
+  expect tab.texts(css(".headline .revenue")) == ["$1,070"]
 }
