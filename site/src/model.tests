@@ -116,14 +116,26 @@ fn expect_queue(tab: BrowserTab, people: [Person], table: [Int]) {
   }
 }
 
+fn is_settled(people: [Person], table: [Int]) -> Bool {
+  people.all(person => fates(person, table).all(fate => fate == taken(person, table)))
+}
+
+// No count on the ladder reads as final while anyone could move.
+fn expect_rungs(tab: BrowserTab, people: [Person], table: [Int]) {
+  (likely, so_far) = if is_settled(people, table) { ("", "") } else { (" likely", " so far") }
+  expect tab.texts(css(".rungs small")) == [3, 2, 1, 0].map(rung => {
+    count = people.count(person => taken(person, table) == rung)
+    if rung == 0 { "{count} of 3{so_far}" } else { "{count}{likely} at ${prices[rung]}" }
+  })
+}
+
 // A plan's takings appear, under the bar and in the table, only once nobody could move.
 fn expect_takings(tab: BrowserTab, people: [Person], table: [Int]) {
-  is_settled = people.all(person => fates(person, table).all(fate => fate == taken(person, table)))
   for rung in 1..=3 {
     count = people.count(person => taken(person, table) == rung)
     head = tab.texts(css(".plan-head.tier-{tiers[rung]} small"))[0]
     legend = tab.texts(css(".legend > span")).filter(text => text.ends_with(plan_names[rung]))
-    if is_settled {
+    if is_settled(people, table) {
       expect head == "{count.with_noun("customer", "customers")}, ${count * prices[rung]}"
       expect legend == ["${count * prices[rung]} from {plan_names[rung]}"]
     } else {
@@ -146,12 +158,13 @@ fn expect_best_table(tab: BrowserTab, people: [Person], table: [Int]) {
   expect tab.texts(css(".ceiling")) == ["No table earns more at these prices."]
 }
 
-test "revenue, moves and takings are what trying every ending gives" {
+test "revenue, moves, counts and takings are what trying every ending gives" {
   set_time_limit(120s)
   tab = open_tab("/")
   for case in drawn_cases(24, 0) {
     load(tab, case.people, case.table)
     expect_queue(tab, case.people, case.table)
+    expect_rungs(tab, case.people, case.table)
     tab.click("Result")
     expect_takings(tab, case.people, case.table)
   }

@@ -1,5 +1,5 @@
 import test_tabs { css, open_tab, role }
-import ./helpers { open_and_place }
+import ./helpers { open_and_place, open_with_notes }
 
 with test_tabs
 
@@ -42,4 +42,17 @@ test "the rungs' counts are only likely until nobody could move" {
   for key in "311112211".chars { tab.press("{key}") }
   expect tab.texts(css(".rungs small")) == ["4 at $199", "2 at $79", "4 at $29", "2 of 12"]
   expect tab.texts(css(".headline .revenue")) == ["$1,070"]
+}
+
+test "the counts follow who could move, and not the revenue or the queue" {
+  tab = open_with_notes("Ada, 20, SSO")
+  tab.click("Queue")
+  expect tab.texts(css(".rungs small"))[2..] == ["0 at $29", "1 of 1"]
+
+  // A free plan earns $0 whether Ada stays or goes.
+  tab.click("Edit Starter")
+  tab.type("Price 1", "0")
+  tab.click("Save")
+  expect tab.count(css(".headline .uncertain")) == 0
+  expect tab.texts(css(".rungs small"))[2..] == ["1 likely at $0", "0 of 1 so far"]
 }
