@@ -18,7 +18,6 @@ To run it, you need Stet and Node 22.15 or later. Stet's pages are experimental,
 The brief doesn't settle these, so each is left as it was built.
 
 - **Should the range only have ends that one table can reach?** The example opens at $116–$1,228, though no table earns more than $1,120. Exact ends would take a search after every verdict, which a large study can't finish.
-- **Should the ladder's counts be marked as uncertain?** A rung says "8 at $29" while those eight could still move. Their tokens are dashed, but only the result's table says "8 likely, so far".
 - **Should everyone who'd move be named?** Past four, a list reads "Ada, Bo, Cy and 2 others". The ladder shows the rest for the top card, but nothing does for a suggestion, a price or a verdict's menu until the change is made.
 - **Should verdicts on the example be protected?** They count as practice, so starting another study drops them without asking.
 - **Is the browser's copy safe enough?** A browser that's killed can lose its last minute of saves. A copy that can't be read is set aside under the key "study.unread" at the next change, and the page has no way to hand it back.
@@ -38,7 +37,7 @@ The brief left these open, and this is how they were decided.
 - **Each plan costs more than the one below it.** The first may be free.
 - **Every plan, feature and prospect has a name.** No two plans share one, nor two features, whatever their case or the spaces around them. Nobody lists a need twice. A file that breaks one of these isn't opened. Such files used to be, so if the browser's own copy breaks one, it's mended: a second "SSO" becomes "SSO 2", a blank name "Unnamed plan", and so on. An id that's put off but isn't a feature's is dropped from either. A name's length isn't checked.
 - **Names that look the same are one name.** In a name that's typed or pasted, a run of spaces of any kind is one space, and a zero-width space is nothing. A study that was saved with two such names keeps both, and a form keeps a name that you leave alone. There, a need in the interview form is the feature that's spelled exactly so, and a pasted one is the plainly spaced feature, or else the first that looks like it.
-- **A plan's own takings are shown only once nobody could still move,** into any plan or out of it.
+- **A plan's own takings are shown only once nobody could still move,** into any plan or out of it. Until then every count of customers is marked too, as in "7 likely at $29" and "1 of 12 so far".
 - **Someone has moved** if their choice differs before and after a change. When a file or the example takes a study's place, only those who have the same name and id in both are compared.
 - **A pasted line that repeats someone is left out.** That's a line whose name, budget and needs all match someone in the study, or an earlier line, whatever their case or the order of the needs. A line that shares only a name is added. The form names both kinds before anything is added. The interview form can add anyone.
 - **Pasted notes can be a grid.** A row of headings comes first, and starts with Name, Prospect, Customer, Company or Who. Under it, a cell after the budget that says Yes, Y, x or TRUE, in any case, means the feature that heads its column, and No, N or FALSE means nothing. Either kind refuses its line if there's no heading above it. Any other cell is read as a list of needs, so a column of remarks becomes needs: leave it out.
@@ -54,7 +53,7 @@ These hold for every study, whenever the code returns an answer. The claims are 
 - **Plans.** Whatever a plan includes, every dearer plan includes too. The comparison has a row for every feature, under its name, and its ticks follow the verdicts.
 - **Choices.** Once a prospect's needs are decided, they take the cheapest plan that they can afford and that has them all, and walk away only if there's none. Before that, their likely choice is the same rule applied to the verdicts so far. Nobody is counted at more than their budget, and revenue is the sum of the chosen plans' prices. The ladder has everyone once, by budget.
 - **The range.** However the remaining features are decided, revenue ends inside it, and a prospect who's called settled doesn't move. Its ends are exactly the sums of each prospect's worst and best, and each of those can happen. It's written as one figure only if its ends are equal, and they are once the queue is empty.
-- **Takings.** A plan's takings are its price times its customers. They're given only if no later verdict could change either figure, and always once the queue is empty. The three add up to the revenue.
+- **Takings.** A plan's takings are its price times its customers. They're given only if no later verdict could change either figure, and always once the queue is empty. The three add up to the revenue. Once everyone is called settled, no later verdict changes how many take a plan or walk away.
 - **Moves.** Within a study, the list of moves has everyone whose choice changed, once, and nobody else. Who is compared when one study replaces another is only tested. Up means a dearer plan and down a cheaper one, and each direction's sentence is made from the names of those who went that way. A verdict moves only those who need the feature, and a first verdict only lifts people or loses them.
 - **The queue.** It holds each undecided feature once, ordered by the gap between the halves, and then by how many big spenders need it. Those that you put off come last, in turn. No other line between big and small spenders would cut more evenly.
 - **Suggestions.** There are none until the queue is empty. Then they're improvements if there are any, and otherwise changes that lift someone or bring them back. Each earns what it says, and there are four at most, best first. One is left out only for one as good of the same feature, or for four that are as good. "As good" is by revenue alone, and that a tie goes to the one that wins more customers is only tested.

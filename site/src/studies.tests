@@ -74,7 +74,7 @@ test "a blank study keeps the prices that were set" {
   tab.type("Price 2", "50")
   tab.click("Save")
   open_own_study().close()
-  expect tab.texts(css(".rungs small"))[1] == "0 at $50"
+  expect tab.texts(css(".rungs small"))[1] == "0 likely at $50"
 }
 
 test "a file with what the forms would refuse isn't opened" {

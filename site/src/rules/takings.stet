@@ -1,19 +1,35 @@
 // What each plan brings in.
-import ./choice { Prospect, bill, cheapest_that_will_do, choose }
+import ./choice { Choice, Prospect, bill, cheapest_that_will_do, choose }
 import ./forecast { follows, forecast, outlook }
 import ./money { Money }
 import ./plans { Plans, Tier, Verdicts }
 import ./study { Study }
 
-// How many prospects would take this plan under these verdicts.
-spec fn takers(plans: Plans, verdicts: Verdicts, prospects: [Prospect], tier: Tier) -> Int {
-  prospects.count(prospect => cheapest_that_will_do(plans, verdicts, prospect) == tier)
+// How many prospects would make this choice under these verdicts.
+spec fn takers(plans: Plans, verdicts: Verdicts, prospects: [Prospect], choice: Choice) -> Int {
+  prospects.count(prospect => cheapest_that_will_do(plans, verdicts, prospect) == choice)
 }
 
-pub fn likely_customers(study: Study, tier: Tier) -> Int {
-  claim result == takers(study.plans, study.verdicts, study.prospects, tier)
+pub fn likely_customers(study: Study, choice: Choice) -> Int {
+  claim result == takers(study.plans, study.verdicts, study.prospects, choice)
 
-  study.prospects.count(prospect => choose(study.plans, study.verdicts, prospect) == tier)
+  study.prospects.count(prospect => choose(study.plans, study.verdicts, prospect) == choice)
+}
+
+// A count of customers may only be shown as final if this is true.
+pub fn is_everyone_settled(study: Study) -> Bool {
+  claim if study.features.all(feature => study.verdicts.has(feature.id)) { result }
+
+  study.prospects.all(prospect => outlook(study.plans, study.verdicts, prospect).is_settled())
+}
+
+// No later verdict then changes how many take any plan, or how many walk away.
+pub proof fn counts_hold(study: Study, choice: Choice, later: Verdicts) {
+  require follows(later, study.verdicts)
+
+  claim if is_everyone_settled(study) {
+    likely_customers(study, choice) == takers(study.plans, later, study.prospects, choice)
+  }
 }
 
 // No plan has a figure of its own while anyone could still move.
@@ -31,9 +47,7 @@ pub fn takings(study: Study, tier: Tier) -> Money? {
 
   claim if study.features.all(feature => study.verdicts.has(feature.id)) { result is not none }
 
-  is_settled =
-    study.prospects.all(prospect => outlook(study.plans, study.verdicts, prospect).is_settled())
-  if is_settled {
+  if is_everyone_settled(study) {
     Money(study.plans.price(tier)) * likely_customers(study, tier)
   } else {
     none

@@ -9,6 +9,7 @@ import ../rules/ladder { Standing, rung }
 import ../rules/moves { Move }
 import ../rules/plans { Tier }
 import ../rules/reasons { reason, stance }
+import ../rules/takings { is_everyone_settled, likely_customers }
 import ../rules/words { dollars }
 import ../session
 import ./parts { FeatureTag, tier_name }
@@ -41,16 +42,21 @@ pub view Ladder() {
 }
 
 view Rung(choice: Choice) {
-  count = session.ladder.count(standing => standing.outlook.likely == choice)
+  count = likely_customers(session.study, choice)
+  (likely, so_far) = if is_everyone_settled(session.study) {
+    ("", "")
+  } else {
+    (" likely", " so far")
+  }
 
   <li class="tier-{tier_name(choice)}">
     if choice is some(tier) {
       plan = session.study.plans.at(tier)
       <b>{plan.name}</b>
-      <small>" {count} at {dollars(plan.price)}"</small>
+      <small>" {count}{likely} at {dollars(plan.price)}"</small>
     } else {
       <b>"Walks away"</b>
-      <small>" {count} of {session.ladder.size}"</small>
+      <small>" {count} of {session.ladder.size}{so_far}"</small>
     }
   </li>
 }

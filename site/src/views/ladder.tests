@@ -15,8 +15,12 @@ test "everyone starts on Starter, with the biggest spender first" {
 test "a verdict lifts those who can afford it, and drops the one who can't" {
   tab = open_tab("/")
   tab.click("Put it in Business")
-  expect tab.texts(css(".rungs li"))
-    == ["Business 3 at $199", "Team 0 at $79", "Starter 8 at $29", "Walks away 1 of 12"]
+  expect tab.texts(css(".rungs li")) == [
+    "Business 3 likely at $199",
+    "Team 0 likely at $79",
+    "Starter 8 likely at $29",
+    "Walks away 1 of 12 so far",
+  ]
   expect tab.texts(css(".token.settled.tier-top")) == ["I", "M", "P"]
   expect tab.attribute(css(".climber:nth-child(1) .token"), "style") == "--rung: 3;"
   expect tab.attribute(css(".climber:nth-child(4) .token"), "style") == "--rung: 1;"

@@ -18,7 +18,8 @@ test "a verdict's menu moves it down, and says who follows" {
   expect tab.texts(css(".offer .move"))[..2]
     == ["Wen comes back", "Ingrid, Marcus and Priya move down"]
   tab.click("Move to Team")
-  expect tab.texts(css(".rungs small")) == ["0 at $199", "4 at $79", "8 at $29", "0 of 12"]
+  expect tab.texts(css(".rungs small"))
+    == ["0 likely at $199", "4 likely at $79", "8 likely at $29", "0 of 12 so far"]
 }
 
 test "a verdict that's sent back makes revenue uncertain again" {

@@ -14,7 +14,7 @@ test "a new price is tried out before it's saved" {
   expect tab.texts(css(".effect .move")) == ["Wen comes back"]
   expect tab.texts(css(".headline .revenue")) == ["$626–$1,149"]
   tab.click("Save")
-  expect tab.texts(css(".rungs li"))[0] == "Scale 4 at $139.50"
+  expect tab.texts(css(".rungs li"))[0] == "Scale 4 likely at $139.50"
 }
 
 test "plans that make no sense can't be saved, and Cancel leaves them as they were" {
