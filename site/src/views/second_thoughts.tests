@@ -1,5 +1,5 @@
 import test_tabs { css }
-import ./helpers { open_and_place }
+import ./helpers { open_and_place, open_with_notes, place_all }
 
 with test_tabs
 
@@ -59,4 +59,27 @@ test "a better table is offered where no single change would help" {
   expect tab.texts(css(".ceiling")) == ["No table earns more at these prices."]
   tab.click("Undo")
   expect tab.texts(css(".headline .revenue")) == ["$1,070"]
+}
+
+test "a suggestion, the best table and a new price name everyone who'd move" {
+  tab = open_with_notes(
+    ["Ada", "Bo", "Cy", "Di", "Ed", "Flo"].map(name => "{name}, 100, SSO").join("\n")
+  )
+  place_all(tab, [("SSO", "Starter")])
+  tab.click("Result")
+  expect tab.texts(css(".headline .revenue")) == ["$174"]
+  expect tab.texts(css(".suggestion .gain")) == ["+$300"]
+  tab.click(css("summary"))
+  expect tab.texts(css(".suggestion .move, .recipe .move"))
+    == List.filled(2, "Ada, Bo, Cy, Di, Ed and Flo move up")
+  tab.click("Prices")
+  tab.type("Price 1", "101")
+  tab.type("Price 2", "150")
+  expect tab.texts(css(".effect .move")) == ["Ada, Bo, Cy, Di, Ed and Flo walk away"]
+  tab.click("Cancel")
+
+  // Other lists are still cut short.
+  tab.click("Move SSO to Team")
+  tab.click("Queue")
+  expect tab.texts(css(".news .move")) == ["Ada, Bo, Cy and 3 others move up"]
 }
