@@ -1,4 +1,4 @@
-import test_tabs { css }
+import test_tabs { BrowserTab, css }
 import ./helpers { open_and_place, open_with_notes, place_all }
 
 with test_tabs
@@ -82,4 +82,45 @@ test "a suggestion, the best table and a new price name everyone who'd move" {
   tab.click("Move SSO to Team")
   tab.click("Queue")
   expect tab.texts(css(".news .move")) == ["Ada, Bo, Cy and 3 others move up"]
+}
+
+// The people in each of the sentences, which all end in a verb of two words.
+fn named_in(tab: BrowserTab, within: Str) -> List<List<Text>> {
+  tab.texts(css("{within} .move")).map(text => {
+    who = text.cut_last(' ').0.cut_last(' ').0
+    who.replace(" and ", ", ").split_text(", ").list().map(name => Text(name))
+  })
+}
+
+const phone_width = 360
+const phone_height = 640
+
+// Whether one screenful has all of the button, and the top of what it's about.
+fn is_within_reach(tab: BrowserTab, subject: Str, button: Str) -> Bool {
+  (top, box) = (tab.bounding_boxes(css(subject))[0], tab.bounding_box(button))
+  box.x + box.width <= F64(phone_width) and box.y + box.height - top.y <= F64(phone_height)
+}
+
+test "sixty prospects are all named on a phone, with each button in reach" {
+  set_time_limit(120s)
+  names = List.filled_by(60, n => if n == 0 { "W".repeat(60) } else { "Alexandra Montgomery {n}" })
+  (richer, poorer) = (names[..40], names[40..])
+  lines = richer.map(name => "{name}, 100, SSO") + poorer.map(name => "{name}, 30, SSO")
+  tab = open_with_notes(lines.join("\n"))
+  place_all(tab, [("SSO", "Starter")])
+  tab.resize(phone_width, phone_height)
+  tab.click("Result")
+  tab.click(css("summary"))
+  expect named_in(tab, ".suggestion") == [richer, poorer]
+  expect named_in(tab, ".recipe") == [richer, poorer]
+  expect not tab.overflows_horizontally(css("html, .panel, .movers"))
+  expect is_within_reach(tab, ".suggestion", "Move SSO to Team")
+  expect is_within_reach(tab, ".best", "Use this table")
+
+  tab.click("Prices")
+  tab.type("Price 1", "101")
+  tab.type("Price 2", "150")
+  expect named_in(tab, ".effect") == [names]
+  expect not tab.overflows_horizontally(css("dialog, .effect"))
+  expect is_within_reach(tab, "dialog", "Save")
 }
