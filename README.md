@@ -18,7 +18,6 @@ To run it, you need Stet and Node 22.15 or later. Stet's pages are experimental,
 The brief doesn't settle these, so each is left as it was built.
 
 - **Should the range only have ends that one table can reach?** The example opens at $116–$1,228, though no table earns more than $1,120. Exact ends would take a search after every verdict, which a large study can't finish.
-- **Should everyone who'd move be named?** Past four, a list reads "Ada, Bo, Cy and 2 others". The ladder shows the rest for the top card, but nothing does for a suggestion, a price or a verdict's menu until the change is made.
 - **Should verdicts on the example be protected?** They count as practice, so starting another study drops them without asking.
 - **Is the browser's copy safe enough?** A browser that's killed can lose its last minute of saves. A copy that can't be read is set aside under the key "study.unread" at the next change, and the page has no way to hand it back.
 
@@ -40,6 +39,7 @@ The brief left these open, and this is how they were decided.
 - **A plan's own takings are shown only once nobody could still move,** into any plan or out of it. Until then every count of customers is marked too, as in "7 likely at $29" and "1 of 12 so far".
 - **Someone has moved** if their choice differs before and after a change. When a file or the example takes a study's place, only those who have the same name and id in both are compared.
 - **A pasted line that repeats someone is left out.** That's a line whose name, budget and needs all match someone in the study, or an earlier line, whatever their case or the order of the needs. A line that shares only a name is added. The form names both kinds before anything is added. The interview form can add anyone.
+- **Everyone who'd move is named** in a suggestion, in the best table's changes and in the form for prices. Other lists of moves are cut short past four, as in "Ada, Bo, Cy and 2 others".
 - **Pasted notes can be a grid.** A row of headings comes first, and starts with Name, Prospect, Customer, Company or Who. Under it, a cell after the budget that says Yes, Y, x or TRUE, in any case, means the feature that heads its column, and No, N or FALSE means nothing. Either kind refuses its line if there's no heading above it. Any other cell is read as a list of needs, so a column of remarks becomes needs: leave it out.
 - **A pasted amount is read exactly, or its line is refused.** A point marks cents, and a comma thousands, but only in a spreadsheet's cell. So `Ada,50,2FA` needs a space before `2FA`.
 - **The page asks before it replaces anything that you typed:** an interview, a feature, or a plan's name or price. Verdicts on the example don't count. It also asks before Escape or a reload drops a form that you've changed.

@@ -3,7 +3,7 @@ import ./choice { Choice, Prospect, bill, cheapest_that_will_do, choose }
 import ./ladder { rung }
 import ./plans { FeatureId, Plans, Tier }
 import ./study { Study }
-import ./words { listed }
+import ./words { listed, listed_in_full }
 
 pub table Direction | of_one: Str  | of_many: Str {
   up                | "moves up"   | "move up"
@@ -122,7 +122,7 @@ pub proof fn a_verdict_moves_only_those_who_need_it(study: Study, id: FeatureId,
 // Such as "Ada and Bo move up".
 pub data Report { key direction: Direction, text: Text }
 
-pub fn reports(moves: [Move]) -> List<Report> {
+pub fn reports(moves: [Move], names_everyone: Bool = false) -> List<Report> {
   // There's one report for each way that someone went, and it has the names of those who did.
   claim every direction: Direction {
     result.count(report => report.direction == direction)
@@ -130,7 +130,8 @@ pub fn reports(moves: [Move]) -> List<Report> {
   }
 
   claim every report in result {
-    who = listed(moves.filter(move => move.direction() == report.direction).map(move => move.name))
+    movers = moves.filter(move => move.direction() == report.direction).map(move => move.name)
+    who = if names_everyone { listed_in_full(movers) } else { listed(movers) }
     report.text == "{who} {report.direction.of_one}"
       or report.text == "{who} {report.direction.of_many}"
   }
@@ -140,7 +141,8 @@ pub fn reports(moves: [Move]) -> List<Report> {
     names = moves.filter(move => move.direction() == direction).map(move => move.name)
     if names.is_empty() { continue }
     verb = if names.size == 1 { direction.of_one } else { direction.of_many }
-    found.push(Report { direction, text: "{listed(names)} {verb}" })
+    who = if names_everyone { listed_in_full(names) } else { listed(names) }
+    found.push(Report { direction, text: "{who} {verb}" })
   }
 
   found

@@ -27,9 +27,9 @@ pub view FeatureTag(feature: Feature) {
   </span>
 }
 
-pub view Moves(moves: [Move]) {
+pub view Moves(moves: [Move], names_everyone: Bool = false) {
   if moves.is_empty() { <span class="move">"Nobody moves"</span> }
-  for report in reports(moves) {
+  for report in reports(moves, names_everyone: names_everyone) {
     <span class="move {report.direction.name}">
       match report.direction {
         :up => <Icon name={icons.arrow_up}/>

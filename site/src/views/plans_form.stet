@@ -94,5 +94,5 @@ view Effect(plans: NamedPlans) {
   study = session.study
 
   <b><Revenue revenue={forecast(plans, study.verdicts, study.prospects)}/>" a month"</b>
-  <Moves moves={moves(study, study.priced_at(plans))}/>
+  <Moves moves={moves(study, study.priced_at(plans))} names_everyone={true}/>
 }

@@ -5,12 +5,12 @@
   display: grid;
   grid-template-columns: minmax(0, 1fr) auto auto;
   align-items: center;
-  gap: 0.75rem;
+  gap: 0.15rem 0.75rem;
   padding-block-start: 0.6rem;
   border-block-start: 1px solid var(--border);
 }
 .gain { font: 600 1.25rem var(--font-heading) }
-.movers { display: flex; flex-wrap: wrap; gap: 0 0.75rem; font-size: 0.82rem }
+.movers { grid-column: 1 / -1; display: flex; flex-wrap: wrap; gap: 0 0.75rem; font-size: 0.82rem; overflow-wrap: anywhere }
 
 .change { display: flex; flex-wrap: wrap; align-items: baseline; gap: 0 0.6rem; overflow-wrap: anywhere }
 .route { position: relative; display: inline-flex; align-items: center; gap: 0.2rem; font-size: 0.85rem }

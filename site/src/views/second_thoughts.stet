@@ -4,6 +4,7 @@ import ../rules/moves { moves, supposing }
 import ../rules/plans { FeatureId, Tier }
 import ../rules/reconsider { Doubt, Finding, advice }
 import ../rules/search { offer, with_changes }
+import ../rules/study { Study }
 import ../rules/words { dollars, signed_dollars }
 import ../session
 import ./parts { Moves, is_first }
@@ -43,15 +44,13 @@ view BestTable() {
         <summary>"Show the {@best.changes.size.with_noun("change", "changes")}"</summary>
         <div class="recipe">
           for change in @best.changes { <Rerouting id={change.id} to={change.to}/> }
-          <p class="movers">
-            <Moves moves={moves(session.study, with_changes(session.study, @best.changes))}/>
-          </p>
           <button
             class="primary small"
             on.click={if is_first(event) { session.make_changes(@best.changes) }}
           >
             "Use this table"
           </button>
+          <Movers after={with_changes(session.study, @best.changes)}/>
         </div>
       </details>
     } else if @best.is_complete {
@@ -67,10 +66,7 @@ view Suggestion(doubt: Doubt) {
   feature = study.feature(doubt.id) else return
 
   <article class="suggestion">
-    <div>
-      <Rerouting id={doubt.id} to={doubt.to}/>
-      <p class="movers"><Moves moves={moves(study, supposing(study, doubt.id, doubt.to))}/></p>
-    </div>
+    <Rerouting id={doubt.id} to={doubt.to}/>
     <b class="gain" class.success={doubt.gain > 0}>{signed_dollars(doubt.gain)}</b>
     <button
       class="small"
@@ -79,7 +75,13 @@ view Suggestion(doubt: Doubt) {
     >
       "Move it"
     </button>
+    <Movers after={supposing(study, doubt.id, doubt.to)}/>
   </article>
+}
+
+// This can be long, so it goes after the button that it's about.
+view Movers(after: Study) {
+  <p class="movers"><Moves moves={moves(session.study, after)} names_everyone={true}/></p>
 }
 
 view Rerouting(id: FeatureId, to: Tier) {
