@@ -74,16 +74,14 @@ view Summary(intake: Intake) {
       "Adds {listed(outcome.added)}, with {new_features.with_noun("new feature", "new features")}."
     </p>
   }
-  if not outcome.left_out.is_empty() { <p>{left_out_text(outcome.left_out)}</p> }
   if not outcome.namesakes.is_empty() { <p>{namesakes_text(outcome.namesakes)}</p> }
+  if not outcome.left_out.is_empty() { <p>{left_out_text(outcome.left_out)}</p> }
 }
 
 fn left_out_text(names: [Text]) -> Text {
-  if names is [name] {
-    return "{name} is left out, as a repeat of an interview or an earlier line."
-  }
+  if names is [name] { return "1 line repeats someone, so {name} is left out." }
 
-  "{listed_in_full(names)} are left out, as repeats of an interview or an earlier line."
+  "{names.size} lines repeat someone, so {listed_in_full(names)} are left out."
 }
 
 fn namesakes_text(names: [Text]) -> Text {

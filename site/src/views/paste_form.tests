@@ -28,14 +28,12 @@ test "notes that are pasted again add only the new lines" {
   paste_notes(tab, notes)
   expect tab.is_disabled("Add them")
   expect tab.texts(css(".reading p"))
-    == ["Adds nobody.", "Ada and Bo are left out, as repeats of an interview or an earlier line."]
+    == ["Adds nobody.", "2 lines repeat someone, so Ada and Bo are left out."]
   tab.click("Cancel")
 
   paste_notes(tab, "ada, $250.00, export, sso\nBo, 40, Export\nCy, 90, Export\nCy, 90, Export")
-  expect tab.texts(css(".reading p")) == [
-    "Adds Cy, with 0 new features.",
-    "ada, Bo and Cy are left out, as repeats of an interview or an earlier line.",
-  ]
+  expect tab.texts(css(".reading p"))
+    == ["Adds Cy, with 0 new features.", "3 lines repeat someone, so ada, Bo and Cy are left out."]
   tab.click("Add them")
   expect tab.texts(css(".who b")) == ["Ada", "Cy", "Bo"] and tab.is_visible("Added 1 interview.")
   expect shown_revenue(tab) == "$257" and tab.texts(css(".news b")) == ["Added Cy."]
@@ -62,8 +60,8 @@ test "everyone who's left out or shares a name is named, and the interview form 
   paste_notes(tab, "{notes}\n{notes.replace("50", "60")}")
   expect tab.texts(css(".reading p")) == [
     "Adds Ada, Bo, Cy and 2 others, with 0 new features.",
-    "Ada, Bo, Cy, Di and Ed are left out, as repeats of an interview or an earlier line.",
     "There are already people called Ada, Bo, Cy, Di and Ed, with other budgets or needs. These are added too.",
+    "5 lines repeat someone, so Ada, Bo, Cy, Di and Ed are left out.",
   ]
   tab.click("Cancel")
   tab.click("Add an interview")
@@ -85,10 +83,8 @@ test "two tabs that paste the same notes add them once" {
   tab.store(:local, "study", with_bo, is_heard: false)
   tab.click("Add them")
   expect tab.stored(:local, "study") == with_bo and tab.has_text(css("dialog"), "nothing was added")
-  expect tab.texts(css(".reading p")) == [
-    "Adds Cy, with 0 new features.",
-    "Bo is left out, as a repeat of an interview or an earlier line.",
-  ]
+  expect tab.texts(css(".reading p"))
+    == ["Adds Cy, with 0 new features.", "1 line repeats someone, so Bo is left out."]
   tab.click("Add them")
   expect tab.texts(css(".who b")) == ["Ada", "Cy", "Bo"]
 }
@@ -109,4 +105,14 @@ test "a grid's ticks are needs for the features that head their columns" {
     place_all(tab, [("SSO", "Business"), ("Audit log", "Team"), ("Export", "Team")])
     expect shown_revenue(tab) == "$278"
   }
+}
+
+test "the buttons stay in sight on a phone when sixty lines are left out" {
+  set_time_limit(120s)
+  notes = List.filled_by(60, n => "Alexandra {n}, 50, SSO").join("\n")
+  tab = open_with_notes(notes)
+  tab.resize(360, 640)
+  paste_notes(tab, "{notes}\nZoe, 50")
+  (button, dialog) = (tab.bounding_box("Add them"), tab.bounding_box(css("dialog")))
+  expect button.y + button.height <= dialog.y + dialog.height <= 640.0
 }
