@@ -1,5 +1,5 @@
 import test_tabs { css }
-import ./helpers { open_and_place }
+import ./helpers { open_and_place, open_with_notes, place_all }
 
 with test_tabs
 
@@ -54,4 +54,18 @@ test "the finished table can be repriced where it stands" {
   // Omar pays $11 more, and Grace's $79 is lost.
   expect tab.texts(css(".headline .revenue")) == ["$1,002"]
   expect tab.texts(css(".plan-head"))[1] == "Team $90 1 customer, $90"
+}
+
+test "someone who can't afford the cheapest plan isn't said to be lost by a verdict" {
+  tab = open_with_notes("Ada, 250, SSO\nBo, 25, SSO")
+  place_all(tab, [("SSO", "Team")])
+  tab.click("Result")
+  expect tab.texts(css(".leavers p")) == ["Bo would pay $25. Even Starter is $4 over their budget."]
+  tab.click("Interviews")
+  tab.click("Edit Bo")
+  tab.type("Monthly budget, $", "29")
+  tab.click("Save")
+  tab.click("Result")
+  expect tab.texts(css(".leavers p"))
+    == ["Bo would pay $29. They'd need Team for SSO, and it's $50 over their budget."]
 }
