@@ -1,5 +1,6 @@
-import ./helpers { id_of, study_of }
+import ./helpers { Sketch, SmallId, id_of, study_from, study_of }
 import ./ladder { standings }
+import ./plans { Tier }
 
 test "each kind of choice has its reason" {
   var study = study_of([
@@ -20,4 +21,23 @@ test "each kind of choice has its reason" {
     "Takes Starter: Starter has all that they need.",
     "Walks away: Even Starter is $2.50 over their budget.",
   ]
+}
+
+test "a verdict is blamed for losing someone just when other verdicts would win them" (
+  sketch: Sketch,
+  made: List<(SmallId, Tier)>,
+) {
+  var study = study_from([sketch]), generous = study_from([sketch])
+  ids = study.features.map(feature => feature.id)
+  for (at, tier) in made { study.place(ids[at], tier) }
+  for id in ids { generous.place(id, :low) }
+
+  standing = standings(study)[0]
+  given = reason(study, standing)
+  if standings(generous)[0].outlook.likely is none {
+    expect given == "Even Starter is $0.01 over their budget."
+  } else {
+    expect given.starts_with("They'd need") == (standing.outlook.likely is none)
+    expect not given.starts_with("Even")
+  }
 }
