@@ -37,6 +37,7 @@ The brief left these open, and this is how they were decided.
 - **Every plan, feature and prospect has a name.** No two plans share one, nor two features, whatever their case or the spaces around them. Nobody lists a need twice. A file that breaks one of these isn't opened. Such files used to be, so if the browser's own copy breaks one, it's mended: a second "SSO" becomes "SSO 2", a blank name "Unnamed plan", and so on. An id that's put off but isn't a feature's is dropped from either. A name's length isn't checked.
 - **Names that look the same are one name.** In a name that's typed or pasted, a run of spaces of any kind is one space, and a zero-width space is nothing. A study that was saved with two such names keeps both, and a form keeps a name that you leave alone. There, a need in the interview form is the feature that's spelled exactly so, and a pasted one is the plainly spaced feature, or else the first that looks like it.
 - **A plan's own takings are shown only once nobody could still move,** into any plan or out of it. Until then every count of customers is marked too, as in "7 likely at $29" and "1 of 12 so far".
+- **If the cheapest plan is over someone's budget, that's the reason given** for losing them, whatever they need.
 - **Someone has moved** if their choice differs before and after a change. When a file or the example takes a study's place, only those who have the same name and id in both are compared.
 - **A pasted line that repeats someone is left out.** That's a line whose name, budget and needs all match someone in the study, or an earlier line, whatever their case or the order of the needs. A line that shares only a name is added. The form names both kinds before anything is added. The interview form can add anyone.
 - **Everyone who'd move is named** in a suggestion, in the best table's changes and in the form for prices. Other lists of moves are cut short past four, as in "Ada, Bo, Cy and 2 others".

@@ -1,5 +1,6 @@
 // Why a prospect chooses as they do, in a sentence.
 import ./ladder { Standing }
+import ./plans { Tier }
 import ./study { Study }
 import ./words { dollars, listed }
 
@@ -12,7 +13,9 @@ pub fn stance(study: Study, standing: Standing) -> Text {
 
 pub fn reason(study: Study, standing: Standing) -> Text {
   prospect = standing.prospect
-  fit = prospect.lowest_fit(study.verdicts)
+
+  // No verdict could win someone who can't afford any plan, so their needs aren't to blame.
+  fit = if standing.can_afford is none { Tier.low } else { prospect.lowest_fit(study.verdicts) }
   plan = study.plans.at(fit)
   causes = study.needs_of(prospect).filter(need => study.verdicts.get(need.id) == fit)
   names = listed(causes.map(need => need.name))

@@ -1,6 +1,5 @@
 import ./helpers { Sketch, SmallId, id_of, study_from, study_of }
 import ./ladder { standings }
-import ./plans { Tier }
 
 test "each kind of choice has its reason" {
   var study = study_of([
