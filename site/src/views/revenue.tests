@@ -11,14 +11,21 @@ test "the bar is solid up to what's secured, and striped up to the most there co
   // These are $626 and $1,149, out of the $1,228 that was possible at the start.
   expect width(tab, ".bar .secured") == "width: 50.9%;"
     and width(tab, ".at-stake") == "width: 93.5%;"
-  expect tab.texts(css(".legend > span"))
-    == ["$626 secured", "up to $523 more depends on undecided features"]
+  expect tab.texts(css(".legend > span")) == [
+    "$626 secured",
+    "up to $523 more depends on undecided features",
+    "out of reach with these verdicts",
+  ]
 }
 
 test "once everyone is settled, the bar is split by plan" {
   tab = open_and_place("323311112211")
-  expect tab.texts(css(".legend > span"))
-    == ["$796 from Business", "$158 from Team", "$116 from Starter"]
+  expect tab.texts(css(".legend > span")) == [
+    "$796 from Business",
+    "$158 from Team",
+    "$116 from Starter",
+    "out of reach with these verdicts",
+  ]
   expect width(tab, ".bar .tier-top") == "width: 74.3%;"
     and width(tab, ".bar .tier-low") == "width: 10.8%;"
 }
