@@ -50,9 +50,13 @@ fn fates(person: Person, table: [Int]) -> List<Int> {
   endings(table).map(ending => taken(person, ending)).sorted()
 }
 
+fn best_case(people: [Person], table: [Int]) -> Int {
+  people.sum(person => prices[fates(person, table).reversed()[0]])
+}
+
 fn range_text(people: [Person], table: [Int]) -> Text {
   least = people.sum(person => prices[fates(person, table)[0]])
-  most = people.sum(person => prices[fates(person, table).reversed()[0]])
+  most = best_case(people, table)
   if least == most { "${least}" } else { "${least}–${most}" }
 }
 
@@ -129,6 +133,15 @@ fn expect_rungs(tab: BrowserTab, people: [Person], table: [Int]) {
   })
 }
 
+// The bar ends in gray once the best case has fallen, and the legend then says so without a figure.
+fn expect_gray_end(tab: BrowserTab, people: [Person], table: [Int]) {
+  at_first = best_case(people, [0, 0, 0])
+  is_gray = at_first == 0 or best_case(people, table) < at_first
+  expect (tab.attribute(css(".at-stake"), "style") != "width: 100%;") == is_gray
+  entries = tab.texts(css(".legend > span")).filter(text => not text.contains("$"))
+  expect entries.size == Int(is_gray)
+}
+
 // A plan's takings appear, under the bar and in the table, only once nobody could move.
 fn expect_takings(tab: BrowserTab, people: [Person], table: [Int]) {
   for rung in 1..=3 {
@@ -158,7 +171,7 @@ fn expect_best_table(tab: BrowserTab, people: [Person], table: [Int]) {
   expect tab.texts(css(".ceiling")) == ["No table earns more at these prices."]
 }
 
-test "revenue, moves, counts and takings are what trying every ending gives" {
+test "revenue, moves, counts, takings and the bar are what trying every ending gives" {
   set_time_limit(120s)
   tab = open_tab("/")
   for case in drawn_cases(24, 0) {
@@ -167,6 +180,7 @@ test "revenue, moves, counts and takings are what trying every ending gives" {
     expect_rungs(tab, case.people, case.table)
     tab.click("Result")
     expect_takings(tab, case.people, case.table)
+    expect_gray_end(tab, case.people, case.table)
   }
 }
 

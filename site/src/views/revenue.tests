@@ -1,5 +1,5 @@
 import test_tabs { BrowserTab, css }
-import ./helpers { open_and_place }
+import ./helpers { open_and_place, open_with_notes }
 
 with test_tabs
 
@@ -28,4 +28,16 @@ test "once everyone is settled, the bar is split by plan" {
   ]
   expect width(tab, ".bar .tier-top") == "width: 74.3%;"
     and width(tab, ".bar .tier-low") == "width: 10.8%;"
+}
+
+test "a full bar has no entry for gray, and one that's all gray doesn't blame the verdicts" {
+  tab = open_and_place("")
+  expect tab.texts(css(".legend > span"))
+    == ["$116 secured", "up to $1,112 more depends on undecided features"]
+  tab.close()
+
+  poor = open_with_notes("Bo, 25, SSO")
+  poor.click("Queue")
+  expect width(poor, ".at-stake") == "width: 0%;"
+  expect poor.texts(css(".legend > span")).last() == "nothing to earn at these prices"
 }
