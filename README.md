@@ -32,6 +32,7 @@ The brief left these open, and this is how they were decided.
 - **A likely choice counts only the verdicts so far.** An undecided need moves nobody, so everyone starts on the cheapest plan if they can afford it. Placing a feature can lift people or lose them. They move down, or come back, when a verdict or a price is changed.
 - **Big spenders are the upper half by budget,** or as near to half as equal budgets allow. Someone who's exactly in the middle counts as big. A feature separates them from the rest by the gap between the shares of each half that need it, in either direction. In a tie, the one that more big spenders need goes first.
 - **The range is a pair of bounds.** It adds up each prospect's own worst and best, so no single table may reach either end.
+- **The bar's full length is the top of the range before any verdict.** What the verdicts have put out of reach is gray. The legend gives it no figure, since no table may have been able to earn it.
 - **Expected revenue is a month's, in dollars, from these prospects alone.** It assumes that they do what they said.
 - **Each plan costs more than the one below it.** The first may be free.
 - **Every plan, feature and prospect has a name.** No two plans share one, nor two features, whatever their case or the spaces around them. Nobody lists a need twice. A file that breaks one of these isn't opened. Such files used to be, so if the browser's own copy breaks one, it's mended: a second "SSO" becomes "SSO 2", a blank name "Unnamed plan", and so on. An id that's put off but isn't a feature's is dropped from either. A name's length isn't checked.

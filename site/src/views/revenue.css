@@ -16,6 +16,7 @@
 .bar .secured { display: flex }
 .bar .slice { flex-grow: 1 }
 .slice { background: var(--tier) }
+.unreached { background: var(--secondary); box-shadow: inset 0 0 0 1px var(--border) }
 
 .legend { display: flex; flex-wrap: wrap; gap: 0.15rem 1.25rem; font-size: 0.85rem; color: var(--muted-foreground) }
 .legend i { display: inline-block; width: 0.7rem; height: 0.7rem; margin-inline-end: 0.4rem; border-radius: 2px }

@@ -54,6 +54,11 @@ pub view RevenueMeter() {
           "up to {dollars(revenue.most - revenue.least)} more depends on undecided features"
         </span>
       }
+      if @full == 0 {
+        <span><i class="unreached"></i>"nothing to earn at these prices"</span>
+      } else if revenue.most < @full {
+        <span><i class="unreached"></i>"out of reach with these verdicts"</span>
+      }
     </p>
   </section>
 }
