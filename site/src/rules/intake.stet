@@ -1,20 +1,21 @@
 // Adds pasted interviews to a study, without counting anyone twice.
 import ./choice { Prospect }
-import ./names { look, looks_like }
-import ./study { Feature, Interview, Study }
+import ./names { Name, look, looks_like }
+import ./study { Feature, Interview, Study, looks_called }
 
 // The prospect has that name, that budget and just those needs, in any order.
 spec fn is_account_of(interview: Interview, prospect: Prospect, features: [Feature]) -> Bool {
   prospect.budget == interview.budget
     and looks_like(prospect.name, interview.name)
-    and (every name in interview.needs {
-      any feature in features {
-        prospect.needs.has(feature.id) and looks_like(feature.name, name)
-      }
-    })
-    and every feature in features {
-      not prospect.needs.has(feature.id)
-        or any name in interview.needs { looks_like(feature.name, name) }
+    and are_just(interview.needs, prospect, features)
+}
+
+spec fn are_just(names: [Name], prospect: Prospect, features: [Feature]) -> Bool {
+  (every name in names {
+    any id in prospect.needs { looks_called(id, name, features) }
+  })
+    and every id in prospect.needs {
+      any name in names { looks_called(id, name, features) }
     }
 }
 
@@ -24,24 +25,38 @@ spec fn holds_all(study: Study, interviews: [Interview]) -> Bool {
   }
 }
 
+spec fn are_looks_of(looks: [Text], prospects: [Prospect]) -> Bool {
+  looks.size == prospects.size and every at, prospect in prospects {
+    look(prospect.name) returns _ and looks[at] == look(prospect.name)
+  }
+}
+
 // `looks` has how each prospect's name looks, which is too slow to work out for every line.
 fn is_repeat(study: Study, looks: [Text], interview: Interview) -> Bool {
-  proved require looks.size == study.prospects.size
-    and every at, prospect in study.prospects { looks[at] == look(prospect.name) }
+  proved require are_looks_of(looks, study.prospects)
   claim result
     == any prospect in study.prospects { is_account_of(interview, prospect, study.features) }
 
   wanted = look(interview.name)
   for at, prospect in study.prospects {
     if looks[at] != wanted or prospect.budget != interview.budget { continue }
-    needs = study.features.filter(feature => prospect.needs.has(feature.id))
-    if interview.needs.all(name => needs.any(need => looks_like(need.name, name)))
-        and needs.all(need => interview.needs.any(name => looks_like(need.name, name))) {
+    if needs_just(study, prospect, interview.needs) {
+      prove prospect.budget == interview.budget and looks_like(prospect.name, interview.name)
+      prove is_account_of(interview, prospect, study.features)
       return true
     }
   }
 
   false
+}
+
+fn needs_just(study: Study, prospect: Prospect, names: [Name]) -> Bool {
+  proved require study.prospects.has(prospect)
+  claim result == are_just(names, prospect, study.features)
+
+  needs = study.features.filter(feature => prospect.needs.has(feature.id))
+  names.all(name => needs.any(need => looks_like(need.name, name)))
+    and needs.all(need => names.any(name => looks_like(need.name, name)))
 }
 
 // The names on the lines that were added and left out. `namesakes` are those of the added lines
@@ -63,14 +78,19 @@ pub fn take_in(study: Study, interviews: [Interview]) -> Intake {
 
   var after = copy study, outcome = Outcome {}
   var looks = study.prospects.map(prospect => look(prospect.name))
-  for interview in interviews {
+  for at, interview in interviews {
+    invariant are_looks_of(looks, after.prospects)
+    invariant holds_all(after, interviews[..at])
+    invariant if holds_all(study, interviews) { identical(after, study) }
+
     if is_repeat(after, looks, interview) {
       outcome.left_out.push(interview.name)
     } else {
-      after.record(interview)
-      outcome.added.push(interview.name)
       if looks.has(look(interview.name)) { outcome.namesakes.push(interview.name) }
+      after.record(interview)
       looks.push(look(interview.name))
+      prove is_account_of(interview, after.prospects[after.prospects.size - 1], after.features)
+      outcome.added.push(interview.name)
     }
   }
 

@@ -225,22 +225,35 @@ pub fn Study.record(edit self, interview: Interview, replacing: Int? = none) {
 
   // The prospect is kept with those notes and that budget, and with just the needs that were
   // written down.
-  claim any saved in @prospects {
-    saved.name == interview.name
-      and saved.company == interview.company
-      and saved.quote == interview.quote
-      and saved.budget == interview.budget
-      and stand_for(saved.needs, interview.needs, @features)
+  claim every at, before in old @prospects {
+    if before.id == replacing { is_kept_as(@prospects[at], interview, @features) }
+  }
+
+  claim if not (old @prospects).any(other => other.id == replacing) {
+    @prospects.last() is some(added)
+      and @prospects == old @prospects + [added]
+      and is_kept_as(added, interview, @features)
   }
 
   needs = @ids_for(interview.needs)
+  prove stand_for(needs, interview.needs, @features)
   Interview { name, company, quote, budget, .. } = interview
   if @prospects.find_where(prospect => prospect.id == replacing) is some(at) {
     @prospects[at] = Prospect { id: @prospects[at].id, name, company, quote, budget, needs }
+    prove is_kept_as(@prospects[at], interview, @features)
   } else {
     @prospects.push(Prospect { id: @next_id, name, company, quote, budget, needs })
     @next_id += 1
+    prove is_kept_as(@prospects[@prospects.size - 1], interview, @features)
   }
+}
+
+spec fn is_kept_as(saved: Prospect, interview: Interview, features: [Feature]) -> Bool {
+  saved.name == interview.name
+    and saved.company == interview.company
+    and saved.quote == interview.quote
+    and saved.budget == interview.budget
+    and stand_for(saved.needs, interview.needs, features)
 }
 
 pub fn Study.remove_prospect(edit self, id: Int) {
@@ -270,9 +283,13 @@ spec fn adds_no_look_alike(now: [Feature], before: [Feature]) -> Bool {
   }
 }
 
+pub spec fn looks_called(id: FeatureId, name: Str, features: [Feature]) -> Bool {
+  any feature in features { feature.id == id and looks_like(feature.name, name) }
+}
+
 // A name stands for the feature that has it, and only if there's none for one that looks like it.
 spec fn is_called(id: FeatureId, name: Str, features: [Feature]) -> Bool {
-  (any feature in features { feature.id == id and looks_like(feature.name, name) })
+  looks_called(id, name, features)
     and every feature in features { feature.id == id or not is_same_name(feature.name, name) }
 }
 
@@ -313,6 +330,7 @@ fn Study.ids_for(edit self, names: [Name]) -> List<FeatureId> {
 }
 
 fn Study.list_feature(edit self, name: Name, summary: Str) -> FeatureId {
+  proved require every feature in @features { not is_same_name(feature.name, name) }
   proved require every feature in @features { not looks_like(feature.name, name) }
 
   id = @next_id
