@@ -2,7 +2,7 @@
 
 A page for deciding which features go in which of three price plans. It deals the features one at a time, and shows which of the customers you interviewed would move up, move down or walk away. It opens on a made-up example, has no server, and keeps your work in the browser.
 
-1. **Interviews.** Write down what each prospect needs and the most they'd pay, or paste lines such as `Ada, 250, Single sign-on, Audit log`. Save the study as a file to pass it to a cofounder.
+1. **Interviews.** Write down what each prospect needs and the most they'd pay, or paste lines such as `Ada, 250, Single sign-on, Audit log`, or a spreadsheet's grid of Yes and No. Save the study as a file to pass it to a cofounder.
 2. **Queue.** Give the top card to a plan, with a click or the keys 1, 2 and 3. Each button says who it would move. Drag a feature between plans to change your mind, and use a plan's pencil to try another price. Every change can be undone.
 3. **Result.** Read the comparison table, its revenue, the verdicts worth reconsidering, and the best table that a search finds at your prices.
 
@@ -12,14 +12,6 @@ To run it, you need Stet and Node 22.15 or later. Stet's pages are experimental,
     stet test           # runs the tests, some of them in Chromium
     stet prove          # proves the claims
     stet release        # writes the site to site/dist
-
-## Questions for the owner
-
-The brief doesn't settle these, so each is left as it was built.
-
-- **Should the range only have ends that one table can reach?** The example opens at $116–$1,228, though no table earns more than $1,120. Exact ends would take a search after every verdict, which a large study can't finish.
-- **Should verdicts on the example be protected?** They count as practice, so starting another study drops them without asking.
-- **Is the browser's copy safe enough?** A browser that's killed can lose its last minute of saves. A copy that can't be read is set aside under the key "study.unread" at the next change, and the page has no way to hand it back.
 
 ## The rules
 
@@ -35,7 +27,7 @@ The brief left these open, and this is how they were decided.
 - **The bar's full length is the top of the range before any verdict.** What the verdicts have put out of reach is gray. The legend gives it no figure, since no table may have been able to earn it.
 - **Expected revenue is a month's, in dollars, from these prospects alone.** It assumes that they do what they said.
 - **Each plan costs more than the one below it.** The first may be free.
-- **Every plan, feature and prospect has a name.** No two plans share one, nor two features, whatever their case or the spaces around them. Nobody lists a need twice. A file that breaks one of these isn't opened. Such files used to be, so if the browser's own copy breaks one, it's mended: a second "SSO" becomes "SSO 2", a blank name "Unnamed plan", and so on. An id that's put off but isn't a feature's is dropped from either. A name's length isn't checked.
+- **Every plan, feature and prospect has a name.** No two plans share one, nor two features, whatever their case or the spaces around them. Nobody lists a need twice. A file that breaks one of these isn't opened. Such files used to be, so if the browser's own copy breaks one, it's mended: a second "SSO" becomes "SSO 2", a blank name "Unnamed plan", and so on. An id that's put off but isn't a feature's is dropped from either.
 - **Names that look the same are one name.** In a name that's typed or pasted, a run of spaces of any kind is one space, and a zero-width space is nothing. A study that was saved with two such names keeps both, and a form keeps a name that you leave alone. There, a need in the interview form is the feature that's spelled exactly so, and a pasted one is the plainly spaced feature, or else the first that looks like it.
 - **A plan's own takings are shown only once nobody could still move,** into any plan or out of it. Until then every count of customers is marked too, as in "7 likely at $29" and "1 of 12 so far".
 - **If the cheapest plan is over someone's budget, that's the reason given** for losing them, whatever they need.
@@ -44,9 +36,15 @@ The brief left these open, and this is how they were decided.
 - **Everyone who'd move is named** in a suggestion, in the best table's changes and in the form for prices. Other lists of moves are cut short past four, as in "Ada, Bo, Cy and 2 others".
 - **Pasted notes can be a grid.** A row of headings comes first, and starts with Name, Prospect, Customer, Company or Who. Under it, a cell after the budget that says Yes, Y, x or TRUE, in any case, means the feature that heads its column, and No, N or FALSE means nothing. Either kind refuses its line if there's no heading above it. Any other cell is read as a list of needs, so a column of remarks becomes needs: leave it out.
 - **A pasted amount is read exactly, or its line is refused.** A point marks cents, and a comma thousands, but only in a spreadsheet's cell. So `Ada,50,2FA` needs a space before `2FA`.
-- **The page asks before it replaces anything that you typed:** an interview, a feature, or a plan's name or price. Verdicts on the example don't count. It also asks before Escape or a reload drops a form that you've changed.
+- **The page asks before it replaces anything that you typed:** an interview, a feature, or a plan's name or price. Verdicts on the example are only practice, and go without a question. It also asks before Escape or a reload drops a form that you've changed.
 - **Tabs share one study.** A tab that was asleep catches up at the next press, and drops that press if it was a verdict, a putting off, Undo or Redo. A form isn't saved if another tab has changed what it was showing.
 - **A verdict is worth reconsidering** if moving that one feature earns more, or wins customers at no cost. If none does, the page shows the cheapest changes that would lift someone or bring them back. It shows four at most, and none until the queue is empty.
+
+## Limits
+
+- **A saved file is the safe copy, and the browser's is a convenience.** A browser that's killed can lose its last minute of saves. A copy that can't be read is set aside under the key "study.unread" at the next change, and the page has no way to hand it back.
+- **A name's length isn't checked.** A long one wraps.
+- **Result may take seconds with hundreds of prospects,** to open and after each change.
 
 ## What's proved
 
@@ -69,15 +67,15 @@ A study that's read from a file or from the browser is checked against those rul
 
 ## What's only tested
 
-No claim covers what's drawn, or that a view or a button passes the right study to the rules. So page tests read back the figures, lists and the ladder, and compare them with answers that were worked out separately, by hand or by a model that tries every table. That includes showing a range wherever revenue is uncertain.
+No claim covers what's drawn, or that a view or a button passes the right study to the rules. So page tests read back the figures, lists and the ladder, and compare them with answers that were worked out separately, by hand or by a model that tries every table. That includes showing a range wherever revenue is uncertain, marking the counts that could change, and the legend.
 
-Also only tested are how amounts and lists of names are written, the reasons for a choice, which way a card says that a feature leans, reading pasted notes, the download, the forms, keys, dragging, undo, saving, two tabs, asking before work is dropped, and fitting a phone. The largest study that's tested has 60 prospects and 40 features. Printing and dark mode have no tests.
+Also only tested are how amounts and lists of names are written, the reasons for a choice, which way a card says that a feature leans, reading pasted notes and grids, that a saved study with look-alike names opens as it was, the download, the forms, keys, dragging, undo, saving, two tabs, asking before work is dropped, and fitting a phone. The largest study that's tested has 60 prospects and 40 features. Printing and dark mode have no tests.
 
 ## The code
 
 - site/src/rules has plain functions, with their claims and tests. Start with plans.stet, choice.stet and forecast.stet.
 - site/src/session.stet holds the open study, and every change goes through it.
-- site/src/model.tests compares the page with the model, and site/src/forms.tests has what every form must do.
+- site/src/model.tests compares the page with the model, site/src/forms.tests has what every form must do, and site/src/look_alikes.tests has what each does with names.
 - site/src/views draws it, with a style sheet beside each file that needs one.
 
 The page uses Stet's look, data table, sortable board, undo, file button, icons, dialogs, toasts, tabs, menus, tooltips, shortcuts and MultiSelect. It leaves out `avatar`, whose color comes from a name, because a token's color here says which plan someone takes. The ladder and the revenue bar are drawn by hand, since there's no part for charts.
