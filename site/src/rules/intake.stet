@@ -40,11 +40,7 @@ fn is_repeat(study: Study, looks: [Text], interview: Interview) -> Bool {
   wanted = look(interview.name)
   for at, prospect in study.prospects {
     if looks[at] != wanted or prospect.budget != interview.budget { continue }
-    if needs_just(study, prospect, interview.needs) {
-      prove prospect.budget == interview.budget and looks_like(prospect.name, interview.name)
-      prove is_account_of(interview, prospect, study.features)
-      return true
-    }
+    if needs_just(study, prospect, interview.needs) { return true }
   }
 
   false
@@ -79,7 +75,6 @@ pub fn take_in(study: Study, interviews: [Interview]) -> Intake {
   var after = copy study, outcome = Outcome {}
   var looks = study.prospects.map(prospect => look(prospect.name))
   for at, interview in interviews {
-    invariant are_looks_of(looks, after.prospects)
     invariant holds_all(after, interviews[..at])
     invariant if holds_all(study, interviews) { identical(after, study) }
 

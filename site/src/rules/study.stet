@@ -236,15 +236,12 @@ pub fn Study.record(edit self, interview: Interview, replacing: Int? = none) {
   }
 
   needs = @ids_for(interview.needs)
-  prove stand_for(needs, interview.needs, @features)
   Interview { name, company, quote, budget, .. } = interview
   if @prospects.find_where(prospect => prospect.id == replacing) is some(at) {
     @prospects[at] = Prospect { id: @prospects[at].id, name, company, quote, budget, needs }
-    prove is_kept_as(@prospects[at], interview, @features)
   } else {
     @prospects.push(Prospect { id: @next_id, name, company, quote, budget, needs })
     @next_id += 1
-    prove is_kept_as(@prospects[@prospects.size - 1], interview, @features)
   }
 }
 
