@@ -96,6 +96,20 @@ test "an older file opens with both of its look-alike features, and Bo keeps his
   expect tab.texts(css(".headline .revenue")) == ["$278"]
 }
 
+test "editing an older study's interview or feature keeps its look-alikes apart" {
+  tab = open_tab("/")
+  tab.store(:local, "study", older_file.replace(`"needs":[3]`, `"needs":[3,1]`))
+  tab.click("Interviews")
+  tab.click("Edit Bo")
+  tab.type("Won't buy without", "Chat")
+  tab.click("Save")
+  expect saved(tab).contains(`"needs":[3,1,5]`)
+  tab.click(css(".features li:first-child button"))
+  tab.type("What it does", "A record.")
+  tab.click("Save")
+  expect saved(tab).contains(`"name":"Audit  log","summary":"A record."`)
+}
+
 test "the notes that an older study was made from are still repeats" {
   tab = open_tab("/")
   tab.store(:local, "study", older_file)
