@@ -4,7 +4,7 @@ A page for deciding which features go in which of three price plans. It deals th
 
 1. **Interviews.** Write down what each prospect needs and the most they'd pay, or paste lines such as `Ada, 250, Single sign-on, Audit log`, or a spreadsheet's grid of Yes and No. Save the study as a file to pass it to a cofounder.
 2. **Queue.** Give the top card to a plan, with a click or the keys 1, 2 and 3. Each button says who it would move. Drag a feature between plans to change your mind, and use a plan's pencil to try another price. Every change can be undone.
-3. **Result.** Read the comparison table, its revenue, the verdicts worth reconsidering, and the best table that a search finds at your prices.
+3. **Result.** Read the comparison table, its revenue, the verdicts worth reconsidering, the best table that a search finds at your prices, and the best prices for your table.
 
 To run it, you need Stet and Node 22.15 or later. Stet's pages are experimental, and this one has only been tried in Chromium.
 
@@ -33,17 +33,28 @@ The brief left these open, and this is how they were decided.
 - **If the cheapest plan is over someone's budget, that's the reason given** for losing them, whatever they need.
 - **Someone has moved** if their choice differs before and after a change. When a file or the example takes a study's place, only those who have the same name and id in both are compared.
 - **A pasted line that repeats someone is left out.** That's a line whose name, budget and needs all match someone in the study, or an earlier line, whatever their case or the order of the needs. A line that shares only a name is added. The form names both kinds before anything is added. The interview form can add anyone.
-- **Everyone who'd move is named** in a suggestion, in the best table's changes and in the form for prices. Other lists of moves are cut short past four, as in "Ada, Bo, Cy and 2 others".
+- **Everyone who'd move is named** in a suggestion, in the best table's changes, in the offer of prices and in the form for prices. Other lists of moves are cut short past four, as in "Ada, Bo, Cy and 2 others".
 - **Pasted notes can be a grid.** A row of headings comes first, and starts with Name, Prospect, Customer, Company or Who. Under it, a cell after the budget that says Yes, Y, x or TRUE, in any case, means the feature that heads its column, and No, N or FALSE means nothing. Either kind refuses its line if there's no heading above it. Any other cell is read as a list of needs, so a column of remarks becomes needs: leave it out.
 - **A pasted amount is read exactly, or its line is refused.** A point marks cents, and a comma thousands, but only in a spreadsheet's cell. So `Ada,50,2FA` needs a space before `2FA`.
-- **The page asks before it replaces anything that you typed:** an interview, a feature, or a plan's name or price. Verdicts on the example are only practice, and go without a question. It also asks before Escape or a reload drops a form that you've changed.
-- **Tabs share one study.** A tab that was asleep catches up at the next press, and drops that press if it was a verdict, a putting off, Undo or Redo. A form isn't saved if another tab has changed what it was showing.
+- **The page asks before it replaces anything that you typed:** an interview, a feature, a plan's name or price, or a cushion or tick that you've set. Verdicts on the example are only practice, and go without a question. It also asks before Escape or a reload drops a form that you've changed.
+- **Tabs share one study.** A tab that was asleep catches up at the next press, and drops that press if it was a verdict, a putting off, a change in "Best prices", Undo or Redo. A form isn't saved if another tab has changed what it was showing.
 - **A verdict is worth reconsidering** if moving that one feature earns more, or wins customers at no cost. If none does, the page shows the cheapest changes that would lift someone or bring them back. It shows four at most, and none until the queue is empty.
+
+### Best prices
+
+- **The cushion** is a whole percentage from 0 to 50. It's set when you press Enter or leave its field. Anything else is refused with a message, and the field goes back to the study's cushion.
+- **Cautious revenue** is what you'd earn if every budget were lower by exactly the cushion. The panel gives it for today's prices, and names every customer you'd lose. The form for prices gives it for the prices being tried, as a range if it depends on undecided features. Everything else goes by the budgets as stated.
+- **"Keep this price" binds only the search.** You can still type another price, which is then the kept one.
+- **Allowed prices.** A kept plan has today's price. Any other has today's, or a whole number of dollars from 0 to 1,000,000. Each plan costs more than the one below, and by at least a quarter of that one's price, unless both are kept.
+- **The best prices** are the allowed ones with the most cautious revenue, with every verdict as it is. A tie goes to the most customers at the cushioned budgets, and then to the price that's nearest today's, or the lower of two as near, from the cheapest plan up.
+- **They're offered only if they have more cautious revenue than today's,** even when today's aren't allowed. The offer's customers and moves go by the stated budgets, and revenue as stated may fall. "Use these prices" sets all three in one Undo step, and changes nothing else.
+- **The panel has no figures until the queue is empty.** The cushion and the ticks can be set at any time, even in a blank study.
+- **The cushion and the ticks belong to the study,** and each change to them is one Undo step. The example, a blank study and one that was saved without them have 10% and nothing kept. A file with a bad cushion isn't opened.
 
 ## Limits
 
 - **A saved file is the safe copy, and the browser's is a convenience.** A browser that's killed can lose its last minute of saves. A copy that can't be read is set aside under the key "study.unread" at the next change, and the page has no way to hand it back.
-- **A name's length isn't checked.** A long one wraps.
+- **The forms limit a name's length,** to 60 characters, or 24 for a plan. It isn't checked in pasted notes or a file, and a long one wraps.
 - **Result may take seconds with hundreds of prospects,** to open and after each change.
 
 ## What's proved
