@@ -24,6 +24,12 @@ const spellings = ["Audit log", "Audit  log", "Audit\u{a0}log", "\u{200b}Audit \
 
 fn saved(tab: BrowserTab) -> Text { tab.stored(:local, "study") else "" }
 
+// An older study gains the usual cushion, and nothing kept, when it's next saved.
+fn saved_anew(older: Str) -> Text {
+  added = `"cushion":10,"kept":{"low":false,"middle":false,"top":false}`
+  older.replace(`"next_id":5`, "\"next_id\":5,{added}")
+}
+
 // A name that's taken is refused, except as a need, where it stands for that feature.
 table Field | screen: Str  | opener: Str     | target: Str         | refusal: Str {
   need      | "Interviews" | "Edit Bo"       | "Won't buy without" | ""
@@ -49,7 +55,7 @@ test "no form gives a second feature or plan a name that looks like the first's"
       tab.type(field.target, typed)
       if tab.is_enabled("Save") { tab.click("Save") }
       is_right = if field == :need {
-        saved(tab) == start.replace("[3]", "[3,1]")
+        saved(tab) == saved_anew(start.replace("[3]", "[3,1]"))
       } else {
         saved(tab) == start and tab.is_visible(field.refusal)
       }

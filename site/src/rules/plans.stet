@@ -79,6 +79,19 @@ pub fn Plans.price(self, tier: Tier) -> Price {
   @at(tier).price
 }
 
+// The plans whose prices the search for better ones has to leave alone.
+pub data Kept { low: Bool = false, middle: Bool = false, top: Bool = false }
+
+pub fn Kept.has(self, tier: Tier) -> Bool {
+  claim result == [@low, @middle, @top][Int(tier)]
+
+  match tier {
+    :low => @low
+    :middle => @middle
+    :top => @top
+  }
+}
+
 pub type FeatureId = Int
 
 // The lowest plan that has each feature. A feature that isn't here is undecided. No plan has a list

@@ -2,8 +2,9 @@
 import json { Json }
 import unicode
 import ./choice { Prospect }
+import ./cushion { Cushion, usual_cushion }
 import ./names { is_name, is_same_name }
-import ./plans { FeatureId, Plan, Plans, Verdicts }
+import ./plans { FeatureId, Kept, Plan, Plans, Verdicts }
 import ./study { Feature, Study }
 
 pub table Refusal | message: Str {
@@ -35,7 +36,7 @@ pub fn read_saved(text: Str) -> Study? {
   if json.try_decode<Study>(text) is some(study) { study } else { mended(try parsed(text)) }
 }
 
-// A Study as it was saved then.
+// A Study without its claims, as it was read then. It needs every field, or mending would lose one.
 data Unchecked {
   plans: Plans,
   features: List<Feature> = [],
@@ -43,6 +44,8 @@ data Unchecked {
   verdicts: Verdicts = Map(),
   postponed: List<FeatureId> = [],
   next_id: Int = 1,
+  cushion: Cushion = usual_cushion,
+  kept: Kept = Kept {},
 }
 
 Unchecked is Json

@@ -1,4 +1,5 @@
 import ./helpers { id_of, study_of }
+import ./plans { Tier }
 import ./reconsider { earnings }
 
 fn sample() -> Study {
@@ -6,6 +7,8 @@ fn sample() -> Study {
   study.place(id_of(study, "SSO"), :top)
   study.place(id_of(study, "API"), :middle)
   study.postpone(id_of(study, "SSO 2"))
+  study.set_cushion(20)
+  study.set_kept(:middle, true)
   study
 }
 
@@ -30,6 +33,13 @@ test "a study is read back as it was written" {
   expect read_file(text) == sample() and read_saved(text) == sample()
 }
 
+test "a study that was saved without a cushion has 10% and nothing kept" {
+  text = altered(`,"cushion":20,"kept":{"low":false,"middle":true,"top":false}`, "")
+  study = read_file(text)
+  expect study.cushion == 10 and Tier.all.all(tier => not study.kept.has(tier))
+  expect earnings(study) == 130 and read_saved(text) == study
+}
+
 test "a file that breaks a rule of the forms is refused" {
   for (from, to, _) in breaches {
     expect read_file(altered(from, to)) fails Refusal.breaks_rules
@@ -50,6 +60,12 @@ test "other damage is neither opened nor mended" {
     (`"price":30.00`, `"price":10.00`),
     (`"budget":30.00`, `"budget":-30.00`),
     (`"plans"`, `"plants"`),
+    (`"cushion":20`, `"cushion":51`),
+    (`"cushion":20`, `"cushion":-1`),
+    (`"cushion":20`, `"cushion":7.5`),
+    (`"cushion":20`, `"cushion":null`),
+    (`"cushion":20`, `"cushion":"20"`),
+    (`"middle":true`, `"middle":"yes"`),
   ] {
     expect read_file(altered(from, to)) fails Refusal.not_a_study
     expect read_saved(altered(from, to)) is none

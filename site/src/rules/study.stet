@@ -1,9 +1,10 @@
 // Everything that the founders have entered or decided, and each way that it can change.
 import json { Json }
 import ./choice { Prospect }
+import ./cushion { Cushion, usual_cushion }
 import ./money { Price }
 import ./names { Name, is_name, is_same_name, look, looks_like }
-import ./plans { FeatureId, NamedPlans, Plans, Tier, Verdicts, are_named, includes }
+import ./plans { FeatureId, Kept, NamedPlans, Plans, Tier, Verdicts, are_named, includes }
 
 pub data Feature { key id: FeatureId, name: Text, summary: Text = "" }
 
@@ -30,6 +31,8 @@ pub type Study {
   // The features that were sent to the back of the queue, earliest first.
   pub readonly postponed: List<FeatureId> = [],
   pub readonly next_id: Int = 1,
+  pub readonly cushion: Cushion = usual_cushion,
+  pub readonly kept: Kept = Kept {},
 }
   // Every need is a listed feature, so the queue gets round to it.
   // allow(slow-guard): A study has dozens of features and prospects.
@@ -75,6 +78,26 @@ pub fn Study.priced_at(take self, plans: NamedPlans) -> Study {
   claim identical(result, Study { ..old self, plans })
 
   Study { ..self, plans }
+}
+
+pub fn Study.set_cushion(edit self, cushion: Cushion) {
+  claim identical(self, Study { ..old self, cushion })
+
+  @cushion = cushion
+}
+
+pub fn Study.set_kept(edit self, tier: Tier, is_kept: Bool) {
+  claim every each: Tier {
+    @kept.has(each) == if each == tier { is_kept } else { (old @kept).has(each) }
+  }
+
+  claim identical(self, Study { ..old self, kept: @kept })
+
+  match tier {
+    :low => @kept.low = is_kept
+    :middle => @kept.middle = is_kept
+    :top => @kept.top = is_kept
+  }
 }
 
 pub fn Study.feature(self, id: FeatureId) -> read Feature? {
