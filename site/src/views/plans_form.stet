@@ -1,4 +1,5 @@
 // The plans' names and prices, with what new prices would do before they're saved.
+import ../rules/caution { cautious_revenue }
 import ../rules/forecast { forecast }
 import ../rules/money { Price }
 import ../rules/moves { moves }
@@ -92,7 +93,12 @@ pub view PlansForm(focused: Tier, on.close) {
 
 view Effect(plans: NamedPlans) {
   study = session.study
+  repriced = study.priced_at(plans)
 
   <b><Revenue revenue={forecast(plans, study.verdicts, study.prospects)}/>" a month"</b>
-  <Moves moves={moves(study, study.priced_at(plans))} names_everyone={true}/>
+  <span class="cautious">
+    "Cautious revenue: " <Revenue revenue={cautious_revenue(repriced)}/>
+    " if everyone pays {study.cushion}% less"
+  </span>
+  <Moves moves={moves(study, repriced)} names_everyone={true}/>
 }
