@@ -7,6 +7,7 @@ import ./keys
 import ./screens { Screen }
 import ./session
 import ./studies
+import ./views/best_prices { BestPrices }
 import ./views/help { Help }
 import ./views/interviews_screen { InterviewsScreen }
 import ./views/queue_screen { QueueScreen }
@@ -37,7 +38,8 @@ view Page() {
       <tabs.Panel id="screens">
         match screens.current {
           :interviews => <InterviewsScreen/>
-          :queue | :outcome if not session.can_deal => <NothingToDeal/>
+          :queue if not session.can_deal => <NothingToDeal/>
+          :outcome if not session.can_deal => <div class="stack"><NothingToDeal/><BestPrices/></div>
           :queue => <QueueScreen/>
           :outcome => <ResultScreen/>
         }

@@ -2,6 +2,7 @@
 import storage
 import extra/undo
 import widgets/toasts
+import ./rules/cushion { Cushion }
 import ./rules/example { example }
 import ./rules/forecast { forecast }
 import ./rules/intake { Outcome, take_in }
@@ -126,6 +127,16 @@ pub fn reopen_all() {
 
 pub fn postpone(id: FeatureId) {
   decide("{name_of(id)} goes to the back of the queue.", it => it.postpone(id))
+}
+
+pub fn set_cushion(cushion: Cushion) {
+  decide("The cushion is {cushion}%.", it => it.set_cushion(cushion))
+}
+
+pub fn set_kept(tier: Tier, is_kept: Bool) {
+  name = copy @study.plans.at(tier).name
+  headline = if is_kept { "{name} keeps its price." } else { "{name} needn't keep its price." }
+  decide(headline, it => it.set_kept(tier, is_kept))
 }
 
 pub fn add_feature(name: Name, summary: Str) {

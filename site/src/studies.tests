@@ -1,4 +1,5 @@
 import test_tabs { BrowserTab, css, open_tab }
+import ./views/helpers { choose_file }
 
 with test_tabs
 
@@ -9,11 +10,6 @@ fn open_own_study() -> BrowserTab {
   tab.type(css("#notes"), "Ada, 250, SSO\nBo, 30, Export")
   tab.click("Add them")
   tab
-}
-
-fn choose_file(tab: BrowserTab, text: Str) {
-  tab.add_file("study.json", "application/json", text.bytes)
-  tab.type(css("input[type=file]"), "study.json")
 }
 
 test "a blank study says what it needs, on every screen" {

@@ -43,3 +43,13 @@ pub fn shown_revenue(tab: BrowserTab) -> Text {
   tab.click("Queue")
   tab.texts(css(".headline .revenue"))[0]
 }
+
+pub fn set_cushion(tab: BrowserTab, typed: Str) {
+  tab.type("Cushion", typed)
+  tab.press_in("Cushion", "enter")
+}
+
+pub fn choose_file(tab: BrowserTab, text: Str) {
+  tab.add_file("study.json", "application/json", text.bytes)
+  tab.type(css("input[type=file]"), "study.json")
+}

@@ -2,6 +2,7 @@ import ../rules/reasons { reason }
 import ../rules/words { dollars }
 import ../screens
 import ../session
+import ./best_prices { BestPrices }
 import ./comparison_table { ComparisonTable }
 import ./revenue { RevenueMeter }
 import ./second_thoughts { SecondThoughts }
@@ -17,7 +18,7 @@ pub view ResultScreen() {
         </p>
       }
     </div>
-    <ComparisonTable/>
+    <div class="offering"><ComparisonTable/><BestPrices/></div>
     <div class="advice"><SecondThoughts/><Leavers/></div>
   </div>
 }
