@@ -4,7 +4,6 @@ import json
 import widgets/dialog
 import widgets/toasts
 import ./rules/example { example, would_lose_work }
-import ./rules/plans { Plans }
 import ./rules/reading { read_file }
 import ./rules/study { Study }
 import ./screens
@@ -12,11 +11,11 @@ import ./session
 
 pub live is_example = session.study.prospects == example().prospects
 
-// Undo doesn't outlast a reload, so ask before someone's own work goes. With no `plans`, the
-// present ones are kept.
-fn may_replace(plans: Plans?) -> Bool {
+// Undo doesn't outlast a reload, so ask before someone's own work goes. With no `next`, it's a
+// blank study that has the present plans.
+fn may_replace(next: Study?) -> Bool {
   session.catch_up()
-  if not would_lose_work(session.study, plans else session.study.plans) { return true }
+  if not would_lose_work(session.study, next else Study(session.study.plans)) { return true }
   await dialog.confirm(
     "Replace your study?",
     detail: "Undo can bring it back for a while, but not once you leave this page. To keep it, save it to a file first.",
@@ -36,7 +35,7 @@ pub action start_blank() {
 pub action open_example() {
   skip if running
 
-  if await may_replace(example().plans) { session.replace_study(example(), "This is the example.") }
+  if await may_replace(example()) { session.replace_study(example(), "This is the example.") }
 }
 
 pub action open_file(file: File) {
@@ -48,7 +47,7 @@ pub action open_file(file: File) {
     return
   }
 
-  if await may_replace(opened.plans) {
+  if await may_replace(copy opened) {
     session.replace_study(opened, "The study was opened from a file.")
   }
 }

@@ -1,5 +1,5 @@
 import test_tabs { BrowserTab, css, open_tab }
-import ./views/helpers { choose_file }
+import ./views/helpers { choose_file, set_cushion }
 
 with test_tabs
 
@@ -162,4 +162,65 @@ test "replacing the study asks first just when something that was typed would go
   }
 
   expect wrong == []
+}
+
+// The cushion, and whether each plan's price is kept.
+fn settings(tab: BrowserTab) -> (Text, List<Bool>) {
+  tab.click("Result")
+  ticks = ["Starter", "Team", "Business"].map(plan => tab.is_checked("Keep this price for {plan}"))
+  (tab.value("Cushion"), ticks)
+}
+
+test "the cushion and the ticks outlast a reload, and go with a file" {
+  tab = open_tab("/")
+  tab.click("Use your own interviews")
+  expect settings(tab) == ("10", [false, false, false])
+  set_cushion(tab, "20")
+  tab.click("Keep this price for Starter")
+  tab.reload()
+  expect settings(tab) == ("20", [true, false, false])
+
+  tab.click("Interviews")
+  tab.click("Save a file")
+  text = tab.downloads()[0].text()
+  tab.click("Start blank")
+  tab.click("Replace")
+  choose_file(tab, text.replace(`"cushion":20`, `"cushion":51`))
+  expect tab.is_visible("That isn't a study that was saved from this page.")
+  expect settings(tab) == ("10", [false, false, false])
+
+  tab.click("Interviews")
+  choose_file(tab, text)
+  expect settings(tab) == ("20", [true, false, false])
+}
+
+// The page saved this before it had a cushion.
+const file_without_cushion = `{"plans":{"low":{"name":"Starter","price":29.00},"middle":{"name":"Team","price":79.00},"top":{"name":"Business","price":199.00}},"features":[{"id":1,"name":"SSO","summary":""},{"id":3,"name":"Export","summary":""}],"prospects":[{"id":2,"name":"Ada","company":"","quote":"","budget":250.00,"needs":[1]},{"id":4,"name":"Bo","company":"","quote":"","budget":30.00,"needs":[3]}],"verdicts":[[1,"top"],[3,"low"]],"postponed":[],"next_id":5}`
+
+test "a file from before the cushion opens with the same revenue, 10% and nothing kept" {
+  tab = open_tab("/")
+  tab.click("Result")
+  set_cushion(tab, "20")
+  tab.click("Keep this price for Team")
+  tab.click("Interviews")
+  choose_file(tab, file_without_cushion)
+  tab.click("Replace")
+  expect settings(tab) == ("10", [false, false, false])
+  expect tab.texts(css(".headline .revenue")) == ["$228"]
+}
+
+test "a cushion or a tick isn't replaced without asking, unless the file has it too" {
+  for is_tick in [false, true] {
+    tab = open_tab("/", browser: "{is_tick}")
+    tab.click("Result")
+    if is_tick { tab.click("Keep this price for Business") } else { set_cushion(tab, "0") }
+    tab.click("Interviews")
+    tab.click("Save a file")
+    choose_file(tab, tab.downloads()[0].text())
+    expect tab.count(css("dialog")) == 0
+    tab.click("Load example")
+    tab.click("Replace")
+    expect settings(tab) == ("10", [false, false, false])
+    tab.close()
+  }
 }

@@ -73,11 +73,13 @@ pub fn example() -> Study {
   study
 }
 
-// Whether anything that someone typed would go if a study with `next_plans` took this one's place.
+// Whether anything that someone typed or set would go if `next` took this study's place.
 // Verdicts on the example are only practice, so they don't count.
-pub fn would_lose_work(study: Study, next_plans: Plans) -> Bool {
+pub fn would_lose_work(study: Study, next: Study) -> Bool {
   made_up = example()
   (not study.prospects.is_empty() and study.prospects != made_up.prospects)
     or study.features.any(feature => not made_up.features.has(feature))
-    or (study.plans != made_up.plans and study.plans != next_plans)
+    or (study.plans != made_up.plans and study.plans != next.plans)
+    or (study.cushion != made_up.cushion and study.cushion != next.cushion)
+    or (study.kept != made_up.kept and study.kept != next.kept)
 }
