@@ -129,6 +129,12 @@ pub fn postpone(id: FeatureId) {
   decide("{name_of(id)} goes to the back of the queue.", it => it.postpone(id))
 }
 
+fn price_news(plans: Plans) -> Text {
+  "The plans cost {listed(Tier.all.map(tier => dollars(plans.price(tier))))}."
+}
+
+pub fn use_prices(plans: NamedPlans) { decide(price_news(plans), it => it = it.priced_at(plans)) }
+
 pub fn set_cushion(cushion: Cushion) {
   decide("The cushion is {cushion}%.", it => it.set_cushion(cushion))
 }
@@ -150,7 +156,7 @@ pub data Outdated {}
 pub const outdated_message = "Another tab has changed this since you opened it, so nothing was saved. Copy what you need, and open it again."
 
 pub fn set_plans(seen: Plans, plans: NamedPlans) {
-  change("The plans cost {listed(Tier.all.map(tier => dollars(plans.price(tier))))}.", it => {
+  change(price_news(plans), it => {
     if it.plans != seen { fail Outdated {} }
     it = it.priced_at(plans)
   })

@@ -1,7 +1,7 @@
-.best-prices { display: grid; grid-template-columns: minmax(0, 1fr); gap: 0.9rem; overflow-wrap: anywhere }
+.best-prices { display: grid; grid-template-columns: minmax(0, 1fr); gap: 0.9rem; overflow-wrap: anywhere; outline: none }
 .best-prices > header p { font-size: 0.9rem }
 
-.settings { display: grid; gap: 0.5rem }
+.settings { display: grid; gap: 0.5rem; max-width: 32rem }
 .setting { display: grid; grid-template-columns: minmax(0, 1fr) auto; align-items: center; gap: 0.75rem }
 .setting label { margin: 0 }
 .setting label[for] { gap: 0 }

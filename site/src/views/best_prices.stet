@@ -4,10 +4,11 @@ import ../rules/cushion { read_cushion }
 import ../rules/plans { Tier }
 import ../rules/words { dollars, listed_in_full }
 import ../session
+import ./offered_prices { OfferedPrices }
 import ./revenue { Revenue }
 
 pub view BestPrices() {
-  <section class="panel best-prices">
+  <section class="panel best-prices" tabindex="-1">
     <header>
       <h2>"Best prices"</h2>
       <p class="muted">
@@ -18,8 +19,9 @@ pub view BestPrices() {
     <div class="findings">
       if session.cards.is_empty() {
         <Today/>
+        <OfferedPrices/>
       } else {
-        <p class="verdict">"Finish the queue first. The best prices depend on every verdict."</p>
+        <p class="muted">"Finish the queue first. The best prices depend on every verdict."</p>
       }
     </div>
   </section>

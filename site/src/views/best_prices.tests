@@ -1,10 +1,11 @@
-import test_tabs { BrowserTab, css }
-import ./helpers { open_and_place, set_cushion }
+import test_tabs { BrowserTab, css, open_tab }
+import ./helpers { open_and_place, open_with_notes, place_all, set_cushion }
 
 with test_tabs
 
-fn open_finished_example() -> BrowserTab {
-  tab = open_and_place("323311112211")
+fn open_finished_example(browser: Str = "") -> BrowserTab {
+  tab = open_tab("/", browser: browser)
+  for key in "323311112211".chars { tab.press("{key}") }
   tab.click("Result")
   tab
 }
@@ -15,6 +16,18 @@ fn cautious(tab: BrowserTab) -> Text { tab.texts(css(".today .revenue"))[0] }
 
 fn ticks(tab: BrowserTab) -> List<Bool> {
   ["Starter", "Team", "Business"].map(plan => tab.is_checked("Keep this price for {plan}"))
+}
+
+// Each row of the offer, with its cells between bars.
+fn offer(tab: BrowserTab) -> List<Text> {
+  tab.texts(css(".offer td"))
+    .filter(cell => not cell.is_empty())
+    .chunks(3)
+    .map(row => row.join(" | "))
+}
+
+fn has_no_offer(tab: BrowserTab) -> Bool {
+  tab.is_visible("No allowed prices earn more.") and tab.count(css(".best-prices button")) == 0
 }
 
 test "the panel gives cautious revenue, and names everyone who'd be lost" {
@@ -60,12 +73,12 @@ test "the panel has no figures until the queue is empty" {
 
 test "each change to the cushion or a tick is one Undo step, and moves nobody" {
   tab = open_finished_example()
-  table = tab.texts(css(".comparison, .advice"))
+  table = tab.texts(css(".comparison, .thoughts, .leavers"))
   set_cushion(tab, "25")
   tab.click("Keep this price for Team")
   tab.click("Keep this price for Starter")
   tab.click("Keep this price for Team")
-  expect tab.texts(css(".comparison, .advice")) == table
+  expect tab.texts(css(".comparison, .thoughts, .leavers")) == table
   for earlier in [[true, true, false], [false, true, false], [false, false, false]] {
     tab.click("Undo")
     expect ticks(tab) == earlier and tab.value("Cushion") == "25"
@@ -73,4 +86,105 @@ test "each change to the cushion or a tick is one Undo step, and moves nobody" {
 
   tab.click("Undo")
   expect tab.value("Cushion") == "10" and headline(tab) == "$1,070"
+}
+
+test "the offer is shown beside today's prices, and using it is one Undo step" {
+  tab = open_finished_example()
+  before = tab.stored(:local, "study") else panic("the verdicts are saved")
+  expect offer(tab) == [
+    "Starter | $29 4 customers | $27 4 customers",
+    "Team | $79 2 customers | $72 2 customers",
+    "Business | $199 4 customers | $180 4 customers",
+    "Revenue as stated | $1,070 | $972 down $98",
+    "Cautious revenue | $564 | $972 up $408",
+  ]
+  expect tab.texts(css(".offer .move")) == ["Nobody moves"] and not has_no_offer(tab)
+
+  tab.click("Use these prices")
+  expect headline(tab) == "$972" and cautious(tab) == "$972" and has_no_offer(tab)
+  expect tab.stored(:local, "study")
+    == before
+      .replace(`"price":29.00`, `"price":27.00`)
+      .replace(`"price":79.00`, `"price":72.00`)
+      .replace(`"price":199.00`, `"price":180.00`)
+
+  tab.click("Undo")
+  expect headline(tab) == "$1,070" and tab.stored(:local, "study") == before
+}
+
+test "the offer follows the ticks and the cushion, and the headline doesn't" {
+  tab = open_finished_example()
+  tab.click("Keep this price for Business")
+  expect headline(tab) == "$1,070"
+    and offer(tab) == [
+      "Starter | $29 4 customers | $27 4 customers",
+      "Team | $79 2 customers | $72 2 customers",
+      "Business | $199 4 customers | $199 4 customers",
+      "Revenue as stated | $1,070 | $1,048 down $22",
+      "Cautious revenue | $564 | $650 up $86",
+    ]
+
+  tab.click("Keep this price for Business")
+  set_cushion(tab, "0")
+  expect headline(tab) == "$1,070"
+    and offer(tab) == [
+      "Starter | $29 4 customers | $30 4 customers",
+      "Team | $79 2 customers | $80 2 customers",
+      "Business | $199 4 customers | $200 4 customers",
+      "Revenue as stated | $1,070 | $1,080 up $10",
+      "Cautious revenue | $1,070 | $1,080 up $10",
+    ]
+}
+
+test "a kept plan can be given another price, which is then the kept one" {
+  tab = open_finished_example()
+  tab.click("Keep this price for Business")
+  tab.click("Prices")
+  tab.type("Price 3", "189.50")
+  tab.click("Save")
+  expect ticks(tab) == [false, false, true]
+  expect offer(tab)[2] == "Business | $189.50 4 customers | $189.50 4 customers"
+}
+
+test "the offer names who'd move" {
+  tab = open_with_notes("Ada, 100, SSO\nBo, 90, Reports\nCy, 80, Export")
+  place_all(tab, [("Export", "Starter"), ("Reports", "Team"), ("SSO", "Business")])
+  tab.click("Result")
+  set_cushion(tab, "0")
+  expect offer(tab) == [
+    "Starter | $29 1 customer | $64 1 customer",
+    "Team | $79 1 customer | $80 1 customer",
+    "Business | $199 0 customers | $100 1 customer",
+    "Revenue as stated | $108 | $244 up $136",
+    "Cautious revenue | $108 | $244 up $136",
+  ]
+  expect tab.texts(css(".offer .move")) == ["Ada comes back"]
+  tab.click("Use these prices")
+  tab.click("Queue")
+  expect tab.texts(css(".news > *")) == ["The plans cost $64, $80 and $100.", "Ada comes back"]
+}
+
+test "there's no offer if no prices are allowed" {
+  tab = open_with_notes("Ada, 250, SSO\nBo, 39, Reports")
+  place_all(tab, [("Reports", "Team"), ("SSO", "Business")])
+  tab.click("Result")
+  tab.click("Prices")
+  tab.type("Price 2", "35")
+  tab.type("Price 3", "40")
+  tab.click("Save")
+  set_cushion(tab, "0")
+  tab.click("Keep this price for Starter")
+  tab.click("Keep this price for Business")
+  expect headline(tab) == "$75" and has_no_offer(tab)
+}
+
+test "a press that sets a half-entered cushion doesn't use prices that weren't shown" {
+  for is_finger in [false, true] {
+    tab = open_finished_example(browser: "{is_finger}")
+    tab.type("Cushion", "11")
+    if is_finger { tab.tap("Use these prices") } else { tab.click("Use these prices") }
+    expect headline(tab) == "$1,070" and tab.value("Cushion") == "11"
+    expect offer(tab)[2] == "Business | $199 4 customers | $178 4 customers"
+    tab.close()
+  }
 }

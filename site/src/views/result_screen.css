@@ -1,6 +1,6 @@
 .result { display: grid; grid-template-columns: minmax(0, 7fr) minmax(0, 5fr); align-items: start; gap: 1.25rem }
 .total { grid-column: 1 / -1; display: grid; gap: 0.6rem }
-.offering, .advice { display: grid; grid-template-columns: minmax(0, 1fr); gap: 1.25rem }
+.advice { display: grid; gap: 1.25rem }
 .leavers { display: grid; gap: 0.5rem; overflow-wrap: anywhere }
 
 @media (width < 60rem) {

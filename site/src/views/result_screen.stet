@@ -18,8 +18,8 @@ pub view ResultScreen() {
         </p>
       }
     </div>
-    <div class="offering"><ComparisonTable/><BestPrices/></div>
-    <div class="advice"><SecondThoughts/><Leavers/></div>
+    <ComparisonTable/>
+    <div class="advice"><SecondThoughts/><BestPrices/><Leavers/></div>
   </div>
 }
 
