@@ -3,6 +3,7 @@
 // shares no code with the rules.
 import random
 import test_tabs { BrowserTab, css, open_tab }
+import ./views/helpers { set_cushion }
 
 with test_tabs
 
@@ -191,5 +192,64 @@ test "the table that's offered is the best of all, and using it earns that" {
     load(tab, case.people, case.table)
     tab.click("Result")
     expect_best_table(tab, case.people, case.table)
+  }
+}
+
+// What these prices earn when every budget is lower by a percentage.
+fn income_at(case: Case, dollars: [Int], cushion: Int) -> Int {
+  case.people.sum(person => {
+    suiting = [1, 2, 3].first_where(rung => {
+      [0, 1, 2].all(feature => not person.needs[feature] or case.table[feature] <= rung)
+        and dollars[rung] * 100 <= person.budget * (100 - cushion)
+    })
+
+    dollars[suiting else 0]
+  })
+}
+
+// No budget is over $100, so two quarters more than that is as high as a price needs to go.
+fn most_income(case: Case, cushion: Int, kept: Int) -> Int {
+  choices = [1, 2, 3].map(
+    rung => List
+      .filled_by(158, price => price)
+      .filter(price => rung != kept or price == prices[rung])
+  )
+
+  var most = 0
+  for low in choices[0] {
+    for middle in choices[1].filter(price => price > low and price * 4 >= low * 5) {
+      for top in choices[2].filter(price => price * 4 >= middle * 5) {
+        most = max(most, income_at(case, [0, low, middle, top], cushion))
+      }
+    }
+  }
+
+  most
+}
+
+test "the prices that are offered earn the most of all, and using them gives what was shown" {
+  set_time_limit(120s)
+  tab = open_tab("/")
+  for at, case in drawn_cases(12, 1) {
+    (cushion, kept) = ([0, 7, 50][at % 3], at % 4)
+    load(tab, case.people, case.table)
+    tab.click("Result")
+    set_cushion(tab, "{cushion}")
+    if kept > 0 { tab.click("Keep this price for {plan_names[kept]}") }
+    (today, most) = (income_at(case, prices, cushion), most_income(case, cushion, kept))
+    expect tab.texts(css(".today .revenue")) == ["${today}"]
+    if most > today {
+      shown = tab.texts(css(".offer td:nth-child(3) .amount"))
+      dollars = [0] + shown[..3].map(price => price[1..].to_int() else panic("it's whole dollars"))
+      expect shown[3..] == ["${income_at(case, dollars, 0)}", "${most}"]
+      tab.click("Use these prices")
+      expect tab.texts(css(".plan-head strong, .headline .revenue")) == [shown[3]] + shown[..3]
+    }
+
+    expect tab.texts(css(".today .revenue")) == ["${most}"]
+    expect tab.is_visible("No allowed prices earn more.")
+
+    // Back to the top, or the next reload would scroll down again in the middle of a click.
+    tab.click("Queue")
   }
 }

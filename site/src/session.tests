@@ -1,5 +1,6 @@
 import json
 import test_tabs { css, open_tab }
+import ./views/helpers
 
 with test_tabs
 
@@ -94,6 +95,8 @@ const presses: List<(Text, List<Text>, Text)> = [
   ("111111111111", [], "Deal them again"),
   ("111111111111", ["Result"], "Move Multiple locations to Business"),
   ("323311112211", ["Result", css("summary")], "Use this table"),
+  ("323311112211", ["Result"], "Use these prices"),
+  ("", ["Result"], "Keep this price for Team"),
   ("", ["Interviews"], "Save a file"),
 ]
 
@@ -115,4 +118,19 @@ test "no press on a screen that's out of date changes the study, and each catche
   }
 
   expect harmful == []
+}
+
+test "two tabs share the cushion and the ticks, and one that was asleep erases neither" {
+  (one, other) = (open_tab("/"), open_tab("/"))
+  for tab in [one, other] { tab.click("Result") }
+  helpers.set_cushion(one, "20")
+  other.click("Keep this price for Team")
+  expect other.value("Cushion") == "20" and one.is_checked("Keep this price for Team")
+  other.close()
+
+  newer = (one.stored(:local, "study") else "").replace(`"cushion":20`, `"cushion":30`)
+  one.store(:local, "study", newer, is_heard: false)
+  helpers.set_cushion(one, "5")
+  expect one.stored(:local, "study") == newer and one.value("Cushion") == "30"
+  expect one.screen().contains("Another tab had changed the study.")
 }

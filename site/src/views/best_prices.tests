@@ -188,3 +188,24 @@ test "a press that sets a half-entered cushion doesn't use prices that weren't s
     tab.close()
   }
 }
+
+test "sixty customers are all named on a phone, with the offer and its button in one screenful" {
+  set_time_limit(120s)
+  names = List.filled_by(60, n => if n == 0 { "W".repeat(60) } else { "Alexandra Montgomery {n}" })
+  everyone = "{names[..59].join(", ")} and {names[59]}"
+  lines = names.map(name => "{name}, 80, SSO") + ["Ada, 1000000, SSO"]
+  tab = open_with_notes(lines.join("\n"))
+  place_all(tab, [("SSO", "Team")])
+  tab.resize(360, 640)
+  tab.click("Result")
+  tab.click("Prices")
+  tab.type("Plan 3", "W".repeat(24))
+  tab.click("Save")
+  expect tab.texts(css(".lost")) == ["You'd lose {everyone}."]
+  expect tab.texts(css(".offer .move")) == ["{everyone} walk away"]
+  expect offer(tab)[1] == "Team | $79 61 customers | $800,000 1 customer"
+  expect offer(tab)[2].ends_with("| $199 0 customers | $1,000,000 0 customers")
+  expect not tab.overflows_horizontally(css("html, .panel, .setting, :has(> table), .offer td"))
+  (table, button) = (tab.bounding_box(css(".offer table")), tab.bounding_box("Use these prices"))
+  expect button.y + button.height - table.y <= 640.0
+}
