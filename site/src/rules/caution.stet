@@ -1,13 +1,13 @@
 // What would be earned, and who'd be lost, if every budget were lower by the study's cushion.
 import ./choice { Choice, Prospect, bill, cheapest_that_will_do, choose }
 import ./cushion { Cushion }
-import ./forecast { Forecast, follows, forecast }
+import ./forecast { Forecast, follows, forecast, outlook }
 import ./money { Money, Price }
 import ./plans { Plans, Verdicts }
 import ./study { Study }
 
 // Whether the lower budget reaches the price, with nothing rounded.
-spec fn reaches(budget: Price, cushion: Cushion, price: Price) -> Bool {
+pub spec fn reaches(budget: Price, cushion: Cushion, price: Price) -> Bool {
   price.units * 100 <= budget.units * (100 - cushion)
 }
 
@@ -40,6 +40,27 @@ fn cushioned(prospect: Prospect, cushion: Cushion) -> Prospect {
   Prospect { ..prospect, budget: lowered(prospect.budget, cushion) }
 }
 
+fn cushioned_prospects(study: Study) -> List<Prospect> {
+  claim every verdicts: Verdicts {
+    result.sum(each => bill(study.plans, cheapest_that_will_do(study.plans, verdicts, each)))
+      == cautious_earnings(study, study.plans, verdicts)
+  }
+
+  claim if study.features.all(feature => study.verdicts.has(feature.id)) {
+    result.all(each => each.is_decided(study.verdicts))
+  }
+
+  prospects = study.prospects.map(each => cushioned(each, study.cushion))
+  prove if study.features.all(feature => study.verdicts.has(feature.id)) {
+    prospects.all(each => each.is_decided(study.verdicts))
+  } by {
+    prove every each in study.prospects { each.is_decided(study.verdicts) }
+    prove every at, each in prospects { each.needs == study.prospects[at].needs }
+  }
+
+  prospects
+}
+
 pub fn cautious_revenue(study: Study) -> Forecast {
   claim result.likely == cautious_earnings(study, study.plans, study.verdicts)
 
@@ -53,9 +74,30 @@ pub fn cautious_revenue(study: Study) -> Forecast {
   claim if study.features.all(feature => study.verdicts.has(feature.id)) { result.is_certain() }
 
   // Caution never promises more than the budgets as stated do.
-  claim result.likely <= forecast(study.plans, study.verdicts, study.prospects).likely
+  claim result.likely <= study.prospects.sum(
+    each => bill(study.plans, cheapest_that_will_do(study.plans, study.verdicts, each))
+  )
 
-  forecast(study.plans, study.verdicts, study.prospects.map(each => cushioned(each, study.cushion)))
+  prospects = cushioned_prospects(study)
+  range = forecast(study.plans, study.verdicts, prospects)
+  prove every later: Verdicts {
+    if follows(later, study.verdicts) {
+      range.least <= cautious_earnings(study, study.plans, later) <= range.most
+    }
+  } by {
+    prove every each in prospects {
+      bill(study.plans, outlook(study.plans, study.verdicts, each).worst)
+        <= bill(study.plans, cheapest_that_will_do(study.plans, later, each))
+        <= bill(study.plans, outlook(study.plans, study.verdicts, each).best)
+    }
+  }
+
+  prove every each in study.prospects {
+    bill(study.plans, cautious_choice(study.plans, study.verdicts, each, study.cushion))
+      <= bill(study.plans, cheapest_that_will_do(study.plans, study.verdicts, each))
+  }
+
+  range
 }
 
 // Those who take a plan at the budget that they stated, and none at the lower one.

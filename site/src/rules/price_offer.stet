@@ -1,12 +1,12 @@
 // The prices that the page offers in place of today's, and what they'd do.
-import ./caution { cautious_choice, cautious_earnings, cautious_revenue, lowered }
-import ./choice { bill, cheapest_that_will_do }
+import ./caution { cautious_choice, cautious_earnings, cautious_revenue, lowered, reaches }
+import ./choice { Prospect, bill, cheapest_that_will_do }
 import ./forecast { revenue }
 import ./market { Market }
 import ./money { Money, Price }
 import ./moves { Move, moves }
 import ./plans { NamedPlans, Plan, Plans, Tier }
-import ./price_search { Markets }
+import ./price_search { Markets, Prices }
 import ./study { Study }
 import ./takings { likely_customers }
 
@@ -58,7 +58,24 @@ spec fn are_better(study: Study, one: Plans, other: Plans) -> Bool {
   is_nearer(study.plans.top.price, one.top.price, other.top.price)
 }
 
+// How many would take this plan at this price, whatever the others cost.
+spec fn takers(study: Study, prospects: [Prospect], tier: Tier, price: Price) -> Int {
+  prospects.count(
+    each => each.lowest_fit(study.verdicts) == tier and reaches(each.budget, study.cushion, price)
+  )
+}
+
+spec fn is_market_for(market: Market, study: Study, tier: Tier) -> Bool {
+  market.today == study.plans.price(tier)
+    and market.is_kept == study.kept.has(tier)
+    and every price: Price {
+      market.buyers(price) == takers(study, study.prospects, tier, price)
+    }
+}
+
 fn market(study: Study, tier: Tier) -> Market {
+  claim is_market_for(result, study, tier)
+
   Market {
     today: study.plans.price(tier),
     is_kept: study.kept.has(tier),
@@ -68,8 +85,46 @@ fn market(study: Study, tier: Tier) -> Market {
   }
 }
 
+proof fn choices_by_plan(study: Study, prospects: [Prospect], plans: Plans) {
+  spec low = takers(study, prospects, :low, plans.low.price)
+  spec middle = takers(study, prospects, :middle, plans.middle.price)
+  spec top = takers(study, prospects, :top, plans.top.price)
+  claim prospects.count(
+    each => cautious_choice(plans, study.verdicts, each, study.cushion) is not none
+  ) == low + middle + top
+  claim prospects.sum(
+    each => bill(plans, cautious_choice(plans, study.verdicts, each, study.cushion))
+  ).units
+    == plans.low.price.units * low + plans.middle.price.units * middle + plans.top.price.units * top
+
+  if prospects.size > 0 { choices_by_plan(study, prospects[1..], plans) }
+}
+
+spec fn prices_of(plans: Plans) -> Prices {
+  Prices { low: plans.low.price, middle: plans.middle.price, top: plans.top.price }
+}
+
+// The search judges these prices just as the rules above do.
+spec fn agree_on(markets: Markets, study: Study, plans: Plans) -> Bool {
+  markets.allow(prices_of(plans)) == are_allowed(study, plans)
+    and markets.income(prices_of(plans)) == earns(study, plans).units
+    and markets.buyers(prices_of(plans)) == wins(study, plans)
+}
+
 fn markets(study: Study) -> Markets {
-  Markets { low: market(study, :low), middle: market(study, :middle), top: market(study, :top) }
+  claim every plans: Plans { agree_on(result, study, plans) }
+
+  found = Markets {
+    low: market(study, :low),
+    middle: market(study, :middle),
+    top: market(study, :top),
+  }
+
+  prove every plans: Plans { agree_on(found, study, plans) } by {
+    choices_by_plan(study, study.prospects, plans)
+  }
+
+  found
 }
 
 fn best_prices(study: Study) -> NamedPlans? {
@@ -84,9 +139,9 @@ fn best_prices(study: Study) -> NamedPlans? {
 
   best = try markets(study).best()
   Plans {
-    low: Plan { ..study.plans.low, price: best.low.price },
-    middle: Plan { ..study.plans.middle, price: best.middle.price },
-    top: Plan { ..study.plans.top, price: best.top.price },
+    low: Plan { ..study.plans.low, price: best.low },
+    middle: Plan { ..study.plans.middle, price: best.middle },
+    top: Plan { ..study.plans.top, price: best.top },
   }
 }
 

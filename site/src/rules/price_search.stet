@@ -1,10 +1,44 @@
 // The search for the best three prices, which only has to try a few for each prospect.
-import ./market { Market, Trial, is_step, step_above, step_below }
+import ./market { Market, Trial, is_step, next_stop, step_above, step_below }
 import ./money { Price }
 
 pub data Markets { low: Market, middle: Market, top: Market }
 
-pub data Trio { low: Trial, middle: Trial, top: Trial }
+pub data Prices { low: Price, middle: Price, top: Price }
+
+pub spec fn Markets.allow(self, prices: Prices) -> Bool {
+  @low.allows(prices.low)
+    and @middle.allows(prices.middle)
+    and @top.allows(prices.top)
+    and is_step(prices.low, prices.middle, @low.is_kept and @middle.is_kept)
+    and is_step(prices.middle, prices.top, @middle.is_kept and @top.is_kept)
+}
+
+pub spec fn Markets.income(self, prices: Prices) -> Int {
+  @low.income(prices.low) + @middle.income(prices.middle) + @top.income(prices.top)
+}
+
+pub spec fn Markets.buyers(self, prices: Prices) -> Int {
+  @low.buyers(prices.low) + @middle.buyers(prices.middle) + @top.buyers(prices.top)
+}
+
+pub spec fn Markets.prefer(self, one: Prices, other: Prices) -> Bool {
+  if @income(one) != @income(other) { return @income(one) > @income(other) }
+  if @buyers(one) != @buyers(other) { return @buyers(one) > @buyers(other) }
+  if one.low != other.low { return @low.is_nearer(one.low, other.low) }
+  if one.middle != other.middle { return @middle.is_nearer(one.middle, other.middle) }
+  @top.is_nearer(one.top, other.top)
+}
+
+data Trio { low: Trial, middle: Trial, top: Trial }
+
+fn Trio.prices(self) -> Prices {
+  Prices { low: @low.price, middle: @middle.price, top: @top.price }
+}
+
+spec fn Markets.have_tried(self, trio: Trio) -> Bool {
+  @low.has_tried(trio.low) and @middle.has_tried(trio.middle) and @top.has_tried(trio.top)
+}
 
 fn Trio.beats(self, other: Trio) -> Bool {
   revenue = @low.revenue + @middle.revenue + @top.revenue
@@ -13,34 +47,185 @@ fn Trio.beats(self, other: Trio) -> Bool {
   customers = @low.customers + @middle.customers + @top.customers
   other_customers = other.low.customers + other.middle.customers + other.top.customers
   if customers != other_customers { return customers > other_customers }
-  (@low.distance, @low.price, @middle.distance, @middle.price, @top.distance, @top.price)
-    < (
-      other.low.distance,
-      other.low.price,
-      other.middle.distance,
-      other.middle.price,
-      other.top.distance,
-      other.top.price,
-    )
+  if @low.price != other.low.price { return @low.is_nearer(other.low) }
+  if @middle.price != other.middle.price { return @middle.is_nearer(other.middle) }
+  @top.is_nearer(other.top)
 }
 
 data Shortlist { lows: List<Price>, middles: List<Price>, tops: List<Price> }
 
+spec fn Shortlist.has(self, prices: Prices) -> Bool {
+  @lows.has(prices.low) and @middles.has(prices.middle) and @tops.has(prices.top)
+}
+
+// The shortlist has allowed prices that are at least as good as these.
+spec fn Markets.is_matched(self, shortlist: Shortlist, prices: Prices) -> Bool {
+  any listed: Prices {
+    shortlist.has(listed) and @allow(listed) and not @prefer(prices, listed)
+  }
+}
+
 // A price that has customers is best raised to its next stop. One that has none is best as near to
 // today's as it can get, which is a stop too, unless the plan below pushes it higher.
 fn Markets.shortlist(self) -> Shortlist {
+  claim every price in result.lows { @low.allows(price) }
+  claim every price in result.middles { @middle.allows(price) }
+  claim every price in result.tops { @top.allows(price) }
+  claim every prices: Prices {
+    if @allow(prices) { @is_matched(result, prices) }
+  }
+
   top_stops = @top.stops([1_000_000])
   middle_stops = @middle.stops(top_stops.map(step_below))
   lows = @low.stops(middle_stops.map(step_below))
-  middles = middle_stops + pushed_up(@middle, lows)
-  Shortlist { lows, middles, tops: top_stops + pushed_up(@top, middles) }
+  middles = with_pushed_up(@middle, middle_stops, lows)
+  shortlist = Shortlist { lows, middles, tops: with_pushed_up(@top, top_stops, middles) }
+  prove every prices: Prices {
+    if @allow(prices) { @is_matched(shortlist, prices) }
+  } by {
+    nothing_is_missed(self, shortlist, middle_stops, top_stops, prices)
+  }
+
+  shortlist
 }
 
-fn pushed_up(market: Market, below: [Price]) -> List<Price> {
-  if market.is_kept { [] } else { below.filter_map(step_above) }
+// The list has the plan's stops, and each price that one of those below could push it up to.
+spec fn has_pushed_up(market: Market, list: [Price], stops: [Price], below: [Price]) -> Bool {
+  (every stop in stops { list.has(stop) }) and every lower in below {
+    if not market.is_kept and step_above(lower) is some(price) { list.has(price) }
+  }
+}
+
+fn with_pushed_up(market: Market, stops: [Price], below: [Price]) -> List<Price> {
+  claim has_pushed_up(market, result, stops, below)
+  claim every price in result { stops.has(price) or market.allows(price) }
+
+  if market.is_kept { stops } else { stops + below.filter_map(step_above) }
+}
+
+spec fn stays_below(market: Market, stops: [Price], above: [Price]) -> Bool {
+  market.is_kept or every higher in above { stops.has(step_below(higher)) }
+}
+
+// When a price goes up to a stop, the one below can go up to its next stop too.
+proof fn room_below(
+  market: Market,
+  stops: [Price],
+  price: Price,
+  above: [Price],
+  higher: Price,
+  are_both_kept: Bool,
+) {
+  require market.has_stops(stops), stays_below(market, stops, above), market.allows(price)
+  require above.has(higher), is_step(price, higher, are_both_kept)
+  require market.is_kept or not are_both_kept
+
+  spec raised = next_stop(stops, price)
+  claim stops.has(raised) and market.allows(raised) and is_step(raised, higher, are_both_kept)
+
+  prove price == market.today or price <= step_below(higher)
+}
+
+// The price that's nearest today's, from today's up, among those that are a step over `lower`.
+spec fn settled(market: Market, lower: Price) -> Price {
+  if is_step(lower, market.today, false) { market.today } else { step_above(lower) else 1_000_000 }
+}
+
+proof fn settling(
+  market: Market,
+  list: [Price],
+  stops: [Price],
+  below: [Price],
+  lower: Price,
+  price: Price,
+) {
+  require market.has_stops(stops), has_pushed_up(market, list, stops, below), below.has(lower)
+  require market.allows(price), is_step(lower, price, false)
+  require market.buyers(price) == 0, price > market.today
+
+  spec nearest = settled(market, lower)
+  claim list.has(nearest) and market.allows(nearest) and is_step(lower, nearest, false)
+  claim nearest == price or (nearest < price and market.prefers(nearest, price))
+
+  prove market.today <= nearest <= price
+  if nearest < price { market.lowering_is_free(price, nearest) }
+}
+
+proof fn is_matched_by(markets: Markets, shortlist: Shortlist, prices: Prices, listed: Prices) {
+  require shortlist.has(listed), markets.allow(listed), not markets.prefer(prices, listed)
+  claim markets.is_matched(shortlist, prices)
+}
+
+// Take the first price that isn't on the shortlist. One that is does better, and raising those
+// above it to their next stops makes room for that and loses nobody.
+proof fn nothing_is_missed(
+  markets: Markets,
+  shortlist: Shortlist,
+  middle_stops: [Price],
+  top_stops: [Price],
+  prices: Prices,
+) {
+  require markets.top.has_stops(top_stops), markets.top.is_kept or top_stops.has(1_000_000)
+  require markets.middle.has_stops(middle_stops), markets.low.has_stops(shortlist.lows)
+  require stays_below(markets.middle, middle_stops, top_stops)
+  require stays_below(markets.low, shortlist.lows, middle_stops)
+  require has_pushed_up(markets.middle, shortlist.middles, middle_stops, shortlist.lows)
+  require has_pushed_up(markets.top, shortlist.tops, top_stops, shortlist.middles)
+  require markets.allow(prices)
+  claim markets.is_matched(shortlist, prices)
+
+  Markets { low, middle, top } = markets
+  Shortlist { lows, middles, tops } = shortlist
+  raised = Prices {
+    low: next_stop(lows, prices.low),
+    middle: next_stop(middle_stops, prices.middle),
+    top: next_stop(top_stops, prices.top),
+  }
+
+  prove top_stops.has(raised.top)
+  room_below(
+    middle,
+    middle_stops,
+    prices.middle,
+    top_stops,
+    raised.top,
+    middle.is_kept and top.is_kept,
+  )
+  room_below(low, lows, prices.low, middle_stops, raised.middle, low.is_kept and middle.is_kept)
+  prove shortlist.has(raised) and markets.allow(raised)
+  low.raising_loses_nobody(lows, prices.low)
+  middle.raising_loses_nobody(middle_stops, prices.middle)
+  top.raising_loses_nobody(top_stops, prices.top)
+
+  if raised.low != prices.low {
+    if low.prefers(raised.low, prices.low) {
+      is_matched_by(markets, shortlist, prices, raised)
+    } else {
+      low.lowering_is_free(prices.low, low.today)
+      is_matched_by(markets, shortlist, prices, Prices { ..raised, low: low.today })
+    }
+  } else if middle.prefers(raised.middle, prices.middle) {
+    is_matched_by(markets, shortlist, prices, raised)
+  } else if not middles.has(prices.middle) {
+    settling(middle, middles, middle_stops, lows, prices.low, prices.middle)
+    is_matched_by(markets, shortlist, prices, Prices {
+      ..raised,
+      middle: settled(middle, prices.low),
+    })
+  } else if raised.top == prices.top or top.prefers(raised.top, prices.top) {
+    is_matched_by(markets, shortlist, prices, Prices { ..prices, top: raised.top })
+  } else {
+    settling(top, tops, top_stops, middles, prices.middle, prices.top)
+    is_matched_by(markets, shortlist, prices, Prices { ..prices, top: settled(top, prices.middle) })
+  }
 }
 
 fn best_where(trials: [Trial], fits: fn(Price) -> Bool) -> Trial? {
+  claim if result is some(best) { trials.has(best) and fits(best.price) }
+  claim every trial in trials {
+    if fits(trial.price) { result is some(best) and not trial.beats(best) }
+  }
+
   var best: Trial? = none
   for trial in trials {
     if fits(trial.price) and not (best is some(leader) and not trial.beats(leader)) { best = trial }
@@ -49,22 +234,46 @@ fn best_where(trials: [Trial], fits: fn(Price) -> Bool) -> Trial? {
   best
 }
 
-// This is none if no prices are allowed.
-pub fn Markets.best(self) -> Trio? {
-  shortlist = @shortlist()
-  lows = shortlist.lows.map(price => @low.trial(price))
-  tops = shortlist.tops.map(price => @top.trial(price))
+spec fn are_trials(market: Market, trials: [Trial], prices: [Price]) -> Bool {
+  (every trial in trials { market.has_tried(trial) and prices.has(trial.price) })
+    and every price in prices {
+      any trial in trials { trial.price == price }
+    }
+}
 
-  // Once the middle price is fixed, neither of the others limits the other.
+fn trials(market: Market, prices: [Price]) -> List<Trial> {
+  claim are_trials(market, result, prices)
+
+  prices.map(price => market.trial(price))
+}
+
+// Once the middle price is fixed, neither of the others limits the other.
+fn Markets.best_around(self, middle: Price, lows: [Trial], tops: [Trial]) -> Trio? {
+  low = try best_where(lows, lower => is_step(lower, middle, @low.is_kept and @middle.is_kept))
+  top = try best_where(tops, higher => is_step(middle, higher, @middle.is_kept and @top.is_kept))
+  Trio { low, middle: @middle.trial(middle), top }
+}
+
+pub fn Markets.best(self) -> Prices? {
+  claim if result is some(best) { @allow(best) }
+  claim every prices: Prices {
+    if @allow(prices) { result is some(best) and not @prefer(prices, best) }
+  }
+
+  shortlist = @shortlist()
+  (lows, tops) = (trials(@low, shortlist.lows), trials(@top, shortlist.tops))
   var best: Trio? = none
-  for price in shortlist.middles {
-    low = best_where(lows, lower => is_step(lower, price, @low.is_kept and @middle.is_kept))
-      else continue
-    top = best_where(tops, higher => is_step(price, higher, @middle.is_kept and @top.is_kept))
-      else continue
-    trio = Trio { low, middle: @middle.trial(price), top }
+  for at, middle in shortlist.middles {
+    invariant if best is some(leader) { @have_tried(leader) and @allow(leader.prices()) }
+    invariant every prices: Prices {
+      if @allow(prices) and shortlist.has(prices) and shortlist.middles[..at].has(prices.middle) {
+        best is some(leader) and not @prefer(prices, leader.prices())
+      }
+    }
+
+    trio = @best_around(middle, lows, tops) else continue
     if not (best is some(leader) and not trio.beats(leader)) { best = trio }
   }
 
-  best
+  best?.prices()
 }

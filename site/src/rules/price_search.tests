@@ -8,7 +8,7 @@ fn kept(today: Price) -> Market { Market { today, is_kept: true, budgets: [] } }
 
 fn found(low: Market, middle: Market, top: Market) -> List<Price> {
   best = Markets { low, middle, top }.best() else return []
-  [best.low.price, best.middle.price, best.top.price]
+  [best.low, best.middle, best.top]
 }
 
 test "a price that has customers pushes the plans above it, as far as the limit" {
