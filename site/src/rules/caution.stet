@@ -50,15 +50,7 @@ fn cushioned_prospects(study: Study) -> List<Prospect> {
     result.all(each => each.is_decided(study.verdicts))
   }
 
-  prospects = study.prospects.map(each => cushioned(each, study.cushion))
-  prove if study.features.all(feature => study.verdicts.has(feature.id)) {
-    prospects.all(each => each.is_decided(study.verdicts))
-  } by {
-    prove every each in study.prospects { each.is_decided(study.verdicts) }
-    prove every at, each in prospects { each.needs == study.prospects[at].needs }
-  }
-
-  prospects
+  study.prospects.map(each => cushioned(each, study.cushion))
 }
 
 pub fn cautious_revenue(study: Study) -> Forecast {

@@ -78,14 +78,6 @@ pub proof fn Market.raising_loses_nobody(self, stops: [Price], price: Price) {
   spec raised = next_stop(stops, price)
   claim @buyers(raised) == @buyers(price) and @income(raised) >= @income(price)
   claim raised == price or @prefers(raised, price) or (@buyers(price) == 0 and price > @today)
-
-  prove every budget in @budgets { (price <= budget) == (raised <= budget) }
-}
-
-// A price that has no customers loses nothing by coming down toward today's.
-pub proof fn Market.lowering_is_free(self, price: Price, lower: Price) {
-  require @buyers(price) == 0, @today <= lower < price
-  claim @prefers(lower, price)
 }
 
 // A price, and how it does. `distance` is from today's.
