@@ -33,7 +33,7 @@ view Settings() {
   study = session.study
 
   task forget_refusal {
-    restart on session.study
+    restart on session.study.cushion
 
     @is_refused = false
   }

@@ -58,6 +58,14 @@ test "a bad cushion is refused with a message, and the study's stays" {
   expect tab.value("Cushion") == "10" and tab.count(css(".settings [role=alert]")) == 0
 }
 
+test "a refusal stays in sight when the field is left for a tick" {
+  tab = open_finished_example()
+  tab.type("Cushion", "51")
+  tab.click("Keep this price for Team")
+  expect ticks(tab) == [false, true, false] and tab.value("Cushion") == "10"
+  expect tab.count(css(".settings [role=alert]")) == 1
+}
+
 test "the panel has no figures until the queue is empty" {
   tab = open_and_place("323")
   tab.click("Result")
