@@ -42,12 +42,12 @@ The brief left these open, and this is how they were decided.
 
 ### Best prices
 
-- **The cushion** is a whole percentage from 0 to 50. It's set when you press Enter or leave its field. Anything else is refused with a message, and the field goes back to the study's cushion.
+- **The cushion** is a whole percentage from 0 to 50. It's set when you press Enter or leave its field, and may be typed with a % sign. Anything else is refused with a message, and the field goes back to the study's cushion.
 - **Cautious revenue** is what you'd earn if every budget were lower by exactly the cushion. The panel gives it for today's prices, and names every customer you'd lose. The form for prices gives it for the prices being tried, as a range if it depends on undecided features. Everything else goes by the budgets as stated.
 - **"Keep this price" binds only the search.** You can still type another price, which is then the kept one.
 - **Allowed prices.** A kept plan has today's price. Any other has today's, or a whole number of dollars from 0 to 1,000,000. Each plan costs more than the one below, and by at least a quarter of that one's price, unless both are kept.
 - **The best prices** are the allowed ones with the most cautious revenue, with every verdict as it is. A tie goes to the most customers at the cushioned budgets, and then to the price that's nearest today's, or the lower of two as near, from the cheapest plan up.
-- **They're offered only if they have more cautious revenue than today's,** even when today's aren't allowed. The offer's customers and moves go by the stated budgets, and revenue as stated may fall. "Use these prices" sets all three in one Undo step, and changes nothing else.
+- **They're offered only if they have more cautious revenue than today's,** even when today's aren't allowed. The offer's customers and moves go by the stated budgets, and revenue as stated may fall. "Use these prices" sets all three in one Undo step, and changes nothing else. If pressing it is what sets a new cushion, it only shows the new offer.
 - **The panel has no figures until the queue is empty.** The cushion and the ticks can be set at any time, even in a blank study.
 - **The cushion and the ticks belong to the study,** and each change to them is one Undo step. The example, a blank study and one that was saved without them have 10% and nothing kept. A file with a bad cushion isn't opened.
 
@@ -59,7 +59,7 @@ The brief left these open, and this is how they were decided.
 
 ## What's proved
 
-These hold for every study, whenever the code returns an answer. The claims are in site/src/rules. Choices, payments and the queue's measure are each written out a second time for the claims, without the code's helpers, so that one slip can't change both.
+These hold for every study, whenever the code returns an answer. The claims are in site/src/rules. Choices, payments, the queue's measure, and which prices are allowed and best are each written out a second time for the claims, without the code's helpers, so that one slip can't change both.
 
 - **Plans.** Whatever a plan includes, every dearer plan includes too. The comparison has a row for every feature, under its name, and its ticks follow the verdicts.
 - **Choices.** Once a prospect's needs are decided, they take the cheapest plan that they can afford and that has them all, and walk away only if there's none. Before that, their likely choice is the same rule applied to the verdicts so far. Nobody is counted at more than their budget, and revenue is the sum of the chosen plans' prices. The ladder has everyone once, by budget.
@@ -69,22 +69,25 @@ These hold for every study, whenever the code returns an answer. The claims are 
 - **The queue.** It holds each undecided feature once, ordered by the gap between the halves, and then by how many big spenders need it. Those that you put off come last, in turn. No other line between big and small spenders would cut more evenly.
 - **Suggestions.** There are none until the queue is empty. Then they're improvements if there are any, and otherwise changes that lift someone or bring them back. Each earns what it says, and there are four at most, best first. One is left out only for one as good of the same feature, or for four that are as good. "As good" is by revenue alone, and that a tie goes to the one that wins more customers is only tested.
 - **The best table.** The changes that "Use this table" makes earn the figure that's shown, which is no less than yours. If the search finishes, no table earns more. A large study can run out of steps, and the page then says "the best table that was found". That the example's search finishes is only tested.
+- **Cautious revenue.** It's what the prospects would pay with every budget lower by exactly the cushion, with nothing rounded, and is never more than revenue as stated. However the remaining features are decided, it ends inside its range, which is one figure once the queue is empty. That the range is no wider than it needs to be is only tested. Those who'd be lost are just the ones who take a plan as stated, and none at the lower budget.
+- **The best prices.** No allowed prices have more cautious revenue than those offered, or than today's when none are offered. The offered prices are allowed, have more than today's, and win every tie by the rule above. The offer's figures are those of the study before and after its prices are changed, and its moves are the ones between the two. Changing to them changes nothing else, not even a plan's name.
+- **The cushion and the ticks.** Setting one changes nothing else in the study, so no price, no verdict and nobody's choice.
 - **Edits.** Placing, reopening or removing a feature changes no other verdict, and adding or renaming one changes none. A feature is kept with the name and summary that it's given. An interview is kept with its notes, its budget and just the needs that it names, and changes nobody else's. Only repricing changes the plans. No edit leaves a need that isn't a listed feature or is listed twice, an unlisted feature put off, a blank name, or two plans or features of one name. Adding, renaming or needing a feature makes no new look-alike, and nor does renaming a plan. A feature's name is refused only if it's blank or looks like another's, and a feature can always keep its own. What counts as blank, as the same name and as a look-alike is only tested.
 - **Adding pasted notes.** Afterwards, every line has a prospect with its name, budget and needs, so adding the same lines again changes nothing. Nobody who was there is lost or changed, and no verdict or plan. That a repeat is left out of notes that also have new lines, and whose names the form gives, are only tested.
 
 ## What's checked at run time
 
-A study that's read from a file or from the browser is checked against those rules for edits, and for its prices and ids. So is one that has just been mended. A file is refused if it has too few ids left to give. That a good file is accepted, and that mending changes only names and repeated needs, are only tested.
+A study that's read from a file or from the browser is checked against those rules for edits, and for its prices, ids and cushion. So is one that has just been mended. A file is refused if it has too few ids left to give. That a good file is accepted, and that mending changes only names and repeated needs, are only tested.
 
 ## What's only tested
 
-No claim covers what's drawn, or that a view or a button passes the right study to the rules. So page tests read back the figures, lists and the ladder, and compare them with answers that were worked out separately, by hand or by a model that tries every table. That includes showing a range wherever revenue is uncertain, marking the counts that could change, and the legend.
+No claim covers what's drawn, or that a view or a button passes the right study to the rules. So page tests read back the figures, lists and the ladder, and compare them with answers that were worked out separately, by hand or by a model that tries every table, or every price. That includes showing a range wherever revenue is uncertain, marking the counts that could change, and the legend.
 
-Also only tested are how amounts and lists of names are written, the reasons for a choice, which way a card says that a feature leans, reading pasted notes and grids, that a saved study with look-alike names opens as it was, the download, the forms, keys, dragging, undo, saving, two tabs, asking before work is dropped, and fitting a phone. The largest study that's tested has 60 prospects and 40 features. Printing and dark mode have no tests.
+Also only tested are how amounts and lists of names are written, the reasons for a choice, which way a card says that a feature leans, reading pasted notes, grids and a typed cushion, holding back the best prices until the queue is empty, that a saved study with look-alike names opens as it was, the download, the forms, keys, dragging, undo, saving, two tabs, asking before work is dropped, and fitting a phone. The largest studies that are tested have about 60 prospects and up to 40 features. Printing and dark mode have no tests.
 
 ## The code
 
-- site/src/rules has plain functions, with their claims and tests. Start with plans.stet, choice.stet and forecast.stet.
+- site/src/rules has plain functions, with their claims and tests. Start with plans.stet, choice.stet and forecast.stet. The best prices are in price_offer.stet, which states the rules, and price_search.stet.
 - site/src/session.stet holds the open study, and every change goes through it.
 - site/src/model.tests compares the page with the model, site/src/forms.tests has what every form must do, and site/src/look_alikes.tests has what each does with names.
 - site/src/views draws it, with a style sheet beside each file that needs one.
