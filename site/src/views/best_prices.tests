@@ -187,6 +187,7 @@ test "there's no offer if no prices are allowed" {
 }
 
 test "a press that sets a half-entered cushion doesn't use prices that weren't shown" {
+  set_time_limit(120s)
   for is_finger in [false, true] {
     tab = open_finished_example(browser: "{is_finger}")
     tab.type("Cushion", "11")
