@@ -4,7 +4,7 @@ A page for deciding which features go in which of three price plans. It deals th
 
 1. **Interviews.** Write down what each prospect needs and the most they'd pay, or paste lines such as `Ada, 250, Single sign-on, Audit log`, or a spreadsheet's grid of Yes and No. Save the study as a file to pass it to a cofounder.
 2. **Queue.** Give the top card to a plan, with a click or the keys 1, 2 and 3. Each button says who it would move. Drag a feature between plans to change your mind, and use a plan's pencil to try another price. Every change can be undone.
-3. **Result.** Read the comparison table, its revenue, the verdicts worth reconsidering, the best table that a search finds at your prices, and the best prices for your table.
+3. **Result.** Read the comparison table, its revenue, the verdicts worth reconsidering, the best table that a search finds at your prices, and the best prices for your table. Press a cell of the table to give a plan that feature, or to take it away.
 
 To run it, you need Stet and Node 22.15 or later. Stet's pages are experimental, and this one has only been tried in Chromium.
 
@@ -39,6 +39,16 @@ The brief left these open, and this is how they were decided.
 - **The page asks before it replaces anything that you typed:** an interview, a feature, a plan's name or price, or a cushion or tick that you've set. Verdicts on the example are only practice, and go without a question. It also asks before Escape or a reload drops a form that you've changed.
 - **Tabs share one study.** A tab that was asleep catches up at the next press, and drops that press if it was a verdict, a putting off, a change in "Best prices", Undo or Redo. A form isn't saved if another tab has changed what it was showing.
 - **A verdict is worth reconsidering** if moving that one feature earns more, or wins customers at no cost. If none does, the page shows the cheapest changes that would lift someone or bring them back. It shows four at most, and none until the queue is empty.
+
+### Pressing the table
+
+- **Each cell under a plan is a switch.** A dash or stripes gives the feature to that plan, and so to those above it. A tick takes it from that plan, and so from those below it. A feature that's then in no plan goes back in the queue.
+- **A press is a verdict like any other.** It's saved, is one Undo step, and changes no other verdict, no price and no interview. The feature comes last among those that its new plan adds, as it does from the board's menu.
+- **A double click is one press,** and so is a key that's held down.
+- **The focus stays with the same feature and plan** when the row moves. The page scrolls after it for a key, and stays where it is for a click or a tap.
+- **From the first press until you leave Result, Queue's line of news is under the table,** or at the foot of the window while the table runs on below it. It follows every later change, such as Undo.
+- **A screen reader hears a switch** such as "Audit log in Team", on or off. Stripes are off, and add "undecided".
+- **The printout has the marks,** but neither the news nor the line about pressing.
 
 ### Best prices
 
