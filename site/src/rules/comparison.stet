@@ -2,7 +2,7 @@
 import csv
 import fields
 import ./forecast { forecast }
-import ./plans { FeatureId, Tier, includes }
+import ./plans { FeatureId, Tier, Verdicts, includes }
 import ./study { Feature, Study }
 import ./takings { likely_customers, takings }
 import ./words { dollars, revenue_text }
@@ -49,6 +49,16 @@ pub fn comparison(study: Study) -> List<Line> {
 
 fn section(study: Study, feature: Feature) -> Int {
   if study.verdicts.get(feature.id) is some(tier) { Int(tier) } else { Tier.all.size }
+}
+
+// The lowest plan that has a feature once its cell under `pressed` is switched, if any does.
+pub fn verdict_after_press(verdicts: Verdicts, id: FeatureId, pressed: Tier) -> Tier? {
+  if not includes(verdicts, pressed, id) { return pressed }
+  match pressed {
+    :low => Tier.middle
+    :middle => Tier.top
+    :top => none
+  }
 }
 
 // What the table and the download say of each plan. It has an amount only if `takings` gives one.

@@ -34,3 +34,17 @@ test "a name that a spreadsheet would turn into a date or a number is marked as 
     "'24/7 | Undecided | Undecided | Undecided",
   ]
 }
+
+// The verdicts that pressing each of a row's cells would give, from the cheapest plan up.
+fn presses_on(verdict: Tier?) -> List<Tier?> {
+  var verdicts = Verdicts()
+  if verdict is some(lowest) { verdicts[7] = lowest }
+  Tier.all.map(tier => verdict_after_press(verdicts, 7, tier))
+}
+
+test "a dash or stripes starts a feature in that plan, and a tick starts it in the next" {
+  expect presses_on(none) == [Tier.low, Tier.middle, Tier.top]
+  expect presses_on(Tier.top) == [Tier.low, Tier.middle, none]
+  expect presses_on(Tier.middle) == [Tier.low, Tier.top, none]
+  expect presses_on(Tier.low) == [Tier.middle, Tier.top, none]
+}
