@@ -54,6 +54,17 @@ footer .apart { margin-inline-end: auto }
 
 .tags { display: flex; flex-wrap: wrap; gap: 0.3rem }
 
+/* What was done last, and who it moved. */
+.news {
+  display: flex;
+  flex-wrap: wrap;
+  gap: 0.1rem 0.9rem;
+  padding: 0.6rem 0.85rem;
+  border-radius: 0.6rem;
+  background: var(--paper);
+  font-size: 0.9rem;
+}
+
 .eyebrow {
   color: var(--muted-foreground);
   font: 600 0.72rem / 1.6 var(--font-sans);

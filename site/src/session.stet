@@ -2,6 +2,7 @@
 import storage
 import extra/undo
 import widgets/toasts
+import ./rules/comparison { verdict_after_press }
 import ./rules/cushion { Cushion }
 import ./rules/example { example }
 import ./rules/forecast { forecast }
@@ -119,6 +120,13 @@ pub fn make_changes(changes: [Change]) {
 
 pub fn reopen(id: FeatureId) {
   decide("{name_of(id)} goes back in the queue.", it => it.reopen(id))
+}
+
+pub fn press_cell(id: FeatureId, tier: Tier) {
+  match verdict_after_press(@study.verdicts, id, tier) {
+    some(lowest) => place(id, lowest)
+    none => reopen(id)
+  }
 }
 
 pub fn reopen_all() {

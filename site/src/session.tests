@@ -96,6 +96,8 @@ const presses: List<(Text, List<Text>, Text)> = [
   ("111111111111", ["Result"], "Move Multiple locations to Business"),
   ("323311112211", ["Result", css("summary")], "Use this table"),
   ("323311112211", ["Result"], "Use these prices"),
+  ("3", ["Result"], "Multiple locations in Team"),
+  ("3", ["Result"], "Multiple locations in Business"),
   ("", ["Result"], "Keep this price for Team"),
   ("", ["Interviews"], "Save a file"),
 ]

@@ -2,19 +2,26 @@ import browser
 import icons { Icon }
 import extra/data_table
 import ../rules/comparison { Line, cell_text, comparison, comparison_csv, takings_text }
-import ../rules/plans { Tier }
+import ../rules/plans { FeatureId, Tier }
 import ../rules/words { dollars }
 import ../session
+import ./parts { Moves, is_first }
 import ./plans_form { PlansForm }
 
 pub view ComparisonTable() {
   var is_repricing = false
+  var was_pressed = false
   live columns = [data_table.column("name", "Feature", sortable: false, cell_class: "wrap")]
     + Tier.all.map(
       tier => data_table.column(tier.name, session.study.plans.at(tier).name, sortable: false)
     )
   live table =
     data_table.table(comparison(session.study), line => "{line.id}", @columns, is_paged: false)
+
+  fn press(id: FeatureId, tier: Tier) {
+    session.press_cell(id, tier)
+    @was_pressed = true
+  }
 
   <section class="panel comparison">
     <header class="section-head">
@@ -32,6 +39,7 @@ pub view ComparisonTable() {
         <Icon name={icons.printer}/>"Print"
       </button>
     </header>
+    <p class="muted hint">"Press a cell to change what a plan has."</p>
     <data_table.Table table={@table} label="Plan comparison" cards={false}>
       view header(index, column) {
         if Tier.from_name(column.field) is some(tier) {
@@ -42,12 +50,19 @@ pub view ComparisonTable() {
       }
       view cell(line, field) {
         if Tier.from_name(field) is some(tier) {
-          <Mark line={line} tier={tier}/>
+          <Mark line={line} tier={tier} on.press={press(line.id, tier)}/>
         } else {
           {line.name}
         }
       }
     </data_table.Table>
+    // It's here before it has anything to say, or a screen reader could miss the first news.
+    <p class="news" role="status">
+      if @was_pressed and session.news is some(news) {
+        <b>{news.headline}</b>
+        <Moves moves={news.moves}/>
+      }
+    </p>
   </section>
   if @is_repricing {
     <PlansForm focused={:middle} on.close={@is_repricing = false}/>
@@ -64,8 +79,16 @@ view PlanHeader(tier: Tier) {
   </th>
 }
 
-view Mark(line: Line, tier: Tier) {
-  <span class="mark tier-{tier.name}">
+view Mark(line: Line, tier: Tier, on.press) {
+  label = "{line.name} in {session.study.plans.at(tier).name}"
+
+  <button
+    class="plain mark tier-{tier.name}"
+    role="switch"
+    aria-label={if line.is_decided() { label } else { "{label}, undecided" }}
+    aria-checked={line.is_in(tier)}
+    on.click={if is_first(event) { on.press() }}
+  >
     <span class="sr-only">{cell_text(line, tier)}</span>
     if not line.is_decided() {
       <i class="stripes"></i>
@@ -74,5 +97,5 @@ view Mark(line: Line, tier: Tier) {
     } else {
       <i class="absent"></i>
     }
-  </span>
+  </button>
 }

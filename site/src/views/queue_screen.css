@@ -14,16 +14,7 @@
 .done h2 { font-size: 1.6rem }
 .done > :global(svg) { width: 2.5rem; height: 2.5rem; color: var(--success) }
 
-.news {
-  display: flex;
-  flex-wrap: wrap;
-  gap: 0.1rem 0.9rem;
-  margin-block-start: auto;
-  padding: 0.6rem 0.85rem;
-  border-radius: 0.6rem;
-  background: var(--paper);
-  font-size: 0.9rem;
-}
+.news { margin-block-start: auto }
 
 @media (width < 60rem) {
   .queue { grid-template-columns: minmax(0, 1fr) }
