@@ -13,9 +13,11 @@
 .mark .stripes { width: 1.75rem; height: 0.7rem; border-radius: 3px }
 .absent { width: 0.7rem; height: 1px; background: var(--input) }
 
-/* The news stays at the foot of the window for as long as the table runs on below it. */
-.news { position: sticky; bottom: 0.5rem; z-index: 3; box-shadow: var(--lifted); overflow-wrap: anywhere }
-.news:empty { position: absolute; padding: 0 }
+/* The news stays at the foot of the window for as long as the table runs on below it.
+   A cell that the keyboard goes to is scrolled clear of it. */
+.news { position: sticky; bottom: 0.5rem; z-index: 3; border: 1px solid var(--border); box-shadow: var(--lifted); overflow-wrap: anywhere }
+.news:empty { position: absolute; padding: 0; border: 0 }
+.mark { scroll-margin-block: 1rem 9rem }
 
 /* All three plans have to be in sight at once, even on a phone. */
 .comparison :global(table) { width: 100%; min-width: 0; table-layout: fixed }

@@ -82,12 +82,21 @@ view PlanHeader(tier: Tier) {
 view Mark(line: Line, tier: Tier, on.press) {
   label = "{line.name} in {session.study.plans.at(tier).name}"
 
+  fn press(click: PointerEvent) {
+    if not is_first(click) { return }
+    on.press()
+
+    // A key counts no clicks. The focus goes with the row, which may have left the window.
+    if click.click_count == 0 { Window.scroll_into_view("cell-{line.id}-{tier.name}") }
+  }
+
   <button
+    id="cell-{line.id}-{tier.name}"
     class="plain mark tier-{tier.name}"
     role="switch"
     aria-label={if line.is_decided() { label } else { "{label}, undecided" }}
     aria-checked={line.is_in(tier)}
-    on.click={if is_first(event) { on.press() }}
+    on.click={press(event)}
   >
     <span class="sr-only">{cell_text(line, tier)}</span>
     if not line.is_decided() {

@@ -159,3 +159,39 @@ test "in the middle of a long table, a click's news is in sight, and the page st
   expect news(tab) == ["F100 goes in Team.", "Ada moves up"] and is_in_window(tab, css(".news"))
   expect tab.bounding_box("F99 in Team, undecided") == row_above
 }
+
+test "Enter and Space press a cell, and the focus goes with its row" {
+  tab = open_result()
+  tab.focus("Print")
+
+  // The first stop is the table itself.
+  for _ in 0..2 { tab.press("tab") }
+  expect tab.is_focused("Shift swaps in Starter")
+  tab.press("enter")
+  expect revenue(tab) == "$983"
+  expect news(tab) == ["Shift swaps goes in Team.", "Leo, Aiko and Dev walk away"]
+  expect rows(tab)[4] == "API access Yes Yes Yes" and rows(tab)[8] == "Shift swaps No Yes Yes"
+  tab.press("space")
+  expect revenue(tab) == "$1,070" and tab.is_focused("Shift swaps in Starter")
+  expect news(tab) == ["Shift swaps goes in Starter.", "Leo, Aiko and Dev come back"]
+}
+
+fn expect_focus_in_sight(tab: BrowserTab, cell: Str) {
+  expect tab.is_focused(cell) and is_in_window(tab, cell) and is_in_window(tab, css(".news"))
+  expect not tab.bounding_box(cell).overlaps(tab.bounding_box(css(".news")))
+}
+
+test "the focus and the news stay in sight as a row goes from end to end of a long table" {
+  set_time_limit(120s)
+  tab = open_long_table(each(1280, 390))
+  tab.scroll_by(css("h1"), 0.0, 4600.0)
+  tab.press_in("F100 in Business, undecided", "enter")
+  expect_focus_in_sight(tab, "F100 in Business")
+  tab.press("space")
+  expect_focus_in_sight(tab, "F100 in Business, undecided")
+  tab.press("enter")
+  for row in 0..20 {
+    for _ in 0..3 { tab.press("tab") }
+    expect_focus_in_sight(tab, "F{row} in Business, undecided")
+  }
+}
