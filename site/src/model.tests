@@ -2,7 +2,7 @@
 // page back for drawn studies, and compare it with a model that tries every table. The model
 // shares no code with the rules.
 import random
-import test_tabs { BrowserTab, css, open_tab }
+import test_tabs { BrowserTab, css, open_tab, wait }
 import ./views/helpers { set_cushion }
 
 with test_tabs
@@ -251,5 +251,61 @@ test "the prices that are offered earn the most of all, and using them gives wha
 
     // Back to the top, or the next reload would scroll down again in the middle of a click.
     tab.click("Queue")
+  }
+}
+
+// The ticket's rule, on a row of three switches. It gives the feature's new rung.
+fn after_press(starts_at: Int, pressed: Int) -> Int {
+  var has = List.filled_by(4, rung => 0 < starts_at <= rung)
+  if has[pressed] { has[..pressed + 1].fill(false) } else { has[pressed..].fill(true) }
+  has.find(true) else 0
+}
+
+fn expect_rows(tab: BrowserTab, table: [Int]) {
+  expect tab.texts(css(".comparison tr:has(.mark)")).sorted() == [0, 1, 2].map(id => {
+    cells = ["Undecided Undecided Undecided", "Yes Yes Yes", "No Yes Yes", "No No Yes"][table[id]]
+    "F{id} {cells}"
+  })
+}
+
+fn expect_board(tab: BrowserTab, table: [Int]) {
+  for rung in 1..=3 {
+    expect tab.texts(css(".plan.tier-{tiers[rung]} .feature")).sorted()
+      == [0, 1, 2].filter(id => table[id] == rung).map(id => "F{id}")
+  }
+}
+
+test "after any presses the table, its figures and the board agree, and each Undo takes one back" {
+  set_time_limit(120s)
+  tab = open_tab("/")
+  var dice = random.new(2)
+  for case in drawn_cases(8, 0) {
+    load(tab, case.people, case.table)
+    tab.click("Result")
+    var table = copy case.table, earlier = List<List<Int>>()
+    for _ in 0..6 {
+      (id, rung) = (dice.below(3), 1 + dice.below(3))
+      before = copy table
+      tab.click("F{id} in {plan_names[rung]}{if table[id] == 0 { ", undecided" } else { "" }}")
+      table[id] = after_press(table[id], rung)
+      expect_rows(tab, table)
+      expect_revenue(tab, ".headline", case.people, table)
+      expect_takings(tab, case.people, table)
+      expect_moves(tab, ".news", case.people, before, table)
+      earlier.push(before)
+
+      // Otherwise the next click could be the second half of a double one.
+      wait(1s)
+    }
+
+    tab.click("Queue")
+    expect_board(tab, table)
+    expect_queue(tab, case.people, table)
+    for before in reverse earlier {
+      tab.click("Undo")
+      expect_board(tab, before)
+    }
+
+    expect tab.is_disabled("Undo")
   }
 }

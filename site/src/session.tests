@@ -136,3 +136,16 @@ test "two tabs share the cushion and the ticks, and one that was asleep erases n
   expect one.stored(:local, "study") == newer and one.value("Cushion") == "30"
   expect one.screen().contains("Another tab had changed the study.")
 }
+
+test "two tabs press the same table, and neither keeps news that's out of date" {
+  (one, other) = (open_tab("/"), open_tab("/"))
+  for tab in [one, other] { tab.click("Result") }
+  one.click("Audit log in Team, undecided")
+  expect one.texts(css(".news b")) == ["Audit log goes in Team."]
+  other.click("Audit log in Team")
+  for tab in [one, other] {
+    expect tab.texts(css(".comparison tr:has(.mark)"))[0] == "Audit log No No Yes"
+  }
+
+  expect one.texts(css(".news b")) == []
+}
