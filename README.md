@@ -44,7 +44,7 @@ The brief left these open, and this is how they were decided.
 
 - **Each cell under a plan is a switch.** A dash or stripes gives the feature to that plan, and so to those above it. A tick takes it from that plan, and so from those below it. A feature that's then in no plan goes back in the queue.
 - **A press is a verdict like any other.** It's saved, is one Undo step, and changes no other verdict, no price and no interview. The feature comes last among those that its new plan adds, as it does from the board's menu.
-- **A double click is one press,** and so is a key that's held down.
+- **A double click or tap is one press,** and so is a key that's held down.
 - **The focus stays with the same feature and plan** when the row moves. The page scrolls after it for a key, and stays where it is for a click or a tap.
 - **From the first press until you leave Result, Queue's line of news is under the table,** or at the foot of the window while the table runs on below it. It follows every later change, such as Undo.
 - **A screen reader hears a switch** such as "Audit log in Team", on or off. Stripes are off, and add "undecided".

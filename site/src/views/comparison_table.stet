@@ -79,11 +79,21 @@ view PlanHeader(tier: Tier) {
   </th>
 }
 
+const double_tap_ms = 400.0
+
 view Mark(line: Line, tier: Tier, on.press) {
+  var tapped_at: F64? = none
   label = "{line.name} in {session.study.plans.at(tier).name}"
 
   fn press(click: PointerEvent) {
     if not is_first(click) { return }
+
+    // Both halves of a double tap can count as a first click.
+    if click.touch {
+      if @tapped_at is some(earlier) and click.time_stamp - earlier < double_tap_ms { return }
+      @tapped_at = click.time_stamp
+    }
+
     on.press()
 
     // A key counts no clicks. The focus goes with the row, which may have left the window.

@@ -1,4 +1,4 @@
-import test_tabs { BrowserTab, css, open_blank_tab, role }
+import test_tabs { BrowserTab, css, open_blank_tab, role, wait }
 import ./helpers { open_and_place, open_with_notes }
 
 with test_tabs
@@ -100,6 +100,15 @@ test "a double click on a row that stays put is one press, and so is a key that'
     tab.key_up(key)
     expect tab.is_checked("Payroll export in Starter") == is_on
   }
+}
+
+test "a double tap is one press, and a later tap is another" {
+  tab = open_result()
+  for _ in 0..2 { tab.tap("Payroll export in Starter") }
+  expect rows(tab)[6] == "Payroll export Yes Yes Yes"
+  wait(500ms)
+  tab.tap("Payroll export in Starter")
+  expect rows(tab)[8] == "Payroll export No Yes Yes"
 }
 
 test "a screen reader hears a cell's feature, its plan, and whether the plan has it" {
