@@ -3,6 +3,7 @@ import csv
 import fields
 import ./forecast { forecast }
 import ./plans { FeatureId, Tier, Verdicts, includes }
+import ./queue { queue }
 import ./study { Feature, Study }
 import ./takings { likely_customers, takings }
 import ./words { dollars, revenue_text }
@@ -51,8 +52,52 @@ fn section(study: Study, feature: Feature) -> Int {
   if study.verdicts.get(feature.id) is some(tier) { Int(tier) } else { Tier.all.size }
 }
 
+// The board lists a feature under its row's first tick, and the queue has it if there's no tick.
+pub proof fn the_table_agrees_with_the_board_and_the_queue(study: Study, tier: Tier) {
+  claim if comparison(study) returns lines and study.added_by(tier) returns listed {
+    every line in lines {
+      every feature in study.features {
+        if feature.id == line.id { listed.has(feature) == (first_tick(line) == tier) }
+      }
+    }
+  }
+
+  claim if comparison(study) returns lines and queue(study) returns cards {
+    every line in lines {
+      every feature in study.features {
+        if feature.id == line.id {
+          cards.map(card => card.feature).has(feature) == (first_tick(line) is none)
+        }
+      }
+    }
+  }
+}
+
+spec fn first_tick(line: Line) -> Tier? {
+  if line.low { return Tier.low }
+  if line.middle { return Tier.middle }
+  if line.top { Tier.top } else { none }
+}
+
+spec fn reaches(verdict: Tier?, tier: Tier) -> Bool {
+  verdict is some(lowest) and Int(lowest) <= Int(tier)
+}
+
 // The lowest plan that has a feature once its cell under `pressed` is switched, if any does.
 pub fn verdict_after_press(verdicts: Verdicts, id: FeatureId, pressed: Tier) -> Tier? {
+  // A plan that had the feature loses it, with those below. One that hadn't gets it, with those
+  // above.
+  spec had = reaches(verdicts.get(id), pressed)
+  claim every tier: Tier {
+    reaches(result, tier) == if had { Int(tier) > Int(pressed) } else { Int(tier) >= Int(pressed) }
+  }
+
+  // The cell always changes, and no other cell of its row goes the opposite way.
+  claim reaches(result, pressed) != had
+  claim every tier: Tier {
+    reaches(result, tier) == reaches(verdicts.get(id), tier) or reaches(result, tier) != had
+  }
+
   if not includes(verdicts, pressed, id) { return pressed }
   match pressed {
     :low => Tier.middle
