@@ -72,6 +72,7 @@ The brief left these open, and this is how they were decided.
 These hold for every study, whenever the code returns an answer. The claims are in site/src/rules. Choices, payments, the queue's measure, and which prices are allowed and best are each written out a second time for the claims, without the code's helpers, so that one slip can't change both.
 
 - **Plans.** Whatever a plan includes, every dearer plan includes too. The comparison has a row for every feature, under its name, and its ticks follow the verdicts.
+- **Presses.** The verdict that a press gives always switches that cell. It gives the feature to that plan and those above, or takes it from that plan and those below, and does no more to its row. Making that verdict, or reopening the feature, changes no other verdict, no price and no interview. The board lists each feature under its row's first tick, and the queue has just those with no tick. That a cell makes the verdict, and that Undo takes it back, are only tested.
 - **Choices.** Once a prospect's needs are decided, they take the cheapest plan that they can afford and that has them all, and walk away only if there's none. Before that, their likely choice is the same rule applied to the verdicts so far. Nobody is counted at more than their budget, and revenue is the sum of the chosen plans' prices. The ladder has everyone once, by budget.
 - **The range.** However the remaining features are decided, revenue ends inside it, and a prospect who's called settled doesn't move. Its ends are exactly the sums of each prospect's worst and best, and each of those can happen. It's written as one figure only if its ends are equal, and they are once the queue is empty.
 - **Takings.** A plan's takings are its price times its customers. They're given only if no later verdict could change either figure, and always once the queue is empty. The three add up to the revenue. Once everyone is called settled, no later verdict changes how many take a plan or walk away.
@@ -93,7 +94,7 @@ A study that's read from a file or from the browser is checked against those rul
 
 No claim covers what's drawn, or that a view or a button passes the right study to the rules. So page tests read back the figures, lists and the ladder, and compare them with answers that were worked out separately, by hand or by a model that tries every table, or every price. That includes showing a range wherever revenue is uncertain, marking the counts that could change, and the legend.
 
-Also only tested are how amounts and lists of names are written, the reasons for a choice, which way a card says that a feature leans, reading pasted notes, grids and a typed cushion, holding back the best prices until the queue is empty, that a saved study with look-alike names opens as it was, the download, the forms, keys, dragging, undo, saving, two tabs, asking before work is dropped, and fitting a phone. The largest studies that are tested have about 60 prospects and up to 40 features. Printing and dark mode have no tests.
+Also only tested are how amounts and lists of names are written, the reasons for a choice, which way a card says that a feature leans, reading pasted notes, grids and a typed cushion, holding back the best prices until the queue is empty, that a saved study with look-alike names opens as it was, the download, the forms, keys, dragging, the cells' focus, labels and double presses, keeping a press's news in sight, undo, saving, two tabs, asking before work is dropped, and fitting a phone. The largest studies that are tested have about 60 prospects and 40 features, or one prospect and 200 features. Of the printout, only the comparison table is tested. Dark mode has no tests, and no real screen reader has been tried.
 
 ## The code
 
@@ -102,4 +103,4 @@ Also only tested are how amounts and lists of names are written, the reasons for
 - site/src/model.tests compares the page with the model, site/src/forms.tests has what every form must do, and site/src/look_alikes.tests has what each does with names.
 - site/src/views draws it, with a style sheet beside each file that needs one.
 
-The page uses Stet's look, data table, sortable board, undo, file button, icons, dialogs, toasts, tabs, menus, tooltips, shortcuts and MultiSelect. It leaves out `avatar`, whose color comes from a name, because a token's color here says which plan someone takes. The ladder and the revenue bar are drawn by hand, since there's no part for charts.
+The page uses Stet's look, data table, sortable board, undo, file button, icons, dialogs, toasts, tabs, menus, tooltips, shortcuts and MultiSelect. It leaves out `avatar`, whose color comes from a name, because a token's color here says which plan someone takes. A press's news isn't a toast, since those pile up over the cells, go in seconds, and would outlast an Undo. The cells aren't in the data table's `grid`, where Enter opens an editor and Space ticks a row. The ladder and the revenue bar are drawn by hand, since there's no part for charts.
