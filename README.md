@@ -71,24 +71,27 @@ The brief left these open, and this is how they were decided.
 
 These hold for every study, whenever the code returns an answer. The claims are in site/src/rules. Choices, payments, the queue's measure, and which prices are allowed and best are each written out a second time for the claims, without the code's helpers, so that one slip can't change both.
 
+The proofs don't cover what you type or what's drawn. They begin once a form or pasted notes have been read into names, budgets and needs, so a need that's misread gives wrong figures with every claim still true. REVIEWS.md has cases of that.
+
 - **Plans.** Whatever a plan includes, every dearer plan includes too. The comparison has a row for every feature, under its name, and its ticks follow the verdicts.
-- **Presses.** The verdict that a press gives always switches that cell. It gives the feature to that plan and those above, or takes it from that plan and those below, and does no more to its row. Making that verdict, or reopening the feature, changes no other verdict, no price and no interview. The board lists each feature under its row's first tick, and the queue has just those with no tick. That a cell makes the verdict, and that Undo takes it back, are only tested.
+- **Presses.** A press always switches its cell. It gives the feature to that plan and those above, or takes it from that plan and those below. It changes no other cell, no price and no interview. The board lists each feature under its row's first tick, and the queue has just those with no tick. That the cell on the screen follows this rule, and that Undo takes a press back, are only tested.
 - **Choices.** Once a prospect's needs are decided, they take the cheapest plan that they can afford and that has them all, and walk away only if there's none. Before that, their likely choice is the same rule applied to the verdicts so far. Nobody is counted at more than their budget, and revenue is the sum of the chosen plans' prices. The ladder has everyone once, by budget.
-- **The range.** However the remaining features are decided, revenue ends inside it, and a prospect who's called settled doesn't move. Its ends are exactly the sums of each prospect's worst and best, and each of those can happen. It's written as one figure only if its ends are equal, and they are once the queue is empty.
+- **The range.** However the remaining features are decided, revenue ends inside it, and a prospect who's called settled doesn't move. Its ends are exactly the sums of each prospect's worst and best. Any one prospect's worst or best can happen, though perhaps not everyone's in the same table. The range is written as one figure only if its ends are equal, and they are once the queue is empty.
 - **Takings.** A plan's takings are its price times its customers. They're given only if no later verdict could change either figure, and always once the queue is empty. The three add up to the revenue. Once everyone is called settled, no later verdict changes how many take a plan or walk away.
-- **Moves.** Within a study, the list of moves has everyone whose choice changed, once, and nobody else. Who is compared when one study replaces another is only tested. Up means a dearer plan and down a cheaper one, and each direction's sentence is made from the names of those who went that way. A verdict moves only those who need the feature, and a first verdict only lifts people or loses them.
+- **Moves.** Within a study, the list of moves has everyone whose choice changed, once, and nobody else. Up means a dearer plan and down a cheaper one, and each person is grouped under the way that they went. A verdict moves only those who need the feature, and a first verdict only lifts people or loses them. The wording, such as "moves up", and who is compared when one study replaces another, are only tested.
 - **The queue.** It holds each undecided feature once, ordered by the gap between the halves, and then by how many big spenders need it. Those that you put off come last, in turn. No other line between big and small spenders would cut more evenly.
-- **Suggestions.** There are none until the queue is empty. Then they're improvements if there are any, and otherwise changes that lift someone or bring them back. Each earns what it says, and there are four at most, best first. One is left out only for one as good of the same feature, or for four that are as good. "As good" is by revenue alone, and that a tie goes to the one that wins more customers is only tested.
+- **Suggestions.** There are none until the queue is empty. Then they're improvements if there are any, and otherwise changes that lift someone or bring them back. Each earns what it says, and there are four at most, best first. Such a change is left out only if one that's shown for the same feature earns at least as much, or all four do. That a tie goes to the one that wins more customers is only tested.
 - **The best table.** The changes that "Use this table" makes earn the figure that's shown, which is no less than yours. If the search finishes, no table earns more. A large study can run out of steps, and the page then says "the best table that was found". That the example's search finishes is only tested.
 - **Cautious revenue.** It's what the prospects would pay with every budget lower by exactly the cushion, with nothing rounded, and is never more than revenue as stated. However the remaining features are decided, it ends inside its range, which is one figure once the queue is empty. That the range is no wider than it needs to be is only tested. Those who'd be lost are just the ones who take a plan as stated, and none at the lower budget.
 - **The best prices.** No allowed prices have more cautious revenue than those offered, or than today's when none are offered. The offered prices are allowed, have more than today's, and win every tie by the rule above. The offer's figures are those of the study before and after its prices are changed, and its moves are the ones between the two. Changing to them changes nothing else, not even a plan's name.
 - **The cushion and the ticks.** Setting one changes nothing else in the study, so no price, no verdict and nobody's choice.
-- **Edits.** Placing, reopening or removing a feature changes no other verdict, and adding or renaming one changes none. A feature is kept with the name and summary that it's given. An interview is kept with its notes, its budget and just the needs that it names, and changes nobody else's. Only repricing changes the plans. No edit leaves a need that isn't a listed feature or is listed twice, an unlisted feature put off, a blank name, or two plans or features of one name. Adding, renaming or needing a feature makes no new look-alike, and nor does renaming a plan. A feature's name is refused only if it's blank or looks like another's, and a feature can always keep its own. What counts as blank, as the same name and as a look-alike is only tested.
-- **Adding pasted notes.** Afterwards, every line has a prospect with its name, budget and needs, so adding the same lines again changes nothing. Nobody who was there is lost or changed, and no verdict or plan. That a repeat is left out of notes that also have new lines, and whose names the form gives, are only tested.
+- **Edits.** Placing, reopening or removing a feature changes no other verdict, and adding or renaming one changes none. A feature or an interview is saved just as it was read from its form, and nobody else's interview changes. Only repricing changes the plans. Every need is a listed feature, and so is whatever is put off. Nobody has the same need twice.
+- **Names.** No edit leaves a blank name, gives two plans or two features the same one, or makes two of them newly look alike. A feature's name is refused only if it's blank or looks like another's, and a feature can always keep its own. What counts as blank, as the same name and as a look-alike is only tested.
+- **Adding pasted notes.** Afterwards, each line that was read has a prospect with the name, budget and needs that were read from it, so adding the same lines again changes nothing. Nobody who was there is lost or changed, and no verdict or plan. That a repeat is left out of notes that also have new lines, and whose names the form gives, are only tested.
 
 ## What's checked at run time
 
-A study that's read from a file or from the browser is checked against those rules for edits, and for its prices, ids and cushion. So is one that has just been mended. A file is refused if it has too few ids left to give. That a good file is accepted, and that mending changes only names and repeated needs, are only tested.
+A study that's read from a file or from the browser is checked against those rules for edits and names, and for its prices, ids and cushion. So is one that has just been mended. A file is refused if it has too few ids left to give. That a good file is accepted, and that mending changes only names and repeated needs, are only tested.
 
 ## What's only tested
 
