@@ -1,5 +1,6 @@
 // How needs are entered, under "Won't buy without".
 import test_tabs { BrowserTab, css, open_tab, role }
+import ./helpers { open_and_place, open_with_notes, place_all, shown_revenue }
 
 with test_tabs
 
@@ -17,6 +18,22 @@ fn edit_rosa() -> BrowserTab {
   tab.click("Interviews")
   tab.click("Edit Rosa")
   tab
+}
+
+// It has 12 features, and revenue of $1,070.
+fn open_finished_example() -> BrowserTab { open_and_place("323311112211") }
+
+fn begin_interview(tab: BrowserTab, name: Str, budget: Str) {
+  tab.click("Interviews")
+  tab.click("Add an interview")
+  tab.type("Name", name)
+  tab.type("Monthly budget, $", budget)
+}
+
+// Each has its plan after it, as in "Audit log Team".
+fn needs_of(tab: BrowserTab, name: Str) -> List<Text> {
+  tab.click("Interviews")
+  tab.texts(css("tr:has([aria-label='Edit {name}']) .tag"))
 }
 
 test "a suggestion is taken by a click, and isn't offered twice" {
@@ -98,4 +115,51 @@ test "Save doesn't move away from a press while a typed need becomes a chip" {
   expect tab.bounding_box(css("dialog footer")) == before
   tab.pointer_up()
   expect tab.is_visible("13 features")
+}
+
+fn open_with_two_reports() -> BrowserTab {
+  tab = open_with_notes("Ada, 250, Advanced reports\nBo, 40, Reports")
+  place_all(tab, [("Advanced reports", "Business"), ("Reports", "Starter")])
+  tab
+}
+
+test "Enter takes the feature that's typed, and a suggestion only after the arrows" {
+  tab = open_with_two_reports()
+  for typed in ["Reports", "reports"] {
+    begin_interview(tab, "Cy", "40")
+    tab.type(field, typed)
+    tab.press("enter")
+    tab.click("Save")
+    expect needs_of(tab, "Cy") == ["Reports Starter"] and shown_revenue(tab) == "$257"
+    tab.click("Undo")
+  }
+
+  begin_interview(tab, "Cy", "40")
+  tab.type(field, "Reports")
+  tab.press("down")
+  tab.press("enter")
+  tab.click("Save")
+  expect tab.texts(css(".stance")).has("Walks away")
+  expect needs_of(tab, "Cy") == ["Advanced reports Business"] and shown_revenue(tab) == "$228"
+}
+
+test "with nothing typed, Enter saves the form" {
+  tab = open_finished_example()
+  before = needs_of(tab, "Rosa")
+  tab.click("Edit Rosa")
+  tab.click(field)
+  tab.press("enter")
+  expect tab.count(css("dialog")) == 0
+  expect needs_of(tab, "Rosa") == before and shown_revenue(tab) == "$1,070"
+}
+
+test "Enter takes part of a feature's name as a new need, and its chip says so" {
+  tab = open_finished_example()
+  begin_interview(tab, "Zed", "100")
+  tab.type(field, "Export")
+  tab.press("enter")
+  expect chips(tab) == ["Export new"]
+  tab.click("Save")
+  expect tab.is_visible("13 features") and needs_of(tab, "Zed") == ["Export undecided"]
+  expect shown_revenue(tab) == "$1,070–$1,149"
 }
