@@ -1,0 +1,95 @@
+// Whatever is done in the needs field, an interview has the needs that were entered, and no others.
+import json
+import test_tabs { BrowserTab, css, open_blank_tab, role }
+import ./rules/helpers { study_of }
+import ./rules/reading { read_saved }
+import ./rules/study { Study }
+
+with test_tabs
+
+const field = "Won't buy without"
+
+// Each name is part of the one before it, so the list offers the wrong one first.
+table Words | text: Str          | is_listed: Bool {
+  longest   | "Old sales report" | true
+  longer    | "Sales report"     | true
+  unlisted  | "Les report"       | false
+  short     | "Report"           | true
+  scrap     | "Port"             | false
+}
+
+type Ending = enter | comma | next_field | arrow_and_enter | click
+data Entry { words: Words, is_shouted: Bool, ending: Ending }
+type Saving = button | enter
+
+fn listed_names() -> List<Text> {
+  Words.all.filter(words => words.is_listed).map(words => Text(words.text))
+}
+
+// Opens the form for Ada, who needs nothing yet.
+fn open_form() -> BrowserTab {
+  var study = study_of([("Ada", 50, "")])
+  for name in listed_names() { study.add_feature(name, "") }
+  tab = open_blank_tab()
+  tab.store(:local, "study", json.encode(study))
+  tab.visit("/")
+  tab.click("Interviews")
+  tab.click("Edit Ada")
+  tab
+}
+
+fn saved_study(tab: BrowserTab) -> Study {
+  read_saved(tab.stored(:local, "study") else "") else panic("a study is saved")
+}
+
+// Returns the need that it should give.
+fn make(tab: BrowserTab, entry: Entry) -> Text {
+  typed: Text = if entry.is_shouted { entry.words.text.upper_ascii() } else { entry.words.text }
+  tab.type(field, typed)
+  expect tab.count(css("[role=option][aria-selected=true]")) == 0
+  offered = tab.texts(role(:option))
+  match (entry.ending, offered.first()) {
+    (:arrow_and_enter, some(first)) => {
+      tab.press("down")
+      tab.press("enter")
+      return first
+    }
+    (:click, some(first)) => {
+      tab.click(role(:option, first))
+      return first
+    }
+    (:comma, _) => tab.press(",")
+    (:next_field, _) => tab.press("tab")
+    else => tab.press("enter")
+  }
+
+  if entry.words.is_listed { entry.words.text } else { typed }
+}
+
+test "an interview has just the needs that were typed or picked" (
+  entries: [Entry; 3],
+  saving: Saving,
+) {
+  set_time_limit(180s)
+  tab = open_form()
+  var needs = List<Text>()
+  for entry in entries {
+    need = make(tab, entry)
+    if not needs.any(other => other.equals_no_case_ascii(need)) { needs.push(need) }
+  }
+
+  new_needs = needs.filter(need => not listed_names().has(need))
+  expect tab.texts(css(".chip"))
+    == needs.map(need => if new_needs.has(need) { "{need} new ×" } else { "{need} ×" })
+
+  if saving == :button {
+    tab.click("Save")
+  } else {
+    tab.click(field)
+    tab.press("enter")
+  }
+
+  study = saved_study(tab)
+  expect study.transcript(study.prospects[0]).needs == needs
+  expect study.features.map(feature => feature.name) == listed_names() + new_needs
+}
