@@ -40,6 +40,12 @@ The brief left these open, and this is how they were decided.
 - **Tabs share one study.** A tab that was asleep catches up at the next press, and drops that press if it was a verdict, a putting off, a change in "Best prices", Undo or Redo. A form isn't saved if another tab has changed what it was showing.
 - **A verdict is worth reconsidering** if moving that one feature earns more, or wins customers at no cost. If none does, the page shows the cheapest changes that would lift someone or bring them back. It shows four at most, and none until the queue is empty.
 
+### Entering needs
+
+- **Enter takes what's typed:** the feature of that name, whatever its case, or else a new one, whose chip says "new". With nothing typed or shaded, it saves the form.
+- **A suggestion is taken only by a click or a tap, or by the arrows and then Enter.** None is shaded before that.
+- **A click on a chip, or Backspace, puts it back in the field** to be corrected, and Escape puts it back as it was.
+
 ### Pressing the table
 
 - **Each cell under a plan is a switch.** A dash or stripes gives the feature to that plan, and so to those above it. A tick takes it from that plan, and so from those below it. A feature that's then in no plan goes back in the queue.
@@ -106,4 +112,4 @@ Also only tested are how amounts and lists of names are written, the reasons for
 - site/src/model.tests compares the page with the model, site/src/forms.tests has what every form must do, and site/src/look_alikes.tests has what each does with names.
 - site/src/views draws it, with a style sheet beside each file that needs one.
 
-The page uses Stet's look, data table, sortable board, undo, file button, icons, dialogs, toasts, tabs, menus, tooltips, shortcuts and MultiSelect. It leaves out `avatar`, whose color comes from a name, because a token's color here says which plan someone takes. A press's news isn't a toast, since those pile up over the cells, go in seconds, and would outlast an Undo. The cells aren't in the data table's `grid`, where Enter opens an editor and Space ticks a row. The ladder and the revenue bar are drawn by hand, since there's no part for charts.
+The page uses Stet's look, data table, sortable board, undo, file button, icons, dialogs, toasts, tabs, menus, tooltips, shortcuts and Combobox. The needs field draws its own chips, since MultiSelect gives Enter to its first suggestion and can't be told not to. It leaves out `avatar`, whose color comes from a name, because a token's color here says which plan someone takes. A press's news isn't a toast, since those pile up over the cells, go in seconds, and would outlast an Undo. The cells aren't in the data table's `grid`, where Enter opens an editor and Space ticks a row. The ladder and the revenue bar are drawn by hand, since there's no part for charts.

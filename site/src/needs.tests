@@ -1,6 +1,7 @@
 // Whatever is done in the needs field, an interview has the needs that were entered, and no others.
 import json
-import test_tabs { BrowserTab, css, open_blank_tab, role }
+import random
+import test_tabs { BrowserTab, css, open_tab, role }
 import ./rules/helpers { study_of }
 import ./rules/reading { read_saved }
 import ./rules/study { Study }
@@ -20,22 +21,18 @@ table Words | text: Str          | is_listed: Bool {
 
 type Ending = enter | comma | next_field | arrow_and_enter | click
 data Entry { words: Words, is_shouted: Bool, ending: Ending }
-type Saving = button | enter
 
 fn listed_names() -> List<Text> {
   Words.all.filter(words => words.is_listed).map(words => Text(words.text))
 }
 
-// Opens the form for Ada, who needs nothing yet.
-fn open_form() -> BrowserTab {
+// Starts over, with the form for Ada, who needs nothing yet.
+fn open_form(tab: BrowserTab) {
   var study = study_of([("Ada", 50, "")])
   for name in listed_names() { study.add_feature(name, "") }
-  tab = open_blank_tab()
   tab.store(:local, "study", json.encode(study))
-  tab.visit("/")
   tab.click("Interviews")
   tab.click("Edit Ada")
-  tab
 }
 
 fn saved_study(tab: BrowserTab) -> Study {
@@ -66,12 +63,8 @@ fn make(tab: BrowserTab, entry: Entry) -> Text {
   if entry.words.is_listed { entry.words.text } else { typed }
 }
 
-test "an interview has just the needs that were typed or picked" (
-  entries: [Entry; 3],
-  saving: Saving,
-) {
-  set_time_limit(180s)
-  tab = open_form()
+fn expect_just(tab: BrowserTab, entries: [Entry], saves_by_enter: Bool) {
+  open_form(tab)
   var needs = List<Text>()
   for entry in entries {
     need = make(tab, entry)
@@ -82,14 +75,29 @@ test "an interview has just the needs that were typed or picked" (
   expect tab.texts(css(".chip"))
     == needs.map(need => if new_needs.has(need) { "{need} new ×" } else { "{need} ×" })
 
-  if saving == :button {
-    tab.click("Save")
-  } else {
+  if saves_by_enter {
     tab.click(field)
     tab.press("enter")
+  } else {
+    tab.click("Save")
   }
 
   study = saved_study(tab)
   expect study.transcript(study.prospects[0]).needs == needs
   expect study.features.map(feature => feature.name) == listed_names() + new_needs
+}
+
+test "an interview has just the needs that were typed or picked" {
+  set_time_limit(180s)
+  tab = open_tab("/")
+  var entries = Words.all.flat_map(words => Ending.all.flat_map(ending => [
+    Entry { words, is_shouted: false, ending },
+    Entry { words, is_shouted: true, ending },
+  ]))
+
+  var dice = random.new(1)
+  for saves_by_enter in [false, true] {
+    dice.shuffle(edit entries)
+    for some_entries in entries.chunks(3) { expect_just(tab, some_entries, saves_by_enter) }
+  }
 }

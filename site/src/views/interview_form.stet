@@ -1,12 +1,12 @@
-import text_search
 import unicode
-import widgets/combobox { MultiSelect, Option }
 import widgets/toasts
 import ../rules/money { Price }
-import ../rules/names { read_name, tidied }
+import ../rules/names { Name, read_name }
+import ../rules/needs { NeedsDraft }
 import ../rules/study { Interview, Transcript }
 import ../session
 import ./form_dialog { FormDialog }
+import ./needs_field { NeedsField }
 
 // Adds a prospect, or rewrites the one that it's given.
 pub view InterviewForm(seen: Transcript?, on.close) {
@@ -14,7 +14,7 @@ pub view InterviewForm(seen: Transcript?, on.close) {
   var company: Text = seen?.prospect.company else ""
   var quote: Text = seen?.prospect.quote else ""
   var budget: Price? = seen?.prospect.budget
-  var needs: List<Text> = seen?.needs else []
+  var draft = NeedsDraft((seen?.needs else []).map(need => Name(need)))
   var problem = ""
   title = if seen is none { "New interview" } else { "Edit interview" }
 
@@ -25,13 +25,12 @@ pub view InterviewForm(seen: Transcript?, on.close) {
     }
 
     if @budget is some(budget) {
-      offered = session.study.features.map(feature => feature.name)
       interview = Interview {
         name: new_name,
         company: unicode.trim(@company),
         quote: unicode.trim(@quote),
         budget,
-        needs: @needs.filter_map(need => read_name(need, offered: offered)),
+        needs: @draft.needs(),
       }
 
       session.record(seen, interview) catch session.Outdated(_) {
@@ -57,7 +56,7 @@ pub view InterviewForm(seen: Transcript?, on.close) {
 
   <FormDialog
     title={title}
-    entries={(@name, @budget, @needs, @company, @quote)}
+    entries={(@name, @budget, @draft.chips(), @company, @quote)}
     on.close={on.close()}
   >
     <form on.submit={save()}>
@@ -65,7 +64,7 @@ pub view InterviewForm(seen: Transcript?, on.close) {
         <label>"Name" <input autofocus maxlength="60" value={edit @name}/></label>
         <label>"Monthly budget, $" <input inputmode="decimal" value={edit @budget}/></label>
       </div>
-      <NeedsField needs={edit @needs}/>
+      <NeedsField draft={edit @draft}/>
       <label>"Company" <input maxlength="60" placeholder="Optional" value={edit @company}/></label>
       <label>
         "In their words" <textarea placeholder="Optional" value={edit @quote}></textarea>
@@ -83,25 +82,3 @@ pub view InterviewForm(seen: Transcript?, on.close) {
     </form>
   </FormDialog>
 }
-
-view NeedsField(edit needs: List<Text>) {
-  var typed = ""
-  live matches = session.study.features
-    .map(feature => feature.name)
-    .filter(name => text_search.contains(tidied(name), tidied(@typed)))
-
-  <div class="needs">
-    <label for="needs">"Won't buy without"</label>
-    <MultiSelect
-      id="needs"
-      allows_custom={true}
-      chosen={@needs.map(option)}
-      options={@matches.map(option)}
-      on.search={@typed = value}
-      on.change={@needs = value.map(chosen => chosen.value)}
-    />
-    <small class="muted">"Pick a feature, or type a new one and press Enter."</small>
-  </div>
-}
-
-fn option(name: Text) -> Option { Option { value: name, label: name } }

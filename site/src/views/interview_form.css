@@ -1,1 +1,0 @@
-.needs { display: grid; gap: 0.35rem }

@@ -1,0 +1,145 @@
+// The chips are drawn here, since MultiSelect gives Enter to its first suggestion.
+import text_search
+import widgets/combobox { Combobox }
+import ../rules/dividing { divided }
+import ../rules/names { Name, is_same_name, tidied }
+import ../rules/needs { NeedsDraft }
+import ../session
+
+const remove_buttons = ".needs .chip-remove"
+
+pub view NeedsField(edit draft: NeedsDraft) {
+  var announcement = ""
+  var is_pressing = false
+  live chips = @draft.chips()
+  live suggestions = session.study.features
+    .map(feature => Name(feature.name))
+    .filter(name => text_search.contains(tidied(name), tidied(@draft.typed)))
+    .filter(name => not @chips.any(chip => is_same_name(chip, name)))
+
+  task watch_presses {
+    loop {
+      await Window.wait_for(["mousedown"])
+      @is_pressing = true
+      await Window.wait_for(["mouseup"])
+      @is_pressing = false
+    }
+  }
+
+  // A new chip could move a button from under the press that took the focus, so this waits.
+  action leave() {
+    restart if running
+
+    await until not @is_pressing
+    enter()
+  }
+
+  fn announce_added(before: [Name]) {
+    added = @chips.filter(need => not before.has(need))
+    if not added.is_empty() { @announcement = "Added: {added.join(", ")}" }
+  }
+
+  fn enter() {
+    before = copy @chips
+    @draft.enter()
+    announce_added(before)
+  }
+
+  fn pick(need: Name) {
+    before = copy @chips
+    @draft.pick(need)
+    announce_added(before)
+  }
+
+  fn hear_input(typed: Str) {
+    @draft.set_typed(session.study, typed)
+    if divided(typed).last() == "" { enter() }
+  }
+
+  // The browser would turn a pasted list's line breaks into spaces.
+  fn hear_paste(paste: TextEvent) {
+    (start, end) = paste.selection else return
+    typed = "{@draft.typed[..start]}{paste.text}{@draft.typed[end..]}"
+    if divided(typed).size == 1 { return }
+    paste.prevent_default()
+    @draft.set_typed(session.study, typed)
+    enter()
+  }
+
+  fn remove(need: Name) {
+    @draft.remove(need)
+    @announcement = "Removed: {need}"
+    Window.focus("needs")
+  }
+
+  fn correct(need: Name) {
+    @draft.correct(need)
+    @announcement = "Editing: {need}"
+    Window.focus("needs")
+  }
+
+  // The list keeps the keys that it uses, such as Enter on a shaded suggestion.
+  fn press_in_field(key: KeyEvent) {
+    last = if @draft.typed.is_empty() { copy @chips.last() } else { none }
+    match (key.key, last) {
+      ("Enter", _) if not @draft.typed.is_blank() => enter()
+      ("Escape", _) if @draft.corrected is not none => @draft.put_back()
+      ("Backspace", some(need)) if not key.repeat => correct(need)
+      ("ArrowLeft", some(_)) => Window.focus_match(remove_buttons, @chips.size - 1)
+      else => return
+    }
+
+    key.prevent_default()
+  }
+
+  fn press_on_chip(key: KeyEvent, at: Int, need: Name) {
+    match key.key {
+      "ArrowLeft" => if at > 0 { Window.focus_match(remove_buttons, at - 1) }
+      "ArrowRight" if at + 1 < @chips.size => Window.focus_match(remove_buttons, at + 1)
+      "ArrowRight" => Window.focus("needs")
+      "Backspace" => correct(need)
+      "Delete" => remove(need)
+      else => return
+    }
+
+    key.prevent_default()
+  }
+
+  <div class="needs">
+    <label for="needs">"Won't buy without"</label>
+    <div class="multi-select" on.keydown={if event.in_text_field { press_in_field(event) }}>
+      for at, need in @chips key need {
+        <span class="chip" on.keydown={press_on_chip(event, at, need)} on.mousedown.prevent={}>
+          <button type="button" class="plain" tabindex="-1" on.click={correct(need)}>
+            {need}
+            if session.study.feature_named(need) is none { " " <small>"new"</small> }
+          </button>
+          " "
+          <button
+            type="button"
+            class="chip-remove"
+            tabindex="-1"
+            aria-label="Remove: {need}"
+            on.click={remove(need)}
+          >
+            "×"
+          </button>
+        </span>
+      }
+      <Combobox
+        id="needs"
+        text={@draft.typed}
+        options={@suggestions}
+        no_options=""
+        on.input={hear_input(value)}
+        on.pick={pick(value)}
+        on.paste={hear_paste(event)}
+        on.focusout={leave()}
+      >
+        view row(name) { {name} }
+      </Combobox>
+    </div>
+    <small class="muted">"Pick a feature, or type a new one and press Enter."</small>
+    <span class="sr-only" role="status">{@announcement}</span>
+  </div>
+}
