@@ -107,6 +107,37 @@ test "a grid's ticks are needs for the features that head their columns" {
   }
 }
 
+test "a grid of ✓, -, 1, 0, none and N/A is read as Yes and No, and a ? refuses its line" {
+  set_time_limit(120s)
+  rows = "Ada, 250, ✓, -\nBo, 90, 0, 1\nCy, 40, none, N/A"
+  grid = "Name, Budget, SSO, API\n{rows}"
+  for at, gap in [", ", "\t", ","] {
+    tab = open_tab("/", browser: "browser {at}")
+    tab.click("Use your own interviews")
+    for (notes, refusal) in [
+      (
+        rows,
+        `Line 1 has "✓" with no heading above it. Start with a row such as Name, Budget, SSO.`,
+      ),
+      (
+        grid.replace("1", "?"),
+        `Line 3 has "?", which has no letter or digit. Write Yes, No or a need there.`,
+      ),
+    ] {
+      paste_notes(tab, notes.replace(", ", gap))
+      expect tab.texts(css(".reading")) == [refusal] and tab.is_disabled("Add them")
+      tab.click("Cancel")
+    }
+
+    add_notes(tab, grid.replace(", ", gap))
+    expect tab.is_visible("2 features")
+    place_all(tab, [("SSO", "Business"), ("API", "Team")])
+    expect shown_revenue(tab) == "$307"
+    tab.click("Interviews")
+    expect tab.texts(css(".tags")) == ["SSO Business", "API Team"]
+  }
+}
+
 test "the buttons stay in sight on a phone when sixty lines are left out" {
   set_time_limit(120s)
   notes = List.filled_by(60, n => "Alexandra {n}, 50, SSO").join("\n")
