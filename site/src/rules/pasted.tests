@@ -108,16 +108,29 @@ test "needs are divided wherever the interview form would divide them" (dividers
   expect read_interviews("Ada\t50\t\"{cell}\"") == [Interview { name: "Ada", budget: 50, needs }]
 }
 
-table Cell | text: Str  | is_tick: Bool {
-  yes      | "Yes"      | true
-  y        | "Y"        | true
-  x        | "x"        | true
-  is_true  | "TRUE"     | true
-  no       | "No"       | false
-  n        | "N"        | false
-  is_false | "FALSE"    | false
-  blank    | ""         | false
-  remark   | "Yes soon" | false
+table Cell    | text: Str   | is_tick: Bool {
+  yes         | "Yes"       | true
+  y           | "Y"         | true
+  x           | "x"         | true
+  is_true     | "TRUE"      | true
+  no          | "No"        | false
+  n           | "N"         | false
+  is_false    | "FALSE"     | false
+  blank       | ""          | false
+  remark      | "Yes soon"  | false
+  check       | "✓"         | true
+  heavy_check | "✔"         | true
+  emoji_check | "✔\u{fe0f}" | true
+  boxed_check | "✅"        | true
+  one         | "1"         | true
+  cross       | "✗"         | false
+  red_cross   | "❌"        | false
+  hyphen      | "-"         | false
+  en_dash     | "–"         | false
+  em_dash     | "—"         | false
+  zero        | "0"         | false
+  nothing     | "none"      | false
+  unasked     | "N/A"       | false
 }
 
 type Casing = as_is | lower | upper | padded
@@ -166,4 +179,35 @@ test "a heading is one feature, and only a cell after the budget can be a tick" 
     Interview { name: "Y", budget: 50, needs: ["Roles, teams and groups", "X"] },
     Interview { name: "No", budget: 9, needs: [] },
   ]
+}
+
+// Punctuation, arrows, dingbats and emoji, which is where a grid's other marks come from.
+const symbol_blocks = [
+  (0x21, 0x7f), (0x2010, 0x2028), (0x2190, 0x2200), (0x25a0, 0x27c0), (0x1f440, 0x1f450),
+]
+
+test "no symbol becomes a feature, and one that isn't a tick or a cross refuses its line" (
+  gap: Gap,
+) {
+  for (first, end) in symbol_blocks {
+    for code in first..end {
+      symbol = Char.of(code) else panic("it's a character")
+      if symbol is 'a'..='z' | 'A'..='Z' | '0'..='9' | '"' | ',' { continue }
+      for cell in ["{symbol}", "{symbol} {symbol}"] {
+        text = "Name, Budget, SSO\nAda, 50, {cell}".replace(", ", gap.text)
+        if Cell.all.first_where(mark => mark.text == cell) is some(mark) {
+          expect read_interviews(text)[0].needs == if mark.is_tick { ["SSO"] } else { [] }
+        } else {
+          expect read_interviews(text) fails BadLine { line: 2, .. }
+        }
+      }
+    }
+  }
+}
+
+test "a cell with a letter or a digit of any script is still a need" {
+  for need in ["C++", "24/7", "#1", "導出", "٢"] {
+    expect read_interviews("Ada, 50, {need}")
+      == [Interview { name: "Ada", budget: 50, needs: [need] }]
+  }
 }
