@@ -34,8 +34,8 @@ The brief left these open, and this is how they were decided.
 - **Someone has moved** if their choice differs before and after a change. When a file or the example takes a study's place, only those who have the same name and id in both are compared.
 - **A pasted line that repeats someone is left out.** That's a line whose name, budget and needs all match someone in the study, or an earlier line, whatever their case or the order of the needs. A line that shares only a name is added. The form names both kinds before anything is added. The interview form can add anyone.
 - **Everyone who'd move is named** in a suggestion, in the best table's changes, in the offer of prices and in the form for prices. Other lists of moves are cut short past four, as in "Ada, Bo, Cy and 2 others".
-- **Pasted notes can be a grid.** A row of headings comes first, and starts with Name, Prospect, Customer, Company or Who. Under it, a cell after the budget that says Yes, Y, x or TRUE, in any case, means the feature that heads its column, and No, N or FALSE means nothing. Either kind refuses its line if there's no heading above it. Any other cell is read as a list of needs, so a column of remarks becomes needs: leave it out.
-- **A pasted amount is read exactly, or its line is refused.** A point marks cents, and a comma thousands, but only in a spreadsheet's cell. So `Ada,50,2FA` needs a space before `2FA`.
+- **Pasted notes can be a grid.** A row of headings comes first, and starts with Name, Prospect, Customer, Company or Who. Under it, a cell after the budget that says Yes, Y, x, TRUE, ✓, ✔, ✅ or 1, in any case, means the feature that heads its column, and No, N, FALSE, ✗, ❌, -, –, —, 0, none or N/A means nothing. Either kind refuses its line if there's no heading above it, and so does a cell that has no letter or digit, such as `?`, under any heading. All that holds even if a feature has the cell's name. Any other cell is read as a list of needs, so a column of remarks becomes needs: leave it out.
+- **A pasted amount is read exactly, or its line is refused.** A point marks cents, and a comma thousands, but only in a spreadsheet's cell. So `Ada,50,2FA` needs a space before `2FA`. A grid's 1 or 0 needs none, so under a heading `Ada,49,1` is $49 and a tick.
 - **The page asks before it replaces anything that you typed:** an interview, a feature, a plan's name or price, or a cushion or tick that you've set. Verdicts on the example are only practice, and go without a question. It also asks before Escape or a reload drops a form that you've changed.
 - **Tabs share one study.** A tab that was asleep catches up at the next press, and drops that press if it was a verdict, a putting off, a change in "Best prices", Undo or Redo. A form isn't saved if another tab has changed what it was showing.
 - **A verdict is worth reconsidering** if moving that one feature earns more, or wins customers at no cost. If none does, the page shows the cheapest changes that would lift someone or bring them back. It shows four at most, and none until the queue is empty.

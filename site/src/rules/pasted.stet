@@ -8,9 +8,11 @@ import ./study { Interview }
 
 pub data BadLine { line: Int, problem: Text }
 
+type Mark = tick | cross
+
 const first_headings: List<Text> = ["name", "prospect", "customer", "company", "who"]
-const ticks: List<Text> = ["yes", "y", "x", "true"]
-const crosses: List<Text> = ["no", "n", "false"]
+const ticks: List<Text> = ["yes", "y", "x", "true", "✓", "✔", "✅", "1"]
+const crosses: List<Text> = ["no", "n", "false", "✗", "❌", "-", "–", "—", "0", "none", "n/a"]
 
 const digit_after_comma = "has a digit straight after a comma. Write the amount without a comma, or put a space before the need"
 
@@ -30,12 +32,16 @@ pub fn read_interviews(text: Str) -> List<Interview> fails BadLine {
     interviews.push(read_interview(cells, headings, reader.line))
 
     // In "Ada, $1,200 a month" the budget would otherwise be $1, with a need of "200 a month".
-    if not has_tabs and reader.row.get(2) is some(next) and next.bytes.first() is some('0'..='9') {
+    if not has_tabs and reader.row.get(2) is some(next) and could_continue_amount(next) {
       fail BadLine { line: reader.line, problem: digit_after_comma }
     }
   }
 
   interviews
+}
+
+fn could_continue_amount(cell: Str) -> Bool {
+  cell.bytes.first() is some('0'..='9') and read_mark(cell) is none
 }
 
 fn next_row(edit reader: csv.Reader) -> Bool fails BadLine {
@@ -67,14 +73,37 @@ fn read_interview(cells: [Text], headings: [Text], line: Int) -> Interview fails
 }
 
 fn read_cell(cell: Str, heading: Str, line: Int) -> List<Name> fails BadLine {
-  word = unicode.lower(tidied(cell))
-  if not (ticks.has(word) or crosses.has(word)) { return read_needs(cell) }
-  feature = read_name(heading) else fail BadLine {
-    line,
-    problem: "has \"{cell}\" with no heading above it. Start with a row such as Name, Budget, SSO",
+  if read_mark(cell) is some(mark) {
+    feature = read_name(heading) else fail BadLine {
+      line,
+      problem: "has \"{cell}\" with no heading above it. Start with a row such as Name, Budget, SSO",
+    }
+
+    return if mark == :tick { [feature] } else { [] }
   }
 
-  if ticks.has(word) { [feature] } else { [] }
+  if is_only_symbols(cell) {
+    fail BadLine {
+      line,
+      problem: "has \"{cell}\", which has no letter or digit. Write Yes, No or a need there",
+    }
+  }
+
+  read_needs(cell)
+}
+
+fn read_mark(cell: Str) -> Mark? {
+  // These two can't be seen, and only say whether to draw a mark such as ✔ in color.
+  word = unicode.lower(tidied(cell.replace("\u{fe0e}", "").replace("\u{fe0f}", "")))
+  if ticks.has(word) { :tick } else if crosses.has(word) { :cross } else { none }
+}
+
+fn is_only_symbols(cell: Str) -> Bool {
+  for char in cell.chars {
+    if unicode.is_letter(char) or unicode.is_digit(char) { return false }
+  }
+
+  not tidied(cell).is_empty()
 }
 
 fn read_needs(cell: Str) -> List<Name> {

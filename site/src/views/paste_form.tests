@@ -134,7 +134,7 @@ test "a grid of ✓, -, 1, 0, none and N/A is read as Yes and No, and a ? refuse
     place_all(tab, [("SSO", "Business"), ("API", "Team")])
     expect shown_revenue(tab) == "$307"
     tab.click("Interviews")
-    expect tab.texts(css(".tags")) == ["SSO Business", "API Team"]
+    expect tab.texts(css(".tags")) == ["SSO Business", "API Team", ""]
   }
 }
 
