@@ -1,6 +1,8 @@
 // How needs are entered, under "Won't buy without".
 import test_tabs { BrowserTab, css, open_tab, role }
-import ./helpers { open_and_place, open_with_notes, place_all, shown_revenue }
+import ./helpers {
+  add_notes, open_and_place, open_with_notes, paste_notes, place_all, shown_revenue,
+}
 
 with test_tabs
 
@@ -162,4 +164,74 @@ test "Enter takes part of a feature's name as a new need, and its chip says so" 
   tab.click("Save")
   expect tab.is_visible("13 features") and needs_of(tab, "Zed") == ["Export undecided"]
   expect shown_revenue(tab) == "$1,070–$1,149"
+}
+
+fn open_with_feature(name: Str, plan: Str) -> BrowserTab {
+  tab = open_with_notes("Ada, 250")
+  tab.click("Add a feature")
+  tab.type("Name", name)
+  tab.click("Save")
+  place_all(tab, [(name, plan)])
+  tab
+}
+
+// Then it takes Bo out again.
+fn expect_bo(tab: BrowserTab, need: Str, features: Str, revenue: Str) {
+  expect needs_of(tab, "Bo") == [need] and tab.is_visible(features)
+  expect shown_revenue(tab) == revenue
+  tab.click("Undo")
+}
+
+test "a comma in a number doesn't end a need, whether it's typed or pasted" {
+  set_time_limit(120s)
+  name = "Up to 1,000 users"
+  tab = open_with_feature(name, "Business")
+  for presses_enter in [false, true] {
+    begin_interview(tab, "Bo", "250")
+    tab.type(field, name)
+    if presses_enter { tab.press("enter") }
+    tab.click("Save")
+    expect_bo(tab, "{name} Business", "1 feature", "$228")
+  }
+
+  for notes in ["Bo, 250, {name}", "Bo\t250\t{name}"] {
+    add_notes(tab, notes)
+    expect_bo(tab, "{name} Business", "1 feature", "$228")
+  }
+
+  begin_interview(tab, "Bo", "250")
+  tab.type(field, "Up to 5,000 users")
+  tab.press("enter")
+  tab.click("Save")
+  expect_bo(tab, "Up to 5,000 users undecided", "2 features", "$58–$228")
+  paste_notes(tab, "Cy, 1,200, SSO")
+  expect tab.has_text(css(".reading"), "Line 1 has a number") and tab.is_disabled("Add them")
+}
+
+test "a feature's name is that feature, whatever commas it has" {
+  name = "Roles, teams and groups"
+  tab = open_with_feature(name, "Team")
+  begin_interview(tab, "Bo", "90")
+  tab.type(field, name)
+  tab.click("Save")
+  expect_bo(tab, "{name} Team", "1 feature", "$108")
+  add_notes(tab, "Bo\t90\t{name}")
+  expect_bo(tab, "{name} Team", "1 feature", "$108")
+}
+
+test "other commas still divide needs" {
+  tab = open_finished_example()
+  begin_interview(tab, "Zed", "100")
+  tab.type(field, "Audit log, Time clock")
+  tab.click("Save")
+  expect needs_of(tab, "Zed") == ["Audit log Team", "Time clock Starter"]
+  expect tab.is_visible("12 features") and shown_revenue(tab) == "$1,149"
+}
+
+test "after a comma that might have been in a number, the next need is still suggested" {
+  tab = edit_rosa()
+  tab.type(field, "Tier 1, aud")
+  expect suggestions(tab) == ["Audit log"]
+  tab.click(role(:option, "Audit log"))
+  expect chips(tab)[2..] == ["Tier 1 new", "Audit log"]
 }
