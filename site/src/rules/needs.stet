@@ -14,6 +14,11 @@ fn need_named(study: Study, typed: Str) -> Name? {
 }
 
 fn read_typed(study: Study, typed: Str) -> List<Name> {
+  // A feature's name gives that feature and no other, whatever else is listed.
+  claim every feature in study.features {
+    if is_same_name(feature.name, typed) { result == [feature.name] }
+  }
+
   divided(typed).filter_map(part => need_named(study, part))
 }
 

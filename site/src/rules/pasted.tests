@@ -1,3 +1,5 @@
+import ./helpers { Numbered }
+
 test "typed lines are read, with or without needs" {
   expect read_interviews("Ada, $120, SSO, Audit log; API\n\n Bo ,9.50\n") == [
     Interview { name: "Ada", budget: 120, needs: ["SSO", "Audit log", "API"] },
@@ -209,5 +211,38 @@ test "a cell with a letter or a digit of any script is still a need" {
   for need in ["C++", "24/7", "#1", "導出", "٢"] {
     expect read_interviews("Ada, 50, {need}")
       == [Interview { name: "Ada", budget: 50, needs: [need] }]
+  }
+}
+
+test "a number's commas don't end a need or a heading, and every other comma does" (
+  names: List<Numbered>,
+  gap: Gap,
+) {
+  needs = names.map(name => Name(name.text))
+  row = needs.join(gap.text)
+  ticked = needs.map(_ => Text("1")).join(gap.text)
+  start = "Ada{gap.text}50{gap.text} "
+  grid = "Name{gap.text}Budget in 1,000s{gap.text}{row}\n{start}{ticked}"
+  for text in ["{start}{row}", "Ada\t50\t{needs.join(",")}", grid] {
+    expect read_interviews(text) == [Interview { name: "Ada", budget: 50, needs }]
+  }
+}
+
+test "three digits after a comma are a cell of their own beside a quote, a name or a budget" {
+  for line in [`Agent 7,250,"Tier 1",100 seats`, `Agent 7,250,Tier 1,"100 seats"`] {
+    expect read_interviews(line)
+      == [Interview { name: "Agent 7", budget: 250, needs: ["Tier 1", "100 seats"] }]
+  }
+
+  expect read_interviews(`Ada,"1,200",SSO`)[0].budget == 1200
+  for line in [
+    "Ada,50,100 seats",
+    "Ada, 1,200,000, SSO",
+    "Ada, 12, 1,200",
+    "Ada\t12\t$1,200",
+    "Customer, $1,200/mo, SSO",
+    "Customer, about 1,200, SSO",
+  ] {
+    expect read_interviews(line) fails BadLine { line: 1, .. }
   }
 }
