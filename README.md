@@ -44,6 +44,9 @@ The brief left these open, and this is how they were decided.
 
 - **Enter takes what's typed:** the feature of that name, whatever its case, or else a new one, whose chip says "new". With nothing typed or shaded, it saves the form.
 - **A suggestion is taken only by a click or a tap, or by the arrows and then Enter.** None is shaded before that.
+- **If all that's typed in the needs field, or all of a spreadsheet's cell, is a feature's name, it's that feature.** So is a cell that repeats a heading. Otherwise commas and semicolons divide needs, as do line breaks, and in the field tabs. The field divides nothing between double quotes, which stay in the name.
+- **A comma with a digit before it and exactly three after it doesn't end a need or a heading,** as in `Up to 1,000 users`. That doesn't apply to a budget.
+- **A typed comma or semicolon makes a chip at once,** unless it may turn out to be in a number or a feature's name.
 - **A click on a chip, or Backspace, puts it back in the field** to be corrected, and Escape puts it back as it was.
 
 ### Pressing the table
@@ -71,6 +74,7 @@ The brief left these open, and this is how they were decided.
 
 - **A saved file is the safe copy, and the browser's is a convenience.** A browser that's killed can lose its last minute of saves. A copy that can't be read is set aside under the key "study.unread" at the next change, and the page has no way to hand it back.
 - **The forms limit a name's length,** to 60 characters, or 24 for a plan. It isn't checked in pasted notes or a file, and a long one wraps.
+- **A name with any other comma, or a semicolon, is only kept whole if it's a feature already, and is alone in the field or the cell.** `Roles, teams and groups` is cut in two if it's new, if it shares a cell with another need, or if it's in a pasted line that's divided by commas. Add it as a feature first, and then type it or pick it. The other way round, `Tier 1,200 seats` is one need, so put a space after a comma that divides.
 - **Result may take seconds with hundreds of prospects,** to open and after each change.
 
 ## What's proved
@@ -112,4 +116,4 @@ Also only tested are how amounts and lists of names are written, the reasons for
 - site/src/model.tests compares the page with the model, site/src/forms.tests has what every form must do, and site/src/look_alikes.tests has what each does with names.
 - site/src/views draws it, with a style sheet beside each file that needs one.
 
-The page uses Stet's look, data table, sortable board, undo, file button, icons, dialogs, toasts, tabs, menus, tooltips, shortcuts and Combobox. The needs field draws its own chips, since MultiSelect gives Enter to its first suggestion and can't be told not to. It leaves out `avatar`, whose color comes from a name, because a token's color here says which plan someone takes. A press's news isn't a toast, since those pile up over the cells, go in seconds, and would outlast an Undo. The cells aren't in the data table's `grid`, where Enter opens an editor and Space ticks a row. The ladder and the revenue bar are drawn by hand, since there's no part for charts.
+The page uses Stet's look, data table, sortable board, undo, file button, icons, dialogs, toasts, tabs, menus, tooltips, shortcuts and Combobox. The needs field draws its own chips, since MultiSelect gives Enter to its first suggestion and cuts a name at any comma, and can't be told not to. It leaves out `avatar`, whose color comes from a name, because a token's color here says which plan someone takes. A press's news isn't a toast, since those pile up over the cells, go in seconds, and would outlast an Undo. The cells aren't in the data table's `grid`, where Enter opens an editor and Space ticks a row. The ladder and the revenue bar are drawn by hand, since there's no part for charts.

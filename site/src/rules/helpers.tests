@@ -83,11 +83,11 @@ pub fn study_from(sketches: [Sketch]) -> Study {
 
 // A need that begins or ends with digits, or has a number with commas in it.
 pub table Numbered | text: Str {
-  plain | "SSO"
-  ends_in_digit | "Tier 1"
-  two_digits | "24/7 help"
-  four_digits | "2000 seats"
-  thousands | "Up to 1,000 users"
-  millions | "API calls to 12,500,000"
-  leading | "5,000 rows"
+  plain            | "SSO"
+  ends_in_digit    | "Tier 1"
+  two_digits       | "24/7 help"
+  four_digits      | "2000 seats"
+  thousands        | "Up to 1,000 users"
+  millions         | "API calls to 12,500,000"
+  leading          | "5,000 rows"
 }

@@ -1,16 +1,19 @@
 // What the interview form's needs field holds, and what each thing that's done there makes of it.
-import ./dividing { divided }
-import ./names { Name, is_same_name, read_name }
-import ./study { Study }
+import text_search
+import ./dividing { divided, is_digit_at }
+import ./names { Name, is_same_name, look, read_name, tidied }
+import ./study { Feature, Study }
+
+// Of an older study's look-alikes, this is the one that's spelled so, or else the plainly spaced
+// one.
+fn feature_typed(study: Study, typed: Str) -> Feature? {
+  exact = study.features.first_where(feature => is_same_name(feature.name, typed))
+  if exact is none { study.feature_named(try read_name(typed)) } else { exact }
+}
 
 // The feature of that name, or else a new one. It's none if nothing but spaces was typed.
 fn need_named(study: Study, typed: Str) -> Name? {
-  if study.features.first_where(feature => is_same_name(feature.name, typed)) is some(feature) {
-    return feature.name
-  }
-
-  name = try read_name(typed)
-  study.feature_named(name)?.name else name
+  if feature_typed(study, typed) is some(feature) { Name(feature.name) } else { read_name(typed) }
 }
 
 fn read_typed(study: Study, typed: Str) -> List<Name> {
@@ -19,7 +22,23 @@ fn read_typed(study: Study, typed: Str) -> List<Name> {
     if is_same_name(feature.name, typed) { result == [feature.name] }
   }
 
-  divided(typed).filter_map(part => need_named(study, part))
+  if feature_typed(study, typed) is some(feature) { return [feature.name] }
+  divided(typed, :field).filter_map(part => need_named(study, part))
+}
+
+// A comma or a semicolon ends a need at once, unless it may turn out to be in a number or a name.
+fn is_ended(study: Study, typed: Str) -> Bool {
+  if typed.is_empty() { return true }
+  if divided(typed, :field).last() != "" { return false }
+  if typed.ends_with(",") and is_digit_at(typed, typed.size - 2) { return false }
+  start = look(typed)
+  not study.features.any(feature => look(feature.name).starts_with(start))
+}
+
+fn features_having(study: Study, words: Str) -> List<Name> {
+  study.features
+    .map(feature => Name(feature.name))
+    .filter(name => text_search.contains(tidied(name), tidied(words)))
 }
 
 pub type NeedsDraft {
@@ -50,7 +69,7 @@ pub fn NeedsDraft.needs(self) -> List<Name> {
 pub fn NeedsDraft.set_typed(edit self, study: Study, typed: Str) {
   @typed = typed
   @pending = read_typed(study, typed)
-  if typed.is_empty() { @enter() }
+  if is_ended(study, typed) { @enter() }
 }
 
 pub fn NeedsDraft.enter(edit self) {
@@ -58,9 +77,23 @@ pub fn NeedsDraft.enter(edit self) {
   self = NeedsDraft { entered: needs }
 }
 
+// All that's typed is one need if it's part of a feature's name. The last need is the unfinished
+// one.
+fn NeedsDraft.parts(self, study: Study) -> List<Text> {
+  if features_having(study, @typed).is_empty() { divided(@typed, :field) } else { [@typed] }
+}
+
+pub fn NeedsDraft.suggestions(self, study: Study) -> List<Name> {
+  parts = @parts(study)
+  chips = @chips()
+  features_having(study, parts[parts.size - 1])
+    .filter(name => not chips.any(chip => is_same_name(chip, name)))
+}
+
 // The suggestion takes the place of the words that found it.
-pub fn NeedsDraft.pick(edit self, need: Name) {
-  @pending = [need]
+pub fn NeedsDraft.pick(edit self, study: Study, need: Name) {
+  parts = @parts(study)
+  @pending = parts[..parts.size - 1].filter_map(part => need_named(study, part)) + [need]
   @enter()
 }
 

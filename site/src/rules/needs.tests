@@ -18,8 +18,12 @@ table Scrap | text: Str {
   quote     | "\""
 }
 
+// The form for features takes 60 characters.
+type Spelling = List<Scrap> where it.size <= 12
+type Spellings = List<Spelling> where it.size <= 8
+
 test "typing a feature's name gives that feature, in any case and whatever else is listed" (
-  spellings: List<List<Scrap>>,
+  spellings: Spellings,
 ) {
   var study = study_of([])
   for scraps in spellings {

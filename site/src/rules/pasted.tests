@@ -246,3 +246,24 @@ test "three digits after a comma are a cell of their own beside a quote, a name 
     expect read_interviews(line) fails BadLine { line: 1, .. }
   }
 }
+
+fn needs_in(text: Str, names: [Str]) -> List<Name> {
+  features = names.map(name => Feature { id: 1, name })
+  read_interviews(text, features: features)[0].needs
+}
+
+test "a whole cell that's a feature's name or a heading is one need, unless it's a mark" {
+  name = "Roles, teams; groups"
+  expect needs_in("Bo\t9\tROLES,  teams; groups\t2024", [name, "2024"])
+    == ["ROLES, teams; groups", "2024"]
+  expect needs_in("Bo,9,\"{name}\"", [name]) == [name]
+  expect needs_in("Name\tBudget\t{name}\tOther\nBo\t9\t\t{name}", []) == [name]
+  expect needs_in("Name, Budget, SSO, API\nBo, 9, ✓, None", ["✓", "None"]) == ["SSO"]
+  expect needs_in("Bo, 9, ?", ["?"]) fails BadLine { line: 1, .. }
+  expect needs_in("Cy, 1,200, SSO", ["200"]) fails BadLine { line: 1, .. }
+
+  // This is the rule's limit.
+  for text in ["Bo\t9\t{name}, SSO", "Bo, 9, {name}, SSO"] {
+    expect needs_in(text, [name]) == ["Roles", "teams", "groups", "SSO"]
+  }
+}

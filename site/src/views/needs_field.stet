@@ -1,8 +1,8 @@
-// The chips are drawn here, since MultiSelect gives Enter to its first suggestion.
-import text_search
+// The chips are drawn here, since MultiSelect gives Enter to its first suggestion, and cuts a name
+// at any comma.
 import widgets/combobox { Combobox }
 import ../rules/dividing { divided }
-import ../rules/names { Name, is_same_name, tidied }
+import ../rules/names { Name }
 import ../rules/needs { NeedsDraft }
 import ../session
 
@@ -12,10 +12,7 @@ pub view NeedsField(edit draft: NeedsDraft) {
   var announcement = ""
   var is_pressing = false
   live chips = @draft.chips()
-  live suggestions = session.study.features
-    .map(feature => Name(feature.name))
-    .filter(name => text_search.contains(tidied(name), tidied(@draft.typed)))
-    .filter(name => not @chips.any(chip => is_same_name(chip, name)))
+  live suggestions = @draft.suggestions(session.study)
 
   task watch_presses {
     loop {
@@ -47,22 +44,22 @@ pub view NeedsField(edit draft: NeedsDraft) {
 
   fn pick(need: Name) {
     before = copy @chips
-    @draft.pick(need)
+    @draft.pick(session.study, need)
     announce_added(before)
   }
 
   fn hear_input(typed: Str) {
+    before = copy @chips
     @draft.set_typed(session.study, typed)
-    if divided(typed).last() == "" { enter() }
+    announce_added(before)
   }
 
   // The browser would turn a pasted list's line breaks into spaces.
   fn hear_paste(paste: TextEvent) {
     (start, end) = paste.selection else return
-    typed = "{@draft.typed[..start]}{paste.text}{@draft.typed[end..]}"
-    if divided(typed).size == 1 { return }
+    if divided(paste.text, :field).size == 1 { return }
     paste.prevent_default()
-    @draft.set_typed(session.study, typed)
+    hear_input("{@draft.typed[..start]}{paste.text}{@draft.typed[end..]}")
     enter()
   }
 

@@ -1,21 +1,21 @@
 import widgets/toasts
 import ../rules/intake { Intake, take_in }
 import ../rules/pasted { BadLine, read_interviews }
-import ../rules/study { Interview }
+import ../rules/study { Feature, Interview }
 import ../rules/words { listed, listed_in_full }
 import ../session
 import ./form_dialog { FormDialog }
 
 type Reading = good(List<Interview>) | bad(BadLine)
 
-fn read_all(text: Str) -> Reading {
-  Reading.good(read_interviews(text)) catch bad_line { Reading.bad(bad_line) }
+fn read_all(text: Str, features: [Feature]) -> Reading {
+  Reading.good(read_interviews(text, features: features)) catch bad_line { Reading.bad(bad_line) }
 }
 
 pub view PasteForm(on.close) {
   var text = ""
   var was_outdated = false
-  live reading = read_all(@text)
+  live reading = read_all(@text, session.study.features)
   live interviews: List<Interview> = if @reading is :good(found) { found } else { [] }
   live intake = take_in(session.study, @interviews)
 
