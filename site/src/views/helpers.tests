@@ -53,3 +53,11 @@ pub fn choose_file(tab: BrowserTab, text: Str) {
   tab.add_file("study.json", "application/json", text.bytes)
   tab.type(css("input[type=file]"), "study.json")
 }
+
+// Goes to another tab and comes back. A browser tells the field that it has lost the focus, though
+// it's still the page's active element.
+pub fn look_away(tab: BrowserTab, focused: Str) {
+  for event in ["blur", "focusout"] { tab.fire_event(focused, event) }
+  tab.hide()
+  tab.show()
+}

@@ -1,7 +1,7 @@
 // How needs are entered, under "Won't buy without".
 import test_tabs { BrowserTab, css, open_tab, role }
 import ./helpers {
-  add_notes, open_and_place, open_with_notes, paste_notes, place_all, shown_revenue,
+  add_notes, look_away, open_and_place, open_with_notes, paste_notes, place_all, shown_revenue,
 }
 
 with test_tabs
@@ -234,4 +234,35 @@ test "after a comma that might have been in a number, the next need is still sug
   expect suggestions(tab) == ["Audit log"]
   tab.click(role(:option, "Audit log"))
   expect chips(tab)[2..] == ["Tier 1 new", "Audit log"]
+}
+
+test "half-typed words stay in the field while we're in another tab" {
+  tab = open_finished_example()
+  begin_interview(tab, "Zed", "100")
+  tab.type(field, "Payroll ")
+  look_away(tab, field)
+  expect tab.value(field) == "Payroll " and chips(tab) == []
+  for key in "export".chars { tab.press("{key}") }
+  tab.press("enter")
+  tab.click("Save")
+  expect needs_of(tab, "Zed") == ["Payroll export Team"] and tab.is_visible("12 features")
+  expect shown_revenue(tab) == "$1,149" and tab.is_visible("Settled")
+}
+
+test "Escape and a reload ask before they drop half-typed words" {
+  tab = open_tab("/")
+  tab.click("Interviews")
+  tab.click("Edit Ingrid")
+  tab.type(field, "Kiosk mode")
+  tab.press("escape")
+  expect tab.has_text(css("body"), "Discard what you've typed?")
+  tab.click("Keep editing")
+  expect tab.value(field) == "Kiosk mode"
+  tab.click("Save")
+  expect needs_of(tab, "Ingrid")[4..] == ["Kiosk mode undecided"]
+
+  tab.click("Edit Ingrid")
+  tab.type(field, "Chat")
+  tab.reload()
+  expect tab.browser_messages() == ["Leave site?"]
 }
