@@ -1,5 +1,6 @@
 // What all the forms have to do, so that nobody's work is lost.
 import test_tabs { BrowserTab, css, open_tab }
+import ./views/helpers { look_away }
 
 with test_tabs
 
@@ -139,6 +140,26 @@ test "a form is only left without a question by Cancel, or if nothing was typed"
       tab.click(screen)
       tab.click(opener)
       expect leaves_quietly(tab, exit)
+    }
+  }
+
+  expect lost == []
+}
+
+test "words in the field that has the focus outlast another tab, and aren't dropped unasked" {
+  set_time_limit(180s)
+  tab = open_tab("/")
+  var lost = List<Text>()
+  for (screen, opener, fields) in fields_by_form {
+    for field in fields {
+      for exit in [Exit.escape, Exit.reload] {
+        tab.click(screen)
+        tab.click(opener)
+        tab.type(field, "777")
+        if exit == :escape { look_away(tab, field) }
+        if tab.value(field) != "777" { lost.push("{opener}, {field}: another tab") }
+        if leaves_quietly(tab, exit) { lost.push("{opener}, {field}: {exit.name}") }
+      }
     }
   }
 
