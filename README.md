@@ -47,6 +47,7 @@ The brief left these open, and this is how they were decided.
 - **If all that's typed in the needs field, or all of a spreadsheet's cell, is a feature's name, it's that feature.** So is a cell that repeats a heading. Otherwise commas and semicolons divide needs, as do line breaks, and in the field tabs. The field divides nothing between double quotes, which stay in the name.
 - **A comma with a digit before it and exactly three after it doesn't end a need or a heading,** as in `Up to 1,000 users`. That doesn't apply to a budget.
 - **A typed comma or semicolon makes a chip at once,** unless it may turn out to be in a number or a feature's name.
+- **Half-typed words stay in the field** while you're in another tab or window, and count as a change to the form. Save, or moving elsewhere in the form, takes them as a need.
 - **A click on a chip, or Backspace, puts it back in the field** to be corrected, and Escape puts it back as it was.
 
 ### Pressing the table

@@ -56,7 +56,7 @@ pub view InterviewForm(seen: Transcript?, on.close) {
 
   <FormDialog
     title={title}
-    entries={(@name, @budget, @draft.chips(), @company, @quote)}
+    entries={(@name, @budget, @draft, @company, @quote)}
     on.close={on.close()}
   >
     <form on.submit={save()}>

@@ -1,5 +1,6 @@
 // The chips are drawn here, since MultiSelect gives Enter to its first suggestion, and cuts a name
 // at any comma.
+import browser
 import widgets/combobox { Combobox }
 import ../rules/dividing { divided }
 import ../rules/names { Name }
@@ -7,6 +8,12 @@ import ../rules/needs { NeedsDraft }
 import ../session
 
 const remove_buttons = ".needs .chip-remove"
+
+// A field also loses the focus to another tab or window, where it stays the active element, and to
+// the question about discarding the form. It gets it back afterwards.
+fn has_moved_on() -> Bool {
+  document.active_element?.id != "needs" and document.query_selector("dialog.confirm") is none
+}
 
 pub view NeedsField(edit draft: NeedsDraft) {
   var announcement = ""
@@ -28,7 +35,7 @@ pub view NeedsField(edit draft: NeedsDraft) {
     restart if running
 
     await until not @is_pressing
-    enter()
+    if has_moved_on() { enter() }
   }
 
   fn announce_added(before: [Name]) {
