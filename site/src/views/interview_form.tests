@@ -266,3 +266,31 @@ test "Escape and a reload ask before they drop half-typed words" {
   tab.reload()
   expect tab.browser_messages() == ["Leave site?"]
 }
+
+test "a picked need that another tab renames or removes isn't saved, and the form stays open" {
+  set_time_limit(120s)
+  (tab, other) = (open_finished_example(), open_tab("/"))
+  for (feature, button, is_refused, features, revenue) in [
+    ("Audit log", "Save", true, "12 features", "$1,070"),
+    ("Audit log", "Remove", true, "11 features", "$1,020"),
+    ("Time clock", "Save", false, "12 features", "$1,149"),
+  ] {
+    begin_interview(tab, "Zed", "100")
+    tab.click(field)
+    tab.click(role(:option, "Audit log"))
+    other.click("Interviews")
+    other.click("Edit {feature}")
+    other.type("Name", "Audit trail")
+    other.click(button)
+    tab.click("Save")
+    if is_refused {
+      expect tab.has_text(css("dialog"), "Another tab has changed this since you opened it")
+      expect chips(tab) == ["Audit log"] and tab.value("Name") == "Zed"
+      tab.click("Cancel")
+    }
+
+    expect tab.is_visible(if is_refused { "12 interviews" } else { "13 interviews" })
+    expect tab.is_visible(features) and shown_revenue(tab) == revenue
+    if is_refused { other.click("Undo") }
+  }
+}
