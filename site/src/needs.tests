@@ -2,9 +2,10 @@
 import json
 import random
 import test_tabs { BrowserTab, css, open_tab, role }
-import ./rules/helpers { study_of }
+import ./rules/helpers { id_of, study_of }
 import ./rules/reading { read_saved }
 import ./rules/study { Study }
+import ./views/helpers as page_helpers { look_away, paste_notes }
 
 with test_tabs
 
@@ -100,4 +101,83 @@ test "an interview has just the needs that were typed or picked" {
     dice.shuffle(edit entries)
     for some_entries in entries.chunks(3) { expect_just(tab, some_entries, saves_by_enter) }
   }
+}
+
+// Each is a way for the feature Report to be in a form.
+type Way = entered | picked | half_typed | being_corrected | pasted_notes
+
+table Meddling   | outdates: Bool {
+  rename         | true
+  recase         | true
+  remove         | true
+  remove_and_add | true
+  describe       | false
+  rename_another | false
+}
+
+fn put_in_form(tab: BrowserTab, way: Way) {
+  open_form(tab)
+  match way {
+    :entered => _ = make(tab, Entry { words: :short, is_shouted: true, ending: :enter })
+    :picked => {
+      tab.click(field)
+      tab.click(role(:option, "Report"))
+    }
+    :half_typed => {
+      tab.type(field, "report")
+      look_away(tab, field)
+    }
+    :being_corrected => {
+      tab.type(field, "Report,")
+      tab.press("backspace")
+    }
+    :pasted_notes => {
+      tab.click("Cancel")
+      paste_notes(tab, "Bo, 40, report")
+    }
+  }
+}
+
+fn meddled(take study: Study, meddling: Meddling) -> Study {
+  id = id_of(study, "Report")
+  match meddling {
+    :rename => study.revise_feature(id, "Summary", "")
+    :recase => study.revise_feature(id, "REPORT", "")
+    :remove | :remove_and_add => study.remove_feature(id)
+    :describe => study.revise_feature(id, "Report", "It's on one page.")
+    :rename_another => study.revise_feature(id_of(study, "Sales report"), "Summary", "")
+  }
+
+  if meddling == :remove_and_add { study.add_feature("Report", "") }
+  study
+}
+
+test "no form brings back a feature that another tab has renamed or removed" {
+  set_time_limit(180s)
+  tab = open_tab("/")
+  var wrong = List<Text>()
+  for way in Way.all {
+    for meddling in Meddling.all {
+      for is_heard in [true, false] {
+        put_in_form(tab, way)
+        newer = meddled(saved_study(tab), meddling)
+        tab.store(:local, "study", json.encode(newer), is_heard: is_heard)
+        tab.click(if way == :pasted_notes { "Add them" } else { "Save" })
+        study = saved_study(tab)
+        is_open = tab.count(css("dialog")) == 1
+        is_right = if meddling.outdates {
+          study == newer and is_open and tab.has_text(css("dialog"), "Another tab ha")
+        } else {
+          not is_open
+            and study.features == newer.features
+            and study.prospects.last()?.needs == [id_of(study, "Report")]
+        }
+
+        if not is_right { wrong.push("{way.name} {meddling.name}") }
+        if is_open { tab.click("Cancel") }
+      }
+    }
+  }
+
+  expect wrong == []
 }
