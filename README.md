@@ -48,6 +48,7 @@ The brief left these open, and this is how they were decided.
 - **A comma with a digit before it and exactly three after it doesn't end a need or a heading,** as in `Up to 1,000 users`. That doesn't apply to a budget.
 - **A typed comma or semicolon makes a chip at once,** unless it may turn out to be in a number or a feature's name.
 - **Half-typed words stay in the field** while you're in another tab or window, and count as a change to the form. Save, or moving elsewhere in the form, takes them as a need.
+- **A save is refused if a need was a feature when it was entered, and another tab has since renamed or removed it.** The form stays open. Words that are still in the field count from when they were typed. Pasted notes are refused once, and then show what they'd add now.
 - **A click on a chip, or Backspace, puts it back in the field** to be corrected, and Escape puts it back as it was.
 
 ### Pressing the table

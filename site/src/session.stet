@@ -6,10 +6,11 @@ import ./rules/comparison { verdict_after_press }
 import ./rules/cushion { Cushion }
 import ./rules/example { example }
 import ./rules/forecast { forecast }
-import ./rules/intake { Outcome, take_in }
+import ./rules/intake { Outcome, has_outdated_need, take_in }
 import ./rules/ladder { standings }
 import ./rules/moves { Move, moves, moves_between_studies }
 import ./rules/names { Name }
+import ./rules/needs { Need }
 import ./rules/plans { FeatureId, NamedPlans, Plans, Tier }
 import ./rules/queue { queue }
 import ./rules/reading { read_saved }
@@ -170,18 +171,20 @@ pub fn set_plans(seen: Plans, plans: NamedPlans) {
   })
 }
 
-// It adds a prospect if none was seen.
-pub fn record(seen: Transcript?, interview: Interview) {
+// It adds a prospect if none was seen. `needs` are the interview's, as they were entered.
+pub fn record(seen: Transcript?, needs: [Need], interview: Interview) {
   change("{interview.name}'s interview was saved.", it => {
     if seen is some(earlier) and not it.has_transcript(earlier) { fail Outdated {} }
+    if needs.any(need => need.is_outdated(it)) { fail Outdated {} }
     it.record(interview, replacing: seen?.prospect.id)
   })
 }
 
-pub fn record_all(seen: Outcome, interviews: [Interview]) {
+// `features` are those that were listed when the notes were entered.
+pub fn record_all(seen: Outcome, features: [Feature], interviews: [Interview]) {
   change("Added {listed(seen.added)}.", it => {
     intake = take_in(it, interviews)
-    if intake.outcome != seen { fail Outdated {} }
+    if intake.outcome != seen or has_outdated_need(it, features, interviews) { fail Outdated {} }
     it = intake.study
   })
 }

@@ -2,7 +2,22 @@
 import text_search
 import ./dividing { divided, is_digit_at }
 import ./names { Name, is_same_name, look, read_name, tidied }
+import ./plans { FeatureId }
 import ./study { Feature, Study }
+
+// `feature` is the one that had this name when the need was entered, if any did.
+pub data Need { name: Name, feature: FeatureId? = none }
+
+fn need_for(feature: Feature) -> Need { Need { name: feature.name, feature: feature.id } }
+
+pub fn Need.is_new(self, study: Study) -> Bool {
+  @feature is none and study.feature_named(@name) is none
+}
+
+// Whether its feature has been renamed or removed since.
+pub fn Need.is_outdated(self, study: Study) -> Bool {
+  @feature is some(id) and not study.lists(id, @name)
+}
 
 // Of an older study's look-alikes, this is the one that's spelled so, or else the plainly spaced
 // one.
@@ -12,17 +27,20 @@ fn feature_typed(study: Study, typed: Str) -> Feature? {
 }
 
 // The feature of that name, or else a new one. It's none if nothing but spaces was typed.
-fn need_named(study: Study, typed: Str) -> Name? {
-  if feature_typed(study, typed) is some(feature) { Name(feature.name) } else { read_name(typed) }
+fn need_named(study: Study, typed: Str) -> Need? {
+  if feature_typed(study, typed) is some(feature) { return need_for(feature) }
+  Need { name: try read_name(typed) }
 }
 
-fn read_typed(study: Study, typed: Str) -> List<Name> {
+fn read_typed(study: Study, typed: Str) -> List<Need> {
   // A feature's name gives that feature and no other, whatever else is listed.
   claim every feature in study.features {
-    if is_same_name(feature.name, typed) { result == [feature.name] }
+    if is_same_name(feature.name, typed) {
+      result == [Need { name: feature.name, feature: feature.id }]
+    }
   }
 
-  if feature_typed(study, typed) is some(feature) { return [feature.name] }
+  if feature_typed(study, typed) is some(feature) { return [need_for(feature)] }
   divided(typed, :field).filter_map(part => need_named(study, part))
 }
 
@@ -35,32 +53,34 @@ fn is_ended(study: Study, typed: Str) -> Bool {
   not study.features.any(feature => look(feature.name).starts_with(start))
 }
 
-fn features_having(study: Study, words: Str) -> List<Name> {
+fn features_having(study: Study, words: Str) -> List<Need> {
   study.features
-    .map(feature => Name(feature.name))
-    .filter(name => text_search.contains(tidied(name), tidied(words)))
+    .filter(feature => text_search.contains(tidied(feature.name), tidied(words)))
+    .map(need_for)
 }
 
 pub type NeedsDraft {
-  entered: List<Name>,
+  entered: List<Need>,
   pub readonly typed: Text = "",
-  // The needs that the typed words stand for.
-  pending: List<Name> = [],
+  // The needs that the words stood for when they were typed.
+  pending: List<Need> = [],
   // An entered need that's back in the field. What's pending will take its place.
-  pub readonly corrected: Name? = none,
+  pub readonly corrected: Need? = none,
 }
 
-pub fn NeedsDraft.new(needs: [Name]) -> NeedsDraft { NeedsDraft { entered: needs } }
+pub fn NeedsDraft.new(needs: [Feature]) -> NeedsDraft {
+  NeedsDraft { entered: needs.map(need_for) }
+}
 
-pub fn NeedsDraft.chips(self) -> List<Name> { @entered.filter(need => need != @corrected) }
+pub fn NeedsDraft.chips(self) -> List<Need> { @entered.filter(need => need != @corrected) }
 
 // What Save takes, which includes words that are still in the field.
-pub fn NeedsDraft.needs(self) -> List<Name> {
+pub fn NeedsDraft.needs(self) -> List<Need> {
   at = @entered.find_where(need => need == @corrected) else @entered.size
   chips = @chips()
-  var needs = List<Name>()
+  var needs = List<Need>()
   for need in chips[..at] + @pending + chips[at..] {
-    if not needs.any(other => is_same_name(other, need)) { needs.push(need) }
+    if not needs.any(other => is_same_name(other.name, need.name)) { needs.push(need) }
   }
 
   needs
@@ -83,28 +103,28 @@ fn NeedsDraft.parts(self, study: Study) -> List<Text> {
   if features_having(study, @typed).is_empty() { divided(@typed, :field) } else { [@typed] }
 }
 
-pub fn NeedsDraft.suggestions(self, study: Study) -> List<Name> {
+pub fn NeedsDraft.suggestions(self, study: Study) -> List<Need> {
   parts = @parts(study)
   chips = @chips()
   features_having(study, parts[parts.size - 1])
-    .filter(name => not chips.any(chip => is_same_name(chip, name)))
+    .filter(need => not chips.any(chip => is_same_name(chip.name, need.name)))
 }
 
 // The suggestion takes the place of the words that found it.
-pub fn NeedsDraft.pick(edit self, study: Study, need: Name) {
+pub fn NeedsDraft.pick(edit self, study: Study, need: Need) {
   parts = @parts(study)
   @pending = parts[..parts.size - 1].filter_map(part => need_named(study, part)) + [need]
   @enter()
 }
 
-pub fn NeedsDraft.remove(edit self, need: Name) {
+pub fn NeedsDraft.remove(edit self, need: Need) {
   @enter()
   @entered.retain(other => other != need)
 }
 
-pub fn NeedsDraft.correct(edit self, need: Name) {
+pub fn NeedsDraft.correct(edit self, need: Need) {
   @enter()
-  self = NeedsDraft { entered: @entered, typed: need, pending: [need], corrected: need }
+  self = NeedsDraft { entered: @entered, typed: need.name, pending: [need], corrected: need }
 }
 
-pub fn NeedsDraft.put_back(edit self) { self = NeedsDraft(@entered) }
+pub fn NeedsDraft.put_back(edit self) { self = NeedsDraft { entered: @entered } }

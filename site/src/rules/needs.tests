@@ -4,7 +4,7 @@ import ./helpers { Numbered, study_of }
 fn needs_after(study: Study, keys: Str) -> List<Name> {
   var draft = NeedsDraft([])
   for key in keys.chars { draft.set_typed(study, "{draft.typed}{key}") }
-  draft.needs()
+  draft.needs().map(need => need.name)
 }
 
 table Scrap | text: Str {

@@ -1,7 +1,7 @@
 import unicode
 import widgets/toasts
 import ../rules/money { Price }
-import ../rules/names { Name, read_name }
+import ../rules/names { read_name }
 import ../rules/needs { NeedsDraft }
 import ../rules/study { Interview, Transcript }
 import ../session
@@ -14,7 +14,8 @@ pub view InterviewForm(seen: Transcript?, on.close) {
   var company: Text = seen?.prospect.company else ""
   var quote: Text = seen?.prospect.quote else ""
   var budget: Price? = seen?.prospect.budget
-  var draft = NeedsDraft((seen?.needs else []).map(need => Name(need)))
+  var draft =
+    NeedsDraft(if seen is some(known) { session.study.needs_of(known.prospect) } else { [] })
   var problem = ""
   title = if seen is none { "New interview" } else { "Edit interview" }
 
@@ -25,15 +26,16 @@ pub view InterviewForm(seen: Transcript?, on.close) {
     }
 
     if @budget is some(budget) {
+      needs = @draft.needs()
       interview = Interview {
         name: new_name,
         company: unicode.trim(@company),
         quote: unicode.trim(@quote),
         budget,
-        needs: @draft.needs(),
+        needs: needs.map(need => need.name),
       }
 
-      session.record(seen, interview) catch session.Outdated(_) {
+      session.record(seen, needs, interview) catch session.Outdated(_) {
         @problem = session.outdated_message
         return
       }

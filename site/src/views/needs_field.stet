@@ -3,8 +3,7 @@
 import browser
 import widgets/combobox { Combobox }
 import ../rules/dividing { divided }
-import ../rules/names { Name }
-import ../rules/needs { NeedsDraft }
+import ../rules/needs { Need, NeedsDraft }
 import ../session
 
 const remove_buttons = ".needs .chip-remove"
@@ -38,8 +37,8 @@ pub view NeedsField(edit draft: NeedsDraft) {
     if has_moved_on() { enter() }
   }
 
-  fn announce_added(before: [Name]) {
-    added = @chips.filter(need => not before.has(need))
+  fn announce_added(before: [Need]) {
+    added = @chips.filter(need => not before.has(need)).map(need => need.name)
     if not added.is_empty() { @announcement = "Added: {added.join(", ")}" }
   }
 
@@ -49,7 +48,7 @@ pub view NeedsField(edit draft: NeedsDraft) {
     announce_added(before)
   }
 
-  fn pick(need: Name) {
+  fn pick(need: Need) {
     before = copy @chips
     @draft.pick(session.study, need)
     announce_added(before)
@@ -70,15 +69,15 @@ pub view NeedsField(edit draft: NeedsDraft) {
     enter()
   }
 
-  fn remove(need: Name) {
+  fn remove(need: Need) {
     @draft.remove(need)
-    @announcement = "Removed: {need}"
+    @announcement = "Removed: {need.name}"
     Window.focus("needs")
   }
 
-  fn correct(need: Name) {
+  fn correct(need: Need) {
     @draft.correct(need)
-    @announcement = "Editing: {need}"
+    @announcement = "Editing: {need.name}"
     Window.focus("needs")
   }
 
@@ -96,7 +95,7 @@ pub view NeedsField(edit draft: NeedsDraft) {
     key.prevent_default()
   }
 
-  fn press_on_chip(key: KeyEvent, at: Int, need: Name) {
+  fn press_on_chip(key: KeyEvent, at: Int, need: Need) {
     match key.key {
       "ArrowLeft" => if at > 0 { Window.focus_match(remove_buttons, at - 1) }
       "ArrowRight" if at + 1 < @chips.size => Window.focus_match(remove_buttons, at + 1)
@@ -112,18 +111,18 @@ pub view NeedsField(edit draft: NeedsDraft) {
   <div class="needs">
     <label for="needs">"Won't buy without"</label>
     <div class="multi-select" on.keydown={if event.in_text_field { press_in_field(event) }}>
-      for at, need in @chips key need {
+      for at, need in @chips key need.name {
         <span class="chip" on.keydown={press_on_chip(event, at, need)} on.mousedown.prevent={}>
           <button type="button" class="plain" tabindex="-1" on.click={correct(need)}>
-            {need}
-            if session.study.feature_named(need) is none { " " <small>"new"</small> }
+            {need.name}
+            if need.is_new(session.study) { " " <small>"new"</small> }
           </button>
           " "
           <button
             type="button"
             class="chip-remove"
             tabindex="-1"
-            aria-label="Remove: {need}"
+            aria-label="Remove: {need.name}"
             on.click={remove(need)}
           >
             "×"
@@ -140,7 +139,7 @@ pub view NeedsField(edit draft: NeedsDraft) {
         on.paste={hear_paste(event)}
         on.focusout={leave()}
       >
-        view row(name) { {name} }
+        view row(need) { {need.name} }
       </Combobox>
     </div>
     <small class="muted">"Pick a feature, or type a new one and press Enter."</small>

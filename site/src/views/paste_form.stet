@@ -15,14 +15,18 @@ fn read_all(text: Str, features: [Feature]) -> Reading {
 pub view PasteForm(on.close) {
   var text = ""
   var was_outdated = false
-  live reading = read_all(@text, session.study.features)
+
+  // The features that were listed when the notes were last changed, or refused as outdated.
+  var features = copy session.study.features
+  live reading = read_all(@text, @features + session.study.features)
   live interviews: List<Interview> = if @reading is :good(found) { found } else { [] }
   live intake = take_in(session.study, @interviews)
 
   fn add() {
     seen = copy @intake.outcome
-    session.record_all(seen, @interviews) catch session.Outdated(_) {
+    session.record_all(seen, @features, @interviews) catch session.Outdated(_) {
       @was_outdated = true
+      @features = session.study.features
       return
     }
 
@@ -38,6 +42,7 @@ pub view PasteForm(on.close) {
         autofocus
         placeholder={"Ada, 250, Single sign-on, Audit log\nBo, 40, Export"}
         value={edit @text}
+        on.input={@features = session.study.features}
       ></textarea>
       <div class="reading" role="status">
         if @reading is :bad(bad) {

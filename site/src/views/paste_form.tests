@@ -89,6 +89,25 @@ test "two tabs that paste the same notes add them once" {
   expect tab.texts(css(".who b")) == ["Ada", "Cy", "Bo"]
 }
 
+test "notes go by the features that another tab adds, and are refused once if it renames one" {
+  tab = open_with_notes("Ada, 250, SSO")
+  other = open_tab("/")
+  paste_notes(tab, "Bo\t90\tSSO\tRoles, teams")
+  expect tab.texts(css(".reading")) == ["Adds Bo, with 2 new features."]
+  other.click("Interviews")
+  for (opener, name) in [("Add a feature", "Roles, teams"), ("Edit SSO", "Single sign-on")] {
+    other.click(opener)
+    other.type("Name", name)
+    other.click("Save")
+  }
+
+  tab.click("Add them")
+  expect tab.has_text(css("dialog"), "nothing was added") and other.is_visible("1 interview")
+  expect tab.texts(css(".reading")) == ["Adds Bo, with 1 new feature."]
+  tab.click("Add them")
+  expect tab.texts(css(".tag"))[1..] == ["SSO undecided", "Roles, teams undecided"]
+}
+
 test "a grid's ticks are needs for the features that head their columns" {
   rows = "Ada, 250, Yes, no, Export\nBo, 90, FALSE, x,"
   for gap in [",", "\t"] {
