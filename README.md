@@ -83,7 +83,7 @@ The brief left these open, and this is how they were decided.
 
 These hold for every study, whenever the code returns an answer. The claims are in site/src/rules. Choices, payments, the queue's measure, and which prices are allowed and best are each written out a second time for the claims, without the code's helpers, so that one slip can't change both.
 
-The proofs don't cover what you type or what's drawn. They begin once a form or pasted notes have been read into names, budgets and needs, so a need that's misread gives wrong figures with every claim still true. REVIEWS.md has cases of that.
+The proofs don't cover what's drawn, or which keys do what. Apart from typed needs, they begin once a form or pasted notes have been read into names, budgets and needs, so a pasted need that's misread gives wrong figures with every claim still true.
 
 - **Plans.** Whatever a plan includes, every dearer plan includes too. The comparison has a row for every feature, under its name, and its ticks follow the verdicts.
 - **Presses.** A press always switches its cell. It gives the feature to that plan and those above, or takes it from that plan and those below. It changes no other cell, no price and no interview. The board lists each feature under its row's first tick, and the queue has just those with no tick. That the cell on the screen follows this rule, and that Undo takes a press back, are only tested.
@@ -97,7 +97,8 @@ The proofs don't cover what you type or what's drawn. They begin once a form or 
 - **Cautious revenue.** It's what the prospects would pay with every budget lower by exactly the cushion, with nothing rounded, and is never more than revenue as stated. However the remaining features are decided, it ends inside its range, which is one figure once the queue is empty. That the range is no wider than it needs to be is only tested. Those who'd be lost are just the ones who take a plan as stated, and none at the lower budget.
 - **The best prices.** No allowed prices have more cautious revenue than those offered, or than today's when none are offered. The offered prices are allowed, have more than today's, and win every tie by the rule above. The offer's figures are those of the study before and after its prices are changed, and its moves are the ones between the two. Changing to them changes nothing else, not even a plan's name.
 - **The cushion and the ticks.** Setting one changes nothing else in the study, so no price, no verdict and nobody's choice.
-- **Edits.** Placing, reopening or removing a feature changes no other verdict, and adding or renaming one changes none. A feature or an interview is saved just as it was read from its form, and nobody else's interview changes. Only repricing changes the plans. Every need is a listed feature, and so is whatever is put off. Nobody has the same need twice.
+- **Typed needs.** If all that's in the needs field is a feature's name, in any case, it's read as that feature and no other. The field only gains a need that's picked, or that's named by what was typed or by a stretch of it. Save takes every chip and whatever the words in the field were read as, and nothing else. Where the words are divided, and that a name stays whole while it's typed a key at a time, are only tested.
+- **Edits.** Placing, reopening or removing a feature changes no other verdict, and adding or renaming one changes none. A feature or an interview is saved just as it was read from its form, and nobody else's interview changes. Saving an interview adds no feature but those that it names. Only repricing changes the plans. Every need is a listed feature, and so is whatever is put off. Nobody has the same need twice.
 - **Names.** No edit leaves a blank name, gives two plans or two features the same one, or makes two of them newly look alike. A feature's name is refused only if it's blank or looks like another's, and a feature can always keep its own. What counts as blank, as the same name and as a look-alike is only tested.
 - **Adding pasted notes.** Afterwards, each line that was read has a prospect with the name, budget and needs that were read from it, so adding the same lines again changes nothing. Nobody who was there is lost or changed, and no verdict or plan. That a repeat is left out of notes that also have new lines, and whose names the form gives, are only tested.
 
@@ -109,13 +110,13 @@ A study that's read from a file or from the browser is checked against those rul
 
 No claim covers what's drawn, or that a view or a button passes the right study to the rules. So page tests read back the figures, lists and the ladder, and compare them with answers that were worked out separately, by hand or by a model that tries every table, or every price. That includes showing a range wherever revenue is uncertain, marking the counts that could change, and the legend.
 
-Also only tested are how amounts and lists of names are written, the reasons for a choice, which way a card says that a feature leans, reading pasted notes, grids and a typed cushion, holding back the best prices until the queue is empty, that a saved study with look-alike names opens as it was, the download, the forms, keys, dragging, the cells' focus, labels and double presses, keeping a press's news in sight, undo, saving, two tabs, asking before work is dropped, and fitting a phone. The largest studies that are tested have about 60 prospects and 40 features, or one prospect and 200 features. Of the printout, only the comparison table is tested. Dark mode has no tests, and no real screen reader has been tried.
+Also only tested are how amounts and lists of names are written, the reasons for a choice, which way a card says that a feature leans, reading pasted notes, grids and a typed cushion, refusing a need that another tab has renamed or removed, holding back the best prices until the queue is empty, that a saved study with look-alike names opens as it was, the download, the forms, keys, dragging, the cells' focus, labels and double presses, keeping a press's news in sight, undo, saving, two tabs, asking before work is dropped, and fitting a phone. The largest studies that are tested have about 60 prospects and 40 features, or one prospect and 200 features. Of the printout, only the comparison table is tested. The tests stand in for a switch of browser tabs by sending its events. Dark mode has no tests, and no real screen reader has been tried.
 
 ## The code
 
-- site/src/rules has plain functions, with their claims and tests. Start with plans.stet, choice.stet and forecast.stet. The best prices are in price_offer.stet, which states the rules, and price_search.stet.
+- site/src/rules has plain functions, with their claims and tests. Start with plans.stet, choice.stet and forecast.stet. The best prices are in price_offer.stet, which states the rules, and price_search.stet. Needs are read in needs.stet, pasted.stet and dividing.stet.
 - site/src/session.stet holds the open study, and every change goes through it.
-- site/src/model.tests compares the page with the model, site/src/forms.tests has what every form must do, and site/src/look_alikes.tests has what each does with names.
+- site/src/model.tests compares the page with the model, site/src/forms.tests has what every form must do, site/src/look_alikes.tests has what each does with names, and site/src/needs.tests tries each way to enter a need.
 - site/src/views draws it, with a style sheet beside each file that needs one.
 
 The page uses Stet's look, data table, sortable board, undo, file button, icons, dialogs, toasts, tabs, menus, tooltips, shortcuts and Combobox. The needs field draws its own chips, since MultiSelect gives Enter to its first suggestion and cuts a name at any comma, and can't be told not to. It leaves out `avatar`, whose color comes from a name, because a token's color here says which plan someone takes. A press's news isn't a toast, since those pile up over the cells, go in seconds, and would outlast an Undo. The cells aren't in the data table's `grid`, where Enter opens an editor and Space ticks a row. The ladder and the revenue bar are drawn by hand, since there's no part for charts.

@@ -20,6 +20,8 @@ pub table Place | dividers: Str | minds_quotes: Bool {
 
 // The stretches between the dividers, including any that are empty.
 pub fn divided(text: Str, place: Place) -> List<Text> {
+  claim result.size >= 1 and every part in result { text.contains(part) }
+
   var parts = List<Text>(), start = 0, is_quoted = false
   for at, byte in text.bytes {
     if byte == '"' and place.minds_quotes { is_quoted = not is_quoted }

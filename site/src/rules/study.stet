@@ -249,6 +249,9 @@ pub fn Study.record(edit self, interview: Interview, replacing: Int? = none) {
 
   // A need is only listed as a new feature if none looks like it.
   claim adds_no_look_alike(@features, old @features)
+  claim every feature in @features {
+    (old @features).has(feature) or interview.needs.any(name => name == feature.name)
+  }
 
   // The prospect is kept with those notes and that budget, and with just the needs that were
   // written down.
@@ -330,6 +333,10 @@ spec fn stand_for(ids: [FeatureId], names: [Name], features: [Feature]) -> Bool 
 fn Study.ids_for(edit self, names: [Name]) -> List<FeatureId> {
   claim stand_for(result, names, @features)
   claim adds_no_look_alike(@features, old @features)
+  claim every feature in @features {
+    (old @features).has(feature) or names.any(name => name == feature.name)
+  }
+
   claim every feature in old @features { @features.has(feature) }
   claim every id in result { @features.any(feature => feature.id == id) }
   claim every i in 0..result.size {
