@@ -77,6 +77,10 @@ The brief left these open, and this is how they were decided.
 - **A saved file is the safe copy, and the browser's is a convenience.** A browser that's killed can lose its last minute of saves. A copy that can't be read is set aside under the key "study.unread" at the next change, and the page has no way to hand it back.
 - **The forms limit a name's length,** to 60 characters, or 24 for a plan. It isn't checked in pasted notes or a file, and a long one wraps.
 - **A name with any other comma, or a semicolon, is only kept whole if it's a feature already, and is alone in the field or the cell.** `Roles, teams and groups` is cut in two if it's new, if it shares a cell with another need, or if it's in a pasted line that's divided by commas. Add it as a feature first, and then type it or pick it. The other way round, `Tier 1,200 seats` is one need, so put a space after a comma that divides.
+- **Pasted notes can be misread.** The second column is the budget, whatever its heading. A Total row is read as a prospect. A first line that starts like headings and has no readable amount is skipped. A soft line break or an unclosed quotation mark can join lines.
+- **The printout has prospects' names and budgets.**
+- **A change in another tab ends Undo.**
+- **High contrast hides dashes and stripes.**
 - **Result may take seconds with hundreds of prospects,** to open and after each change.
 
 ## What's proved
