@@ -109,9 +109,7 @@ fn without_repeats(needs: [Need]) -> List<Need> {
   claim covers(result, needs)
 
   var kept = List<Need>()
-  for at, need in needs {
-    invariant covers(kept, needs[..at])
-
+  for need in needs {
     if not kept.any(other => is_same_name(other.name, need.name)) { kept.push(need) }
   }
 
