@@ -119,6 +119,13 @@ test "Save doesn't move away from a press while a typed need becomes a chip" {
   expect tab.is_visible("13 features")
 }
 
+test "a long need wraps inside its chip on a phone" {
+  tab = edit_rosa()
+  tab.resize(390, 800)
+  tab.type(field, "{"W".repeat(70)};{"Many words ".repeat(7)};")
+  expect chips(tab).size == 4 and not tab.overflows_horizontally(css("dialog, .chip"))
+}
+
 fn open_with_two_reports() -> BrowserTab {
   tab = open_with_notes("Ada, 250, Advanced reports\nBo, 40, Reports")
   place_all(tab, [("Advanced reports", "Business"), ("Reports", "Starter")])

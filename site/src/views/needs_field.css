@@ -1,2 +1,3 @@
 .needs { display: grid; gap: 0.35rem }
-.chip small { color: var(--primary-text); font-weight: 600 }
+.chip .plain { flex: initial; min-width: 0; white-space: normal; overflow-wrap: anywhere; text-align: start }
+.chip small { color: var(--primary-text); font-weight: 600; white-space: nowrap }

@@ -112,6 +112,7 @@ pub view NeedsField(edit draft: NeedsDraft) {
     <label for="needs">"Won't buy without"</label>
     <div class="multi-select" on.keydown={if event.in_text_field { press_in_field(event) }}>
       for at, need in @chips key need.name {
+        // A press on a chip leaves the focus in the field.
         <span class="chip" on.keydown={press_on_chip(event, at, need)} on.mousedown.prevent={}>
           <button type="button" class="plain" tabindex="-1" on.click={correct(need)}>
             {need.name}
