@@ -125,13 +125,19 @@ spec fn covers(kept: [Need], needs: [Need]) -> Bool {
 pub fn NeedsDraft.set_typed(edit self, study: Study, typed: Str) {
   claim every need in @entered + @pending { (old @entered).has(need) or is_written_in(need, typed) }
 
+  claim every feature in study.features {
+    if is_same_name(feature.name, typed) {
+      covers(@entered + @pending, [Need { name: feature.name, feature: feature.id }])
+    }
+  }
+
   @typed = typed
   @pending = read_typed(study, typed)
   if is_ended(study, typed) { @enter() }
 }
 
 pub fn NeedsDraft.enter(edit self) {
-  claim gains_nothing(self, old self)
+  claim gains_nothing(self, old self) and covers(@entered, old @pending)
 
   needs = @needs()
   self = NeedsDraft { entered: needs }
