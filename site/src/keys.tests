@@ -1,4 +1,5 @@
 import test_tabs { css, open_tab }
+import ./views/helpers { shown_revenue }
 
 with test_tabs
 
@@ -21,7 +22,7 @@ test "the keys do nothing once the queue is empty" {
   tab = open_tab("/")
   for _ in 0..12 { tab.press("1") }
   tab.press("3")
-  expect tab.texts(css(".headline .revenue")) == ["$348"]
+  expect shown_revenue(tab) == "$348"
 }
 
 test "the keys place nothing while the queue is out of sight" {

@@ -1,6 +1,6 @@
 // Names that differ only in spaces that nobody can see.
 import test_tabs { BrowserTab, css, open_tab }
-import ./views/helpers { add_notes, open_with_notes, paste_notes }
+import ./views/helpers { add_notes, open_with_notes, paste_notes, shown_revenue }
 
 with test_tabs
 
@@ -99,7 +99,7 @@ test "an older file opens with both of its look-alike features, and Bo keeps his
   tab.click("Save")
   expect tab.texts(css(".stance")) == ["Takes Business", "Takes Team"]
   tab.click("Result")
-  expect tab.texts(css(".headline .revenue")) == ["$278"]
+  expect shown_revenue(tab) == "$278"
 }
 
 test "editing an older study's interview or feature keeps its look-alikes apart" {
@@ -149,6 +149,6 @@ test "an older study opens as it was, and no form changes a name that's left alo
       expect tab.count(css("dialog")) == 0 and saved(tab) == start
     }
 
-    expect tab.texts(css(".headline .revenue")) == ["$278"]
+    expect shown_revenue(tab) == "$278"
   }
 }

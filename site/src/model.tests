@@ -3,7 +3,7 @@
 // shares no code with the rules.
 import random
 import test_tabs { BrowserTab, css, open_tab, wait }
-import ./views/helpers { set_cushion }
+import ./views/helpers { set_cushion, shown_revenue }
 
 with test_tabs
 
@@ -168,7 +168,7 @@ fn expect_best_table(tab: BrowserTab, people: [Person], table: [Int]) {
     tab.click("Use this table")
   }
 
-  expect tab.texts(css(".headline .revenue")) == ["${best}"]
+  expect shown_revenue(tab) == "${best}"
   expect tab.texts(css(".ceiling")) == ["No table earns more at these prices."]
 }
 

@@ -1,6 +1,6 @@
 import json
 import test_tabs { css, open_tab }
-import ./views/helpers
+import ./views/helpers { finishing_keys, press_keys, shown_revenue }
 
 with test_tabs
 
@@ -8,7 +8,7 @@ test "verdicts outlast a reload" {
   tab = open_tab("/")
   tab.click("Put it in Business")
   tab.reload()
-  expect tab.texts(css(".headline .revenue")) == ["$626–$1,149"]
+  expect shown_revenue(tab) == "$626–$1,149"
   expect tab.texts(css(".face h2")) == ["Payroll export"]
 }
 
@@ -20,7 +20,7 @@ test "undo deals the feature again and moves everyone back, and redo repeats it"
   expect tab.texts(css(".face h2")) == ["Multiple locations"] and tab.is_disabled("Undo")
   expect tab.texts(css(".news .move")) == ["Wen comes back", "Ingrid, Marcus and Priya move down"]
   tab.click("Redo")
-  expect tab.texts(css(".headline .revenue")) == ["$626–$1,149"] and tab.is_disabled("Redo")
+  expect shown_revenue(tab) == "$626–$1,149" and tab.is_disabled("Redo")
 }
 
 test "two tabs take turns, and neither can undo the other's verdict" {
@@ -47,7 +47,7 @@ test "a study that was saved with two plans of one name keeps its verdicts" {
   text = tab.stored(:local, "study") else panic("a verdict is saved")
   tab.store(:local, "study", text.replace(`"Business"`, `"Team"`))
   tab.reload()
-  expect tab.count(css(".alert")) == 0 and tab.texts(css(".headline .revenue")) == ["$626–$1,149"]
+  expect tab.count(css(".alert")) == 0 and shown_revenue(tab) == "$626–$1,149"
   tab.click("Put it in Team 2")
   tab.reload()
   expect tab.texts(css(".plan.tier-top .feature")) == ["Multiple locations", "Payroll export"]
@@ -94,8 +94,8 @@ const presses: List<(Text, List<Text>, Text)> = [
   ("3", ["Interviews"], "Load example"),
   ("111111111111", [], "Deal them again"),
   ("111111111111", ["Result"], "Move Multiple locations to Business"),
-  ("323311112211", ["Result", css("summary")], "Use this table"),
-  ("323311112211", ["Result"], "Use these prices"),
+  (finishing_keys, ["Result", css("summary")], "Use this table"),
+  (finishing_keys, ["Result"], "Use these prices"),
   ("3", ["Result"], "Multiple locations in Team"),
   ("3", ["Result"], "Multiple locations in Business"),
   ("", ["Result"], "Keep this price for Team"),
@@ -108,7 +108,7 @@ test "no press on a screen that's out of date changes the study, and each catche
   var harmful = List<Text>()
   for (keys, clicks, control) in presses {
     tab = open_tab("/", browser: control)
-    for key in keys.chars { tab.press("{key}") }
+    press_keys(tab, keys)
     for target in clicks { tab.click(target) }
     tab.store(:local, "study", newer, is_heard: false)
     tab.click(control)

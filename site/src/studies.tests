@@ -1,5 +1,5 @@
 import test_tabs { BrowserTab, css, open_tab }
-import ./views/helpers { choose_file, set_cushion }
+import ./views/helpers { choose_file, set_cushion, shown_revenue }
 
 with test_tabs
 
@@ -206,7 +206,7 @@ test "a file from before the cushion opens with the same revenue, 10% and nothin
   choose_file(tab, file_without_cushion)
   tab.click("Replace")
   expect settings(tab) == ("10", [false, false, false])
-  expect tab.texts(css(".headline .revenue")) == ["$228"]
+  expect shown_revenue(tab) == "$228"
 }
 
 test "a cushion or a tick isn't replaced without asking, unless the file has it too" {

@@ -1,16 +1,9 @@
-import test_tabs { BrowserTab, css, open_tab }
-import ./helpers { open_and_place, open_with_notes, place_all, set_cushion }
-
-with test_tabs
-
-fn open_finished_example(browser: Str = "") -> BrowserTab {
-  tab = open_tab("/", browser: browser)
-  for key in "323311112211".chars { tab.press("{key}") }
-  tab.click("Result")
-  tab
+import test_tabs { BrowserTab, css, role }
+import ./helpers {
+  open_and_place, open_finished_example, open_with_notes, place_all, set_cushion, shown_revenue,
 }
 
-fn headline(tab: BrowserTab) -> Text { tab.texts(css(".headline .revenue"))[0] }
+with test_tabs
 
 fn cautious(tab: BrowserTab) -> Text { tab.texts(css(".today .revenue"))[0] }
 
@@ -31,20 +24,20 @@ fn has_no_offer(tab: BrowserTab) -> Bool {
 }
 
 test "the panel gives cautious revenue, and names everyone who'd be lost" {
-  tab = open_finished_example()
-  expect headline(tab) == "$1,070" and cautious(tab) == "$564"
+  tab = open_finished_example(screen: "Result")
+  expect shown_revenue(tab) == "$1,070" and cautious(tab) == "$564"
   expect tab.texts(css(".lost")) == ["You'd lose Priya, Tomas, Grace and Rosa."]
 
   // Only Ingrid's $256 and Marcus's $208 reach Business, and Leo's $44 and Aiko's $32 Starter.
   set_cushion(tab, "20")
-  expect headline(tab) == "$1,070" and cautious(tab) == "$456"
+  expect shown_revenue(tab) == "$1,070" and cautious(tab) == "$456"
   expect tab.texts(css(".lost")) == ["You'd lose Priya, Tomas, Omar, Grace, Dev and Rosa."]
   set_cushion(tab, "0")
   expect cautious(tab) == "$1,070" and tab.texts(css(".lost")) == ["You'd lose nobody."]
 }
 
 test "a bad cushion is refused with a message, and the study's stays" {
-  tab = open_finished_example()
+  tab = open_finished_example(screen: "Result")
   set_cushion(tab, "0")
   before = tab.stored(:local, "study")
   for typed in ["51", "−1", "-1", "7.5", ""] {
@@ -59,7 +52,7 @@ test "a bad cushion is refused with a message, and the study's stays" {
 }
 
 test "a refusal stays in sight when the field is left for a tick" {
-  tab = open_finished_example()
+  tab = open_finished_example(screen: "Result")
   tab.type("Cushion", "51")
   tab.click("Keep this price for Team")
   expect ticks(tab) == [false, true, false] and tab.value("Cushion") == "10"
@@ -80,7 +73,7 @@ test "the panel has no figures until the queue is empty" {
 }
 
 test "each change to the cushion or a tick is one Undo step, and moves nobody" {
-  tab = open_finished_example()
+  tab = open_finished_example(screen: "Result")
   table = tab.texts(css(".comparison, .thoughts, .leavers"))
   set_cushion(tab, "25")
   tab.click("Keep this price for Team")
@@ -93,11 +86,11 @@ test "each change to the cushion or a tick is one Undo step, and moves nobody" {
   }
 
   tab.click("Undo")
-  expect tab.value("Cushion") == "10" and headline(tab) == "$1,070"
+  expect tab.value("Cushion") == "10" and shown_revenue(tab) == "$1,070"
 }
 
 test "the offer is shown beside today's prices, and using it is one Undo step" {
-  tab = open_finished_example()
+  tab = open_finished_example(screen: "Result")
   before = tab.stored(:local, "study") else panic("the verdicts are saved")
   expect offer(tab) == [
     "Starter | $29 4 customers | $27 4 customers",
@@ -109,7 +102,7 @@ test "the offer is shown beside today's prices, and using it is one Undo step" {
   expect tab.texts(css(".offer .move")) == ["Nobody moves"] and not has_no_offer(tab)
 
   tab.click("Use these prices")
-  expect headline(tab) == "$972" and cautious(tab) == "$972" and has_no_offer(tab)
+  expect shown_revenue(tab) == "$972" and cautious(tab) == "$972" and has_no_offer(tab)
   expect tab.stored(:local, "study")
     == before
       .replace(`"price":29.00`, `"price":27.00`)
@@ -117,13 +110,13 @@ test "the offer is shown beside today's prices, and using it is one Undo step" {
       .replace(`"price":199.00`, `"price":180.00`)
 
   tab.click("Undo")
-  expect headline(tab) == "$1,070" and tab.stored(:local, "study") == before
+  expect shown_revenue(tab) == "$1,070" and tab.stored(:local, "study") == before
 }
 
 test "the offer follows the ticks and the cushion, and the headline doesn't" {
-  tab = open_finished_example()
+  tab = open_finished_example(screen: "Result")
   tab.click("Keep this price for Business")
-  expect headline(tab) == "$1,070"
+  expect shown_revenue(tab) == "$1,070"
     and offer(tab) == [
       "Starter | $29 4 customers | $27 4 customers",
       "Team | $79 2 customers | $72 2 customers",
@@ -134,7 +127,7 @@ test "the offer follows the ticks and the cushion, and the headline doesn't" {
 
   tab.click("Keep this price for Business")
   set_cushion(tab, "0")
-  expect headline(tab) == "$1,070"
+  expect shown_revenue(tab) == "$1,070"
     and offer(tab) == [
       "Starter | $29 4 customers | $30 4 customers",
       "Team | $79 2 customers | $80 2 customers",
@@ -145,7 +138,7 @@ test "the offer follows the ticks and the cushion, and the headline doesn't" {
 }
 
 test "a kept plan can be given another price, which is then the kept one" {
-  tab = open_finished_example()
+  tab = open_finished_example(screen: "Result")
   tab.click("Keep this price for Business")
   tab.click("Prices")
   tab.type("Price 3", "189.50")
@@ -183,16 +176,16 @@ test "there's no offer if no prices are allowed" {
   set_cushion(tab, "0")
   tab.click("Keep this price for Starter")
   tab.click("Keep this price for Business")
-  expect headline(tab) == "$75" and has_no_offer(tab)
+  expect shown_revenue(tab) == "$75" and has_no_offer(tab)
 }
 
 test "a press that sets a half-entered cushion doesn't use prices that weren't shown" {
   set_time_limit(120s)
   for is_finger in [false, true] {
-    tab = open_finished_example(browser: "{is_finger}")
+    tab = open_finished_example(screen: "Result", browser: "{is_finger}")
     tab.type("Cushion", "11")
     if is_finger { tab.tap("Use these prices") } else { tab.click("Use these prices") }
-    expect headline(tab) == "$1,070" and tab.value("Cushion") == "11"
+    expect shown_revenue(tab) == "$1,070" and tab.value("Cushion") == "11"
     expect offer(tab)[2] == "Business | $199 4 customers | $178 4 customers"
     tab.close()
   }

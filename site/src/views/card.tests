@@ -1,4 +1,5 @@
 import test_tabs { css, open_tab }
+import ./helpers { shown_revenue }
 
 with test_tabs
 
@@ -29,7 +30,7 @@ test "pointing at a plan shows ghosts, which go when it's chosen" {
     and tab.count(css(".ghost-token.tier-none")) == 1
   expect tab.attribute(css(".climber:nth-child(1) .trail"), "style") == "--rung: 1; --span: 2;"
   expect tab.attribute(css(".climber:nth-child(1) .ghost-token"), "style") == "--rung: 3;"
-  expect tab.texts(css(".headline .revenue")) == ["$116–$1,228"]
+  expect shown_revenue(tab) == "$116–$1,228"
   tab.click("Put it in Business")
   expect tab.count(css(".ghost-token")) == 0
   expect tab.count(css(".trail.up")) == 3 and tab.count(css(".trail.away")) == 1

@@ -1,15 +1,9 @@
 import test_tabs { BrowserTab, css, open_blank_tab, role, wait }
-import ./helpers { open_and_place, open_with_notes }
-
-with test_tabs
-
-fn open_result() -> BrowserTab {
-  tab = open_and_place("323311112211")
-  tab.click("Result")
-  tab
+import ./helpers {
+  finishing_keys, open_and_place, open_finished_example, open_with_notes, press_keys, shown_revenue,
 }
 
-fn revenue(tab: BrowserTab) -> Text { tab.texts(css(".headline .revenue"))[0] }
+with test_tabs
 
 fn rows(tab: BrowserTab) -> List<Text> { tab.texts(css(".comparison tr:has(.mark)")) }
 
@@ -30,10 +24,10 @@ fn open_long_table(width: Int) -> BrowserTab {
 }
 
 test "a dash gives a plan the feature, every panel follows, and one Undo takes it back" {
-  tab = open_result()
+  tab = open_finished_example(screen: "Result")
   before = tab.stored(:local, "study")
   tab.click("Auto-scheduling in Team")
-  expect rows(tab)[9] == "Auto-scheduling No Yes Yes" and revenue(tab) == "$1,029"
+  expect rows(tab)[9] == "Auto-scheduling No Yes Yes" and shown_revenue(tab) == "$1,029"
   expect news(tab) == ["Auto-scheduling goes in Team.", "Hannah comes back", "Tomas moves down"]
   expect tab.texts(css(".plan-head small"))
     == ["4 customers, $116", "4 customers, $316", "3 customers, $597"]
@@ -44,23 +38,24 @@ test "a dash gives a plan the feature, every panel follows, and one Undo takes i
   expect tab.texts(css(".plan.tier-middle .feature"))
     == ["Payroll export", "Manager approvals", "Audit log", "Auto-scheduling"]
   tab.click("Undo")
-  expect revenue(tab) == "$1,070" and tab.stored(:local, "study") == before
+  expect shown_revenue(tab) == "$1,070" and tab.stored(:local, "study") == before
 }
 
 test "a press outlasts a reload, and a tick takes the feature away again" {
-  tab = open_result()
+  tab = open_finished_example(screen: "Result")
   tab.click("Audit log in Starter")
-  expect revenue(tab) == "$1,020" and news(tab) == ["Audit log goes in Starter.", "Omar moves down"]
+  expect shown_revenue(tab) == "$1,020"
+    and news(tab) == ["Audit log goes in Starter.", "Omar moves down"]
   tab.reload()
   tab.click("Result")
-  expect revenue(tab) == "$1,020" and rows(tab).has("Audit log Yes Yes Yes")
+  expect shown_revenue(tab) == "$1,020" and rows(tab).has("Audit log Yes Yes Yes")
   tab.click("Audit log in Starter")
-  expect revenue(tab) == "$1,070" and rows(tab).has("Audit log No Yes Yes")
+  expect shown_revenue(tab) == "$1,070" and rows(tab).has("Audit log No Yes Yes")
   expect news(tab) == ["Audit log goes in Team.", "Omar moves up"]
 }
 
 test "a feature that's left in no plan goes back in the queue" {
-  tab = open_result()
+  tab = open_finished_example(screen: "Result")
   tab.click("Auto-scheduling in Business")
   expect rows(tab).last() == "Auto-scheduling Undecided Undecided Undecided"
   expect tab.count(css(".mark .stripes")) == 3
@@ -75,23 +70,23 @@ test "a feature that's left in no plan goes back in the queue" {
 test "stripes give a plan the feature, which leaves the queue" {
   tab = open_and_place("")
   tab.click("Result")
-  expect revenue(tab) == "$116–$1,228"
+  expect shown_revenue(tab) == "$116–$1,228"
   tab.click("Single sign-on in Business, undecided")
-  expect rows(tab)[0] == "Single sign-on No No Yes" and revenue(tab) == "$456–$1,228"
+  expect rows(tab)[0] == "Single sign-on No No Yes" and shown_revenue(tab) == "$456–$1,228"
   expect tab.has_text(css(".unfinished"), "11 features are still undecided.")
   expect news(tab) == ["Single sign-on goes in Business.", "Ingrid and Priya move up"]
 }
 
 test "a double click is one press, though another row comes under the pointer" {
-  tab = open_result()
+  tab = open_finished_example(screen: "Result")
   tab.double_click("Shift swaps in Starter")
-  expect revenue(tab) == "$983" and rows(tab)[0] == "Text reminders Yes Yes Yes"
+  expect shown_revenue(tab) == "$983" and rows(tab)[0] == "Text reminders Yes Yes Yes"
   tab.click("Undo")
-  expect revenue(tab) == "$1,070"
+  expect shown_revenue(tab) == "$1,070"
 }
 
 test "a double click on a row that stays put is one press, and so is a key that's held" {
-  tab = open_result()
+  tab = open_finished_example(screen: "Result")
   tab.double_click("Payroll export in Starter")
   expect rows(tab)[6] == "Payroll export Yes Yes Yes"
   for (key, is_on) in [("enter", false), ("space", true)] {
@@ -103,7 +98,7 @@ test "a double click on a row that stays put is one press, and so is a key that'
 }
 
 test "a double tap is one press, and a later tap is another" {
-  tab = open_result()
+  tab = open_finished_example(screen: "Result")
   for _ in 0..2 { tab.tap("Payroll export in Starter") }
   expect rows(tab)[6] == "Payroll export Yes Yes Yes"
   wait(500ms)
@@ -125,7 +120,7 @@ test "a screen reader hears a cell's feature, its plan, and whether the plan has
 }
 
 test "the download and the printout have the table as it was pressed, and nothing about pressing" {
-  tab = open_result()
+  tab = open_finished_example(screen: "Result")
   tab.click("Auto-scheduling in Team")
   tab.click("Download")
   expect tab.downloads()[0].text().contains("Auto-scheduling,No,Yes,Yes")
@@ -137,7 +132,7 @@ test "the download and the printout have the table as it was pressed, and nothin
 }
 
 test "the news waits for a press, and then follows Undo" {
-  tab = open_result()
+  tab = open_finished_example(screen: "Result")
   expect news(tab) == []
   tab.click("Audit log in Starter")
   tab.click("Undo")
@@ -149,7 +144,7 @@ test "on a phone, the news of a tap on the last row is in sight" {
   tab.add_touch_screen()
   tab.visit("/")
   tab.resize(390, 800)
-  for key in "323311112211".chars { tab.press("{key}") }
+  press_keys(tab, finishing_keys)
   tab.tap("Result")
   tab.scroll_by(css("h1"), 0.0, 420.0)
   expect is_in_window(tab, "Auto-scheduling in Team")
@@ -170,18 +165,18 @@ test "in the middle of a long table, a click's news is in sight, and the page st
 }
 
 test "Enter and Space press a cell, and the focus goes with its row" {
-  tab = open_result()
+  tab = open_finished_example(screen: "Result")
   tab.focus("Print")
 
   // The first stop is the table itself.
   for _ in 0..2 { tab.press("tab") }
   expect tab.is_focused("Shift swaps in Starter")
   tab.press("enter")
-  expect revenue(tab) == "$983"
+  expect shown_revenue(tab) == "$983"
   expect news(tab) == ["Shift swaps goes in Team.", "Leo, Aiko and Dev walk away"]
   expect rows(tab)[4] == "API access Yes Yes Yes" and rows(tab)[8] == "Shift swaps No Yes Yes"
   tab.press("space")
-  expect revenue(tab) == "$1,070" and tab.is_focused("Shift swaps in Starter")
+  expect shown_revenue(tab) == "$1,070" and tab.is_focused("Shift swaps in Starter")
   expect news(tab) == ["Shift swaps goes in Starter.", "Leo, Aiko and Dev come back"]
 }
 

@@ -1,11 +1,26 @@
 import test_tabs { BrowserTab, css, open_tab }
 
+// These keys give "the finished example", which has 12 features and revenue of $1,070.
+pub const finishing_keys = "323311112211"
+
+pub fn press_keys(tab: BrowserTab, keys: Str) {
+  for key in keys.chars { tab.press("{key}") }
+}
+
 // Places the example's features by their keys, where "3" is Business. They're dealt in this order:
 // locations, payroll, sign-on, auto-scheduling, swaps, texts, phone, clock, approvals, audit, costs
 // and API.
 pub fn open_and_place(keys: Str) -> BrowserTab {
   tab = open_tab("/")
-  for key in keys.chars { tab.press("{key}") }
+  press_keys(tab, keys)
+  tab
+}
+
+// It's left on Queue, unless another screen is named.
+pub fn open_finished_example(screen: Str? = none, browser: Str = "tab") -> BrowserTab {
+  tab = open_tab("/", browser: browser)
+  press_keys(tab, finishing_keys)
+  if screen is some(label) { tab.click(label) }
   tab
 }
 
@@ -39,9 +54,15 @@ pub fn place_all(tab: BrowserTab, verdicts: [(Str, Str)]) {
   }
 }
 
+// The figure at the top of Queue or Result, whichever is showing.
 pub fn shown_revenue(tab: BrowserTab) -> Text {
+  [figure] = tab.texts(css(".headline .revenue")) else panic("the screen has one headline")
+  figure
+}
+
+pub fn revenue_on_queue(tab: BrowserTab) -> Text {
   tab.click("Queue")
-  tab.texts(css(".headline .revenue"))[0]
+  shown_revenue(tab)
 }
 
 pub fn set_cushion(tab: BrowserTab, typed: Str) {

@@ -1,7 +1,8 @@
 // How needs are entered, under "Won't buy without".
 import test_tabs { BrowserTab, css, open_tab, role }
 import ./helpers {
-  add_notes, look_away, open_and_place, open_with_notes, paste_notes, place_all, shown_revenue,
+  add_notes, look_away, open_finished_example, open_with_notes, paste_notes, place_all, press_keys,
+  revenue_on_queue,
 }
 
 with test_tabs
@@ -21,9 +22,6 @@ fn edit_rosa() -> BrowserTab {
   tab.click("Edit Rosa")
   tab
 }
-
-// It has 12 features, and revenue of $1,070.
-fn open_finished_example() -> BrowserTab { open_and_place("323311112211") }
 
 fn begin_interview(tab: BrowserTab, name: Str, budget: Str) {
   tab.click("Interviews")
@@ -139,7 +137,7 @@ test "Enter takes the feature that's typed, and a suggestion only after the arro
     tab.type(field, typed)
     tab.press("enter")
     tab.click("Save")
-    expect needs_of(tab, "Cy") == ["Reports Starter"] and shown_revenue(tab) == "$257"
+    expect needs_of(tab, "Cy") == ["Reports Starter"] and revenue_on_queue(tab) == "$257"
     tab.click("Undo")
   }
 
@@ -149,7 +147,7 @@ test "Enter takes the feature that's typed, and a suggestion only after the arro
   tab.press("enter")
   tab.click("Save")
   expect tab.texts(css(".stance")).has("Walks away")
-  expect needs_of(tab, "Cy") == ["Advanced reports Business"] and shown_revenue(tab) == "$228"
+  expect needs_of(tab, "Cy") == ["Advanced reports Business"] and revenue_on_queue(tab) == "$228"
 }
 
 test "with nothing typed, Enter saves the form" {
@@ -159,7 +157,7 @@ test "with nothing typed, Enter saves the form" {
   tab.click(field)
   tab.press("enter")
   expect tab.count(css("dialog")) == 0
-  expect needs_of(tab, "Rosa") == before and shown_revenue(tab) == "$1,070"
+  expect needs_of(tab, "Rosa") == before and revenue_on_queue(tab) == "$1,070"
 }
 
 test "Enter takes part of a feature's name as a new need, and its chip says so" {
@@ -170,7 +168,7 @@ test "Enter takes part of a feature's name as a new need, and its chip says so" 
   expect chips(tab) == ["Export new"]
   tab.click("Save")
   expect tab.is_visible("13 features") and needs_of(tab, "Zed") == ["Export undecided"]
-  expect shown_revenue(tab) == "$1,070–$1,149"
+  expect revenue_on_queue(tab) == "$1,070–$1,149"
 }
 
 fn open_with_feature(name: Str, plan: Str) -> BrowserTab {
@@ -185,7 +183,7 @@ fn open_with_feature(name: Str, plan: Str) -> BrowserTab {
 // Then it takes Bo out again.
 fn expect_bo(tab: BrowserTab, need: Str, features: Str, revenue: Str) {
   expect needs_of(tab, "Bo") == [need] and tab.is_visible(features)
-  expect shown_revenue(tab) == revenue
+  expect revenue_on_queue(tab) == revenue
   tab.click("Undo")
 }
 
@@ -232,7 +230,7 @@ test "other commas still divide needs" {
   tab.type(field, "Audit log, Time clock")
   tab.click("Save")
   expect needs_of(tab, "Zed") == ["Audit log Team", "Time clock Starter"]
-  expect tab.is_visible("12 features") and shown_revenue(tab) == "$1,149"
+  expect tab.is_visible("12 features") and revenue_on_queue(tab) == "$1,149"
 }
 
 test "after a comma that might have been in a number, the next need is still suggested" {
@@ -249,11 +247,11 @@ test "half-typed words stay in the field while we're in another tab" {
   tab.type(field, "Payroll ")
   look_away(tab, field)
   expect tab.value(field) == "Payroll " and chips(tab) == []
-  for key in "export".chars { tab.press("{key}") }
+  press_keys(tab, "export")
   tab.press("enter")
   tab.click("Save")
   expect needs_of(tab, "Zed") == ["Payroll export Team"] and tab.is_visible("12 features")
-  expect shown_revenue(tab) == "$1,149" and tab.is_visible("Settled")
+  expect revenue_on_queue(tab) == "$1,149" and tab.is_visible("Settled")
 }
 
 test "Escape and a reload ask before they drop half-typed words" {
@@ -297,7 +295,7 @@ test "a picked need that another tab renames or removes isn't saved, and the for
     }
 
     expect tab.is_visible(if is_refused { "12 interviews" } else { "13 interviews" })
-    expect tab.is_visible(features) and shown_revenue(tab) == revenue
+    expect tab.is_visible(features) and revenue_on_queue(tab) == revenue
     if is_refused { other.click("Undo") }
   }
 }

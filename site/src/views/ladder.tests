@@ -1,5 +1,5 @@
 import test_tabs { css, open_tab, role }
-import ./helpers { open_and_place, open_with_notes }
+import ./helpers { open_and_place, open_with_notes, press_keys, shown_revenue }
 
 with test_tabs
 
@@ -43,9 +43,9 @@ test "the rungs' counts are only likely until nobody could move" {
   tab = open_and_place("323")
   expect tab.texts(css(".rungs small"))
     == ["3 likely at $199", "1 likely at $79", "7 likely at $29", "1 of 12 so far"]
-  for key in "311112211".chars { tab.press("{key}") }
+  press_keys(tab, "311112211")
   expect tab.texts(css(".rungs small")) == ["4 at $199", "2 at $79", "4 at $29", "2 of 12"]
-  expect tab.texts(css(".headline .revenue")) == ["$1,070"]
+  expect shown_revenue(tab) == "$1,070"
 }
 
 test "the counts follow who could move, and not the revenue or the queue" {

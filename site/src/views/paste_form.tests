@@ -1,5 +1,5 @@
 import test_tabs { css, open_tab }
-import ./helpers { add_notes, open_with_notes, paste_notes, place_all, shown_revenue }
+import ./helpers { add_notes, open_with_notes, paste_notes, place_all, revenue_on_queue }
 
 with test_tabs
 
@@ -23,7 +23,7 @@ test "notes that are pasted again add only the new lines" {
   notes = "Ada, 250, SSO, Export\nBo, 40, Export"
   tab = open_with_notes(notes)
   place_all(tab, [("SSO", "Business"), ("Export", "Starter")])
-  expect shown_revenue(tab) == "$228"
+  expect revenue_on_queue(tab) == "$228"
 
   paste_notes(tab, notes)
   expect tab.is_disabled("Add them")
@@ -36,9 +36,9 @@ test "notes that are pasted again add only the new lines" {
     == ["Adds Cy, with 0 new features.", "3 lines repeat someone, so ada, Bo and Cy are left out."]
   tab.click("Add them")
   expect tab.texts(css(".who b")) == ["Ada", "Cy", "Bo"] and tab.is_visible("Added 1 interview.")
-  expect shown_revenue(tab) == "$257" and tab.texts(css(".news b")) == ["Added Cy."]
+  expect revenue_on_queue(tab) == "$257" and tab.texts(css(".news b")) == ["Added Cy."]
   tab.click("Undo")
-  expect shown_revenue(tab) == "$228"
+  expect revenue_on_queue(tab) == "$228"
 }
 
 test "a line that shares only a name is pointed out, and added" {
@@ -50,7 +50,7 @@ test "a line that shares only a name is pointed out, and added" {
   ]
   tab.click("Add them")
   place_all(tab, [("SSO", "Team")])
-  expect shown_revenue(tab) == "$158"
+  expect revenue_on_queue(tab) == "$158"
 }
 
 test "everyone who's left out or shares a name is named, and the interview form adds anyone" {
@@ -122,7 +122,7 @@ test "a grid's ticks are needs for the features that head their columns" {
     expect tab.is_visible("3 features")
     expect tab.texts(css(".tag")) == ["SSO undecided", "Export undecided", "Audit log undecided"]
     place_all(tab, [("SSO", "Business"), ("Audit log", "Team"), ("Export", "Team")])
-    expect shown_revenue(tab) == "$278"
+    expect revenue_on_queue(tab) == "$278"
   }
 }
 
@@ -151,7 +151,7 @@ test "a grid of ✓, -, 1, 0, none and N/A is read as Yes and No, and a ? refuse
     add_notes(tab, grid.replace(", ", gap))
     expect tab.is_visible("2 features")
     place_all(tab, [("SSO", "Business"), ("API", "Team")])
-    expect shown_revenue(tab) == "$307"
+    expect revenue_on_queue(tab) == "$307"
     tab.click("Interviews")
     expect tab.texts(css(".tags")) == ["SSO Business", "API Team", ""]
   }

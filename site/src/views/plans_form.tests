@@ -1,5 +1,5 @@
 import test_tabs { css, open_tab }
-import ./helpers { open_and_place }
+import ./helpers { open_and_place, open_finished_example, shown_revenue }
 
 with test_tabs
 
@@ -14,7 +14,7 @@ test "a new price is tried out before it's saved" {
   // A tenth less loses Wen and Rosa, and at best leaves 4 × $139.50, 2 × $79 and 4 × $29.
   expect tab.texts(css(".effect .uncertain")) == ["$587–$1,050.50", "$447.50–$832"]
   expect tab.texts(css(".effect .move")) == ["Wen comes back"]
-  expect tab.texts(css(".headline .revenue")) == ["$626–$1,149"]
+  expect shown_revenue(tab) == "$626–$1,149"
   tab.click("Save")
   expect tab.texts(css(".rungs li"))[0] == "Scale 4 likely at $139.50"
 }
@@ -29,8 +29,7 @@ test "the form gives cautious revenue as a range while it depends on undecided f
 }
 
 test "the form gives one figure for a finished table, at the prices being tried" {
-  tab = open_and_place("323311112211")
-  tab.click("Result")
+  tab = open_finished_example(screen: "Result")
   tab.click("Prices")
   expect tab.texts(css(".effect .revenue")) == ["$1,070", "$564"]
 

@@ -1,17 +1,19 @@
 import test_tabs { css }
-import ./helpers { open_and_place, open_with_notes, place_all }
+import ./helpers {
+  open_and_place, open_finished_example, open_with_notes, place_all, shown_revenue,
+}
 
 with test_tabs
 
 test "the finished table has each feature in its plan and those above" {
-  tab = open_and_place("323311112211")
+  tab = open_finished_example()
   tab.click("See the result")
   expect tab.texts(css(".plan-head")) == [
     "Starter $29 4 customers, $116",
     "Team $79 2 customers, $158",
     "Business $199 4 customers, $796",
   ]
-  expect tab.texts(css(".headline .revenue")) == ["$1,070"] and tab.count(css(".uncertain")) == 0
+  expect shown_revenue(tab) == "$1,070" and tab.count(css(".uncertain")) == 0
 
   cells = tab.texts(css(".comparison td")).filter(cell => not cell.is_empty())
   expect cells.size == 48
@@ -38,21 +40,21 @@ test "an unfinished table gives no revenue as if it were certain" {
 }
 
 test "dealing again empties the plans" {
-  tab = open_and_place("323311112211")
+  tab = open_finished_example()
   expect tab.has_text(css(".done"), "10 of 12 would buy.")
   tab.click("Deal them again")
-  expect tab.texts(css(".headline .revenue")) == ["$116–$1,228"]
+  expect shown_revenue(tab) == "$116–$1,228"
 }
 
 test "the finished table can be repriced where it stands" {
-  tab = open_and_place("323311112211")
+  tab = open_finished_example()
   tab.click("See the result")
   tab.click("Prices")
   tab.type("Price 2", "90")
   tab.click("Save")
 
   // Omar pays $11 more, and Grace's $79 is lost.
-  expect tab.texts(css(".headline .revenue")) == ["$1,002"]
+  expect shown_revenue(tab) == "$1,002"
   expect tab.texts(css(".plan-head"))[1] == "Team $90 1 customer, $90"
 }
 

@@ -1,5 +1,5 @@
 import test_tabs { BrowserTab, css }
-import ./helpers { open_and_place, open_with_notes }
+import ./helpers { open_and_place, open_finished_example, open_with_notes }
 
 with test_tabs
 
@@ -19,7 +19,7 @@ test "the bar is solid up to what's secured, and striped up to the most there co
 }
 
 test "once everyone is settled, the bar is split by plan" {
-  tab = open_and_place("323311112211")
+  tab = open_finished_example()
   expect tab.texts(css(".legend > span")) == [
     "$796 from Business",
     "$158 from Team",

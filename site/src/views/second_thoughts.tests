@@ -1,10 +1,12 @@
 import test_tabs { BrowserTab, css }
-import ./helpers { open_and_place, open_with_notes, place_all }
+import ./helpers {
+  open_and_place, open_finished_example, open_with_notes, place_all, shown_revenue,
+}
 
 with test_tabs
 
 test "when no single change earns more, the closest calls are shown" {
-  tab = open_and_place("323311112211")
+  tab = open_finished_example()
   tab.click("See the result")
 
   // Sign-on keeps Ingrid and Priya on Business, so Wen's $79 comes at the cost of $120 from Marcus.
@@ -29,7 +31,7 @@ test "a suggestion that's taken earns what it said" {
   expect tab.texts(css(".suggestion .move"))[..2]
     == ["Ingrid, Marcus and Priya move up", "Wen walks away"]
   tab.double_click("Move Multiple locations to Business")
-  expect tab.texts(css(".headline .revenue")) == ["$829"]
+  expect shown_revenue(tab) == "$829"
 }
 
 test "nothing is suggested while a feature is undecided" {
@@ -40,7 +42,7 @@ test "nothing is suggested while a feature is undecided" {
 }
 
 test "a better table is offered where no single change would help" {
-  tab = open_and_place("323311112211")
+  tab = open_finished_example()
   tab.click("See the result")
   expect tab.texts(css(".ceiling"))
     == ["The best table at these prices earns $1,120, which is $50 more."]
@@ -55,10 +57,10 @@ test "a better table is offered where no single change would help" {
   ]
   expect tab.texts(css(".recipe .move")) == ["Wen and Hannah come back", "Omar and Dev walk away"]
   tab.click("Use this table")
-  expect tab.texts(css(".headline .revenue")) == ["$1,120"]
+  expect shown_revenue(tab) == "$1,120"
   expect tab.texts(css(".ceiling")) == ["No table earns more at these prices."]
   tab.click("Undo")
-  expect tab.texts(css(".headline .revenue")) == ["$1,070"]
+  expect shown_revenue(tab) == "$1,070"
 }
 
 test "a suggestion, the best table and a new price name everyone who'd move" {
@@ -67,7 +69,7 @@ test "a suggestion, the best table and a new price name everyone who'd move" {
   )
   place_all(tab, [("SSO", "Starter")])
   tab.click("Result")
-  expect tab.texts(css(".headline .revenue")) == ["$174"]
+  expect shown_revenue(tab) == "$174"
   expect tab.texts(css(".suggestion .gain")) == ["+$300"]
   tab.click(css("summary"))
   expect tab.texts(css(".suggestion .move, .recipe .move"))
