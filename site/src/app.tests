@@ -1,4 +1,5 @@
 import test_tabs { css, open_tab }
+import ./views/helpers { open_with_notes, save_from_another_tab, saved_text }
 
 with test_tabs
 
@@ -55,12 +56,8 @@ test "nothing that's clicked or typed at random breaks the page" {
 
 test "a study of sixty prospects and forty features is played to its end" {
   set_time_limit(120s)
-  tab = open_tab("/")
-  tab.click("Use your own interviews")
-  tab.click("Paste notes")
   lines = List.filled_by(60, n => "P{n}, {20 + n * 5}, F{n % 40}, F{n * 7 % 40}, F{n * n % 40}")
-  tab.paste(css("#notes"), lines.join("\n"))
-  tab.click("Add them")
+  tab = open_with_notes(lines.join("\n"))
   tab.click("Queue")
   expect tab.count(css(".crowded .token")) == 60
   for _ in 0..40 { tab.press("2") }
@@ -75,12 +72,12 @@ test "no name is too long for any screen" {
   set_time_limit(120s)
   tab = open_tab("/")
   tab.press("3")
-  var text = tab.stored(:local, "study") else panic("a verdict is saved")
+  var text = saved_text(tab)
   for name in ["Wen", "Golden Wok", "Multiple locations", "Payroll export", "Business"] {
     text = text.replace(name, "{name} {"W".repeat(80)}")
   }
 
-  tab.store(:local, "study", text)
+  save_from_another_tab(tab, text)
   var spills = List<Text>()
   for width in [1280, 390] {
     tab.resize(width, 800)

@@ -1,6 +1,6 @@
 // What all the forms have to do, so that nobody's work is lost.
 import test_tabs { BrowserTab, css, open_tab }
-import ./views/helpers { look_away }
+import ./views/helpers { look_away, needs_label, save_from_another_tab, saved_text }
 
 with test_tabs
 
@@ -40,18 +40,18 @@ test "a form saves only if what it showed is unchanged, and otherwise keeps what
   set_time_limit(120s)
   tab = open_tab("/")
   tab.press("3")
-  start = tab.stored(:local, "study") else panic("a verdict is saved")
+  start = saved_text(tab)
   var wrong = List<Text>()
   for form in Form.all {
     tab.click(form.screen)
     for at, (from, to, showing) in outside_changes {
-      tab.store(:local, "study", start)
+      save_from_another_tab(tab, start)
       tab.click(form.opener)
       tab.type(form.field, "Typed here")
       newer = start.replace(from, to)
-      tab.store(:local, "study", newer, is_heard: at % 2 == 0)
+      save_from_another_tab(tab, newer, is_heard: at % 2 == 0)
       tab.click(form.button)
-      saved = tab.stored(:local, "study") else ""
+      saved = saved_text(tab)
       is_open = tab.count(css("dialog")) == 1
       is_right = if showing.has(form) {
         saved == newer
@@ -75,7 +75,7 @@ test "Escape in the list of needs doesn't throw the interview away" {
   tab.click("Interviews")
   tab.click("Add an interview")
   tab.type("In their words", "Notes from an hour's call.")
-  tab.type("Won't buy without", "Kiosk")
+  tab.type(needs_label, "Kiosk")
   tab.press("escape")
   expect tab.has_text(css("body"), "Discard what you've typed?")
   tab.click("Keep editing")

@@ -1,6 +1,9 @@
 // Names that differ only in spaces that nobody can see.
-import test_tabs { BrowserTab, css, open_tab }
-import ./views/helpers { add_notes, open_with_notes, paste_notes, shown_revenue }
+import test_tabs { css, open_tab }
+import ./views/helpers {
+  add_notes, choose_file, needs_label, open_with_notes, paste_notes, save_from_another_tab,
+  saved_text, shown_revenue,
+}
 
 with test_tabs
 
@@ -21,8 +24,6 @@ test "a zero-width space isn't a name" {
 const older_file = `{"plans":{"low":{"name":"Starter","price":29.00},"middle":{"name":"Team","price":79.00},"top":{"name":"Business","price":199.00}},"features":[{"id":1,"name":"Audit log","summary":""},{"id":3,"name":"Audit  log","summary":""}],"prospects":[{"id":2,"name":"Ada","company":"","quote":"","budget":250.00,"needs":[1]},{"id":4,"name":"Bo","company":"","quote":"","budget":90.00,"needs":[3]}],"verdicts":[[1,"top"],[3,"middle"]],"postponed":[],"next_id":5}`
 
 const spellings = ["Audit log", "Audit  log", "Audit\u{a0}log", "\u{200b}Audit \u{200b} log"]
-
-fn saved(tab: BrowserTab) -> Text { tab.stored(:local, "study") else "" }
 
 // An older study gains the usual cushion, and nothing kept, when it's next saved.
 fn saved_anew(older: Str) -> Text {
@@ -49,22 +50,22 @@ test "no form gives a second feature or plan a name that looks like the first's"
       .replace("Business", held)
     typed = spellings[(at + 1) % spellings.size]
     for field in Field.all {
-      tab.store(:local, "study", start)
+      save_from_another_tab(tab, start)
       tab.click(field.screen)
       tab.click(field.opener)
       tab.type(field.target, typed)
       if tab.is_enabled("Save") { tab.click("Save") }
       is_right = if field == :need {
-        saved(tab) == saved_anew(start.replace("[3]", "[3,1]"))
+        saved_text(tab) == saved_anew(start.replace("[3]", "[3,1]"))
       } else {
-        saved(tab) == start and tab.is_visible(field.refusal)
+        saved_text(tab) == start and tab.is_visible(field.refusal)
       }
 
       if not is_right { wrong.push("{field.name} {at}") }
       if tab.is_visible("Cancel") { tab.click("Cancel") }
     }
 
-    tab.store(:local, "study", start)
+    save_from_another_tab(tab, start)
     add_notes(tab, "Cy, 500, {typed}")
     if not tab.is_visible("2 features") { wrong.push("paste {at}") }
   }
@@ -85,15 +86,14 @@ test "every form keeps a name as it looks" {
     tab.click(opener)
     tab.type(target, "My \u{a0}{word}\u{200b}")
     tab.click("Save")
-    expect saved(tab).contains("\"My {word}\"")
+    expect saved_text(tab).contains("\"My {word}\"")
   }
 }
 
 test "an older file opens with both of its look-alike features, and Bo keeps his" {
   tab = open_tab("/")
   tab.click("Interviews")
-  tab.add_file("study.json", "application/json", older_file.bytes)
-  tab.type(css("input[type=file]"), "study.json")
+  choose_file(tab, older_file)
   expect tab.is_visible("2 features")
   tab.click("Edit Bo")
   tab.click("Save")
@@ -104,21 +104,21 @@ test "an older file opens with both of its look-alike features, and Bo keeps his
 
 test "editing an older study's interview or feature keeps its look-alikes apart" {
   tab = open_tab("/")
-  tab.store(:local, "study", older_file.replace(`"needs":[3]`, `"needs":[3,1]`))
+  save_from_another_tab(tab, older_file.replace(`"needs":[3]`, `"needs":[3,1]`))
   tab.click("Interviews")
   tab.click("Edit Bo")
-  tab.type("Won't buy without", "Chat")
+  tab.type(needs_label, "Chat")
   tab.click("Save")
-  expect saved(tab).contains(`"needs":[3,1,5]`)
+  expect saved_text(tab).contains(`"needs":[3,1,5]`)
   tab.click(css(".features li:first-child button"))
   tab.type("What it does", "A record.")
   tab.click("Save")
-  expect saved(tab).contains(`"name":"Audit  log","summary":"A record."`)
+  expect saved_text(tab).contains(`"name":"Audit  log","summary":"A record."`)
 }
 
 test "the notes that an older study was made from are still repeats" {
   tab = open_tab("/")
-  tab.store(:local, "study", older_file)
+  save_from_another_tab(tab, older_file)
   paste_notes(tab, "Ada, 250, Audit log\nBo, 90, Audit  log")
   expect tab.has_text(css(".reading"), "Ada and Bo are left out") and tab.is_disabled("Add them")
 }
@@ -134,7 +134,7 @@ test "an older study opens as it was, and no form changes a name that's left alo
       .replace("Team", name)
       .replace("Ada", "Audit log")
       .replace("Business", "Audit log")
-    tab.store(:local, "study", start)
+    save_from_another_tab(tab, start)
     tab.reload()
     for (screen, opener) in [
       ("Interviews", css("tbody tr:first-child button")),
@@ -146,7 +146,7 @@ test "an older study opens as it was, and no form changes a name that's left alo
       tab.click(screen)
       tab.click(opener)
       tab.click("Save")
-      expect tab.count(css("dialog")) == 0 and saved(tab) == start
+      expect tab.count(css("dialog")) == 0 and saved_text(tab) == start
     }
 
     expect shown_revenue(tab) == "$278"

@@ -3,7 +3,7 @@
 // shares no code with the rules.
 import random
 import test_tabs { BrowserTab, css, open_tab, wait }
-import ./views/helpers { set_cushion, shown_revenue }
+import ./views/helpers { save_from_another_tab, set_cushion, shown_revenue }
 
 with test_tabs
 
@@ -86,7 +86,7 @@ fn load(tab: BrowserTab, people: [Person], table: [Int]) {
     "'next_id':6",
   ]
 
-  tab.store(:local, "study", "\{{members.join(",")}\}".replace("'", `"`))
+  save_from_another_tab(tab, "\{{members.join(",")}\}".replace("'", `"`))
   tab.reload()
   expect tab.count(css(".alert")) == 0
 }

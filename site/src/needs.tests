@@ -3,13 +3,12 @@ import json
 import random
 import test_tabs { BrowserTab, css, open_tab, role }
 import ./rules/helpers { id_of, study_of }
-import ./rules/reading { read_saved }
 import ./rules/study { Study }
-import ./views/helpers as page_helpers { look_away, paste_notes }
+import ./views/helpers as page_helpers {
+  look_away, needs_label, paste_notes, save_from_another_tab, saved_study,
+}
 
 with test_tabs
-
-const field = "Won't buy without"
 
 // Each name is part of the one before it, so the list offers the wrong one first.
 table Words | text: Str          | is_listed: Bool {
@@ -31,19 +30,15 @@ fn listed_names() -> List<Text> {
 fn open_form(tab: BrowserTab) {
   var study = study_of([("Ada", 50, "")])
   for name in listed_names() { study.add_feature(name, "") }
-  tab.store(:local, "study", json.encode(study))
+  save_from_another_tab(tab, json.encode(study))
   tab.click("Interviews")
   tab.click("Edit Ada")
-}
-
-fn saved_study(tab: BrowserTab) -> Study {
-  read_saved(tab.stored(:local, "study") else "") else panic("a study is saved")
 }
 
 // Returns the need that it should give.
 fn make(tab: BrowserTab, entry: Entry) -> Text {
   typed: Text = if entry.is_shouted { entry.words.text.upper_ascii() } else { entry.words.text }
-  tab.type(field, typed)
+  tab.type(needs_label, typed)
   expect tab.count(css("[role=option][aria-selected=true]")) == 0
   offered = tab.texts(role(:option))
   match (entry.ending, offered.first()) {
@@ -77,7 +72,7 @@ fn expect_just(tab: BrowserTab, entries: [Entry], saves_by_enter: Bool) {
     == needs.map(need => if new_needs.has(need) { "{need} new ×" } else { "{need} ×" })
 
   if saves_by_enter {
-    tab.click(field)
+    tab.click(needs_label)
     tab.press("enter")
   } else {
     tab.click("Save")
@@ -120,15 +115,15 @@ fn put_in_form(tab: BrowserTab, way: Way) {
   match way {
     :entered => _ = make(tab, Entry { words: :short, is_shouted: true, ending: :enter })
     :picked => {
-      tab.click(field)
+      tab.click(needs_label)
       tab.click(role(:option, "Report"))
     }
     :half_typed => {
-      tab.type(field, "report")
-      look_away(tab, field)
+      tab.type(needs_label, "report")
+      look_away(tab, needs_label)
     }
     :being_corrected => {
-      tab.type(field, "Report,")
+      tab.type(needs_label, "Report,")
       tab.press("backspace")
     }
     :pasted_notes => {
@@ -161,7 +156,7 @@ test "no form brings back a feature that another tab has renamed or removed" {
       for is_heard in [true, false] {
         put_in_form(tab, way)
         newer = meddled(saved_study(tab), meddling)
-        tab.store(:local, "study", json.encode(newer), is_heard: is_heard)
+        save_from_another_tab(tab, json.encode(newer), is_heard: is_heard)
         tab.click(if way == :pasted_notes { "Add them" } else { "Save" })
         study = saved_study(tab)
         is_open = tab.count(css("dialog")) == 1

@@ -1,6 +1,8 @@
 import json
 import test_tabs { css, open_tab }
-import ./views/helpers { finishing_keys, press_keys, shown_revenue }
+import ./views/helpers {
+  finishing_keys, press_keys, save_from_another_tab, saved_text, shown_revenue,
+}
 
 with test_tabs
 
@@ -34,9 +36,9 @@ test "two tabs take turns, and neither can undo the other's verdict" {
 test "a saved study whose prices are out of order is refused, and the page says so" {
   tab = open_tab("/")
   tab.click("Put it in Business")
-  text = tab.stored(:local, "study") else panic("a verdict is saved")
+  text = saved_text(tab)
   expect tab.count(css(".alert")) == 0
-  tab.store(:local, "study", text.replace(`"price":79`, `"price":7`))
+  save_from_another_tab(tab, text.replace(`"price":79`, `"price":7`))
   tab.reload()
   expect tab.count(css(".alert")) == 1 and tab.texts(css(".face .eyebrow")) == ["Feature 1 of 12"]
 }
@@ -44,8 +46,8 @@ test "a saved study whose prices are out of order is refused, and the page says 
 test "a study that was saved with two plans of one name keeps its verdicts" {
   tab = open_tab("/")
   tab.click("Put it in Business")
-  text = tab.stored(:local, "study") else panic("a verdict is saved")
-  tab.store(:local, "study", text.replace(`"Business"`, `"Team"`))
+  text = saved_text(tab)
+  save_from_another_tab(tab, text.replace(`"Business"`, `"Team"`))
   tab.reload()
   expect tab.count(css(".alert")) == 0 and shown_revenue(tab) == "$626–$1,149"
   tab.click("Put it in Team 2")
@@ -66,11 +68,11 @@ test "the queue goes on when nothing can be saved" {
 test "Undo in a tab that was asleep doesn't erase what another tab saved" {
   tab = open_tab("/")
   tab.click("Put it in Business")
-  text = tab.stored(:local, "study") else panic("a verdict is saved")
+  text = saved_text(tab)
   newer = text.replace("Golden Wok", "Silver Wok")
-  tab.store(:local, "study", newer, is_heard: false)
+  save_from_another_tab(tab, newer, is_heard: false)
   tab.click("Undo")
-  expect tab.stored(:local, "study") == newer
+  expect saved_text(tab) == newer
   expect tab.screen().contains("Another tab had changed the study.")
 }
 
@@ -110,9 +112,9 @@ test "no press on a screen that's out of date changes the study, and each catche
     tab = open_tab("/", browser: control)
     press_keys(tab, keys)
     for target in clicks { tab.click(target) }
-    tab.store(:local, "study", newer, is_heard: false)
+    save_from_another_tab(tab, newer, is_heard: false)
     tab.click(control)
-    is_harmless = tab.stored(:local, "study") == newer
+    is_harmless = saved_text(tab) == newer
       and tab.has_text(css("main"), "F11")
       and tab.downloads().all(file => file.text() == newer)
     if not is_harmless { harmful.push(control) }
@@ -130,10 +132,10 @@ test "two tabs share the cushion and the ticks, and one that was asleep erases n
   expect other.value("Cushion") == "20" and one.is_checked("Keep this price for Team")
   other.close()
 
-  newer = (one.stored(:local, "study") else "").replace(`"cushion":20`, `"cushion":30`)
-  one.store(:local, "study", newer, is_heard: false)
+  newer = saved_text(one).replace(`"cushion":20`, `"cushion":30`)
+  save_from_another_tab(one, newer, is_heard: false)
   helpers.set_cushion(one, "5")
-  expect one.stored(:local, "study") == newer and one.value("Cushion") == "30"
+  expect saved_text(one) == newer and one.value("Cushion") == "30"
   expect one.screen().contains("Another tab had changed the study.")
 }
 

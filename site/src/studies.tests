@@ -1,16 +1,12 @@
 import test_tabs { BrowserTab, css, open_tab }
-import ./views/helpers { choose_file, set_cushion, shown_revenue }
+import ./views/helpers {
+  choose_file, kept_prices, open_with_notes, save_from_another_tab, saved_text, set_cushion,
+  shown_revenue,
+}
 
 with test_tabs
 
-fn open_own_study() -> BrowserTab {
-  tab = open_tab("/")
-  tab.click("Use your own interviews")
-  tab.click("Paste notes")
-  tab.type(css("#notes"), "Ada, 250, SSO\nBo, 30, Export")
-  tab.click("Add them")
-  tab
-}
+const own_notes = "Ada, 250, SSO\nBo, 30, Export"
 
 test "a blank study says what it needs, on every screen" {
   tab = open_tab("/")
@@ -23,7 +19,7 @@ test "a blank study says what it needs, on every screen" {
 }
 
 test "your own interviews go from notes to a result" {
-  tab = open_own_study()
+  tab = open_with_notes(own_notes)
   tab.click("Queue")
   expect not tab.is_visible("Use your own interviews")
   tab.click("Put it in Business")
@@ -34,7 +30,7 @@ test "your own interviews go from notes to a result" {
 }
 
 test "your own interviews aren't replaced without asking" {
-  tab = open_own_study()
+  tab = open_with_notes(own_notes)
   tab.click("Load example")
   tab.click("Cancel")
   expect tab.is_visible("2 interviews")
@@ -46,7 +42,7 @@ test "your own interviews aren't replaced without asking" {
 }
 
 test "a saved file opens in a cofounder's browser, and a damaged one changes nothing" {
-  mine = open_own_study()
+  mine = open_with_notes(own_notes)
   mine.click("Queue")
   mine.click("Put it in Business")
   mine.click("Interviews")
@@ -69,12 +65,12 @@ test "a blank study keeps the prices that were set" {
   tab.click("Edit Team")
   tab.type("Price 2", "50")
   tab.click("Save")
-  open_own_study().close()
+  open_with_notes(own_notes).close()
   expect tab.texts(css(".rungs small"))[1] == "0 likely at $50"
 }
 
 test "a file with what the forms would refuse isn't opened" {
-  tab = open_own_study()
+  tab = open_with_notes(own_notes)
   tab.click("Save a file")
   text = tab.downloads()[0].text()
   for (from, to) in [
@@ -94,7 +90,7 @@ test "a file with what the forms would refuse isn't opened" {
 }
 
 test "a file's strangers haven't moved, as it's opened, undone or redone" {
-  tab = open_own_study()
+  tab = open_with_notes(own_notes)
   tab.click("Save a file")
   text = tab.downloads()[0].text()
   choose_file(tab, text.replace(`"Ada"`, `"Zed"`).replace("250.00", "5").replace("30.00", "5"))
@@ -142,10 +138,10 @@ test "replacing the study asks first just when something that was typed would go
     tab.type(field, typed)
     tab.click("Save")
     tab.click("Interviews")
-    mine = tab.stored(:local, "study") else panic("the edit is saved")
+    mine = saved_text(tab)
     expect mine.contains(typed)
     for way in ["Start blank", "Load example", "Open a file"] {
-      tab.store(:local, "study", mine)
+      save_from_another_tab(tab, mine)
       if way == "Open a file" {
         choose_file(tab, tab.downloads()[0].text())
       } else {
@@ -154,7 +150,7 @@ test "replacing the study asks first just when something that was typed would go
 
       has_asked = tab.count(css("dialog")) == 1
       if has_asked { tab.click("Replace") }
-      is_gone = not (tab.stored(:local, "study") else "").contains(typed)
+      is_gone = not saved_text(tab).contains(typed)
       if has_asked != is_gone { wrong.push("{way}: {typed}") }
     }
 
@@ -167,8 +163,7 @@ test "replacing the study asks first just when something that was typed would go
 // The cushion, and whether each plan's price is kept.
 fn settings(tab: BrowserTab) -> (Text, List<Bool>) {
   tab.click("Result")
-  ticks = ["Starter", "Team", "Business"].map(plan => tab.is_checked("Keep this price for {plan}"))
-  (tab.value("Cushion"), ticks)
+  (tab.value("Cushion"), kept_prices(tab))
 }
 
 test "the cushion and the ticks outlast a reload, and go with a file" {

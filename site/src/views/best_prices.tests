@@ -1,15 +1,12 @@
 import test_tabs { BrowserTab, css, role }
 import ./helpers {
-  open_and_place, open_finished_example, open_with_notes, place_all, set_cushion, shown_revenue,
+  kept_prices, open_and_place, open_finished_example, open_with_notes, place_all, saved_text,
+  set_cushion, shown_revenue,
 }
 
 with test_tabs
 
 fn cautious(tab: BrowserTab) -> Text { tab.texts(css(".today .revenue"))[0] }
-
-fn ticks(tab: BrowserTab) -> List<Bool> {
-  ["Starter", "Team", "Business"].map(plan => tab.is_checked("Keep this price for {plan}"))
-}
 
 // Each row of the offer, with its cells between bars.
 fn offer(tab: BrowserTab) -> List<Text> {
@@ -39,12 +36,12 @@ test "the panel gives cautious revenue, and names everyone who'd be lost" {
 test "a bad cushion is refused with a message, and the study's stays" {
   tab = open_finished_example(screen: "Result")
   set_cushion(tab, "0")
-  before = tab.stored(:local, "study")
+  before = saved_text(tab)
   for typed in ["51", "−1", "-1", "7.5", ""] {
     set_cushion(tab, typed)
     expect tab.texts(css(".settings [role=alert]"))
       == ["The cushion has to be a whole percentage from 0 to 50, so it hasn't changed."]
-    expect tab.stored(:local, "study") == before and tab.value("Cushion") == "0"
+    expect saved_text(tab) == before and tab.value("Cushion") == "0"
   }
 
   tab.click("Undo")
@@ -55,7 +52,7 @@ test "a refusal stays in sight when the field is left for a tick" {
   tab = open_finished_example(screen: "Result")
   tab.type("Cushion", "51")
   tab.click("Keep this price for Team")
-  expect ticks(tab) == [false, true, false] and tab.value("Cushion") == "10"
+  expect kept_prices(tab) == [false, true, false] and tab.value("Cushion") == "10"
   expect tab.count(css(".settings [role=alert]")) == 1
 }
 
@@ -82,7 +79,7 @@ test "each change to the cushion or a tick is one Undo step, and moves nobody" {
   expect tab.texts(css(".comparison, .thoughts, .leavers")) == table
   for earlier in [[true, true, false], [false, true, false], [false, false, false]] {
     tab.click("Undo")
-    expect ticks(tab) == earlier and tab.value("Cushion") == "25"
+    expect kept_prices(tab) == earlier and tab.value("Cushion") == "25"
   }
 
   tab.click("Undo")
@@ -91,7 +88,7 @@ test "each change to the cushion or a tick is one Undo step, and moves nobody" {
 
 test "the offer is shown beside today's prices, and using it is one Undo step" {
   tab = open_finished_example(screen: "Result")
-  before = tab.stored(:local, "study") else panic("the verdicts are saved")
+  before = saved_text(tab)
   expect offer(tab) == [
     "Starter | $29 4 customers | $27 4 customers",
     "Team | $79 2 customers | $72 2 customers",
@@ -103,14 +100,14 @@ test "the offer is shown beside today's prices, and using it is one Undo step" {
 
   tab.click("Use these prices")
   expect shown_revenue(tab) == "$972" and cautious(tab) == "$972" and has_no_offer(tab)
-  expect tab.stored(:local, "study")
+  expect saved_text(tab)
     == before
       .replace(`"price":29.00`, `"price":27.00`)
       .replace(`"price":79.00`, `"price":72.00`)
       .replace(`"price":199.00`, `"price":180.00`)
 
   tab.click("Undo")
-  expect shown_revenue(tab) == "$1,070" and tab.stored(:local, "study") == before
+  expect shown_revenue(tab) == "$1,070" and saved_text(tab) == before
 }
 
 test "the offer follows the ticks and the cushion, and the headline doesn't" {
@@ -143,7 +140,7 @@ test "a kept plan can be given another price, which is then the kept one" {
   tab.click("Prices")
   tab.type("Price 3", "189.50")
   tab.click("Save")
-  expect ticks(tab) == [false, false, true]
+  expect kept_prices(tab) == [false, false, true]
   expect offer(tab)[2] == "Business | $189.50 4 customers | $189.50 4 customers"
 }
 

@@ -1,6 +1,7 @@
 import test_tabs { BrowserTab, css, open_blank_tab, role, wait }
 import ./helpers {
-  finishing_keys, open_and_place, open_finished_example, open_with_notes, press_keys, shown_revenue,
+  finishing_keys, open_and_place, open_finished_example, open_with_notes, press_keys, saved_text,
+  shown_revenue,
 }
 
 with test_tabs
@@ -25,7 +26,7 @@ fn open_long_table(width: Int) -> BrowserTab {
 
 test "a dash gives a plan the feature, every panel follows, and one Undo takes it back" {
   tab = open_finished_example(screen: "Result")
-  before = tab.stored(:local, "study")
+  before = saved_text(tab)
   tab.click("Auto-scheduling in Team")
   expect rows(tab)[9] == "Auto-scheduling No Yes Yes" and shown_revenue(tab) == "$1,029"
   expect news(tab) == ["Auto-scheduling goes in Team.", "Hannah comes back", "Tomas moves down"]
@@ -38,7 +39,7 @@ test "a dash gives a plan the feature, every panel follows, and one Undo takes i
   expect tab.texts(css(".plan.tier-middle .feature"))
     == ["Payroll export", "Manager approvals", "Audit log", "Auto-scheduling"]
   tab.click("Undo")
-  expect shown_revenue(tab) == "$1,070" and tab.stored(:local, "study") == before
+  expect shown_revenue(tab) == "$1,070" and saved_text(tab) == before
 }
 
 test "a press outlasts a reload, and a tick takes the feature away again" {

@@ -1,4 +1,9 @@
+// What the page tests share: ways to open the page, to work it, and to read it back.
 import test_tabs { BrowserTab, css, open_tab }
+import ../rules/reading { read_saved }
+import ../rules/study { Study }
+
+pub const needs_label = "Won't buy without"
 
 // These keys give "the finished example", which has 12 features and revenue of $1,070.
 pub const finishing_keys = "323311112211"
@@ -44,6 +49,23 @@ pub fn add_notes(tab: BrowserTab, notes: Str) {
   tab.click("Add them")
 }
 
+// Leaves the form open.
+pub fn begin_interview(tab: BrowserTab, name: Str, budget: Str, needs: [Str] = []) {
+  tab.click("Interviews")
+  tab.click("Add an interview")
+  tab.type("Name", name)
+  tab.type("Monthly budget, $", budget)
+  for need in needs {
+    tab.type(needs_label, need)
+    tab.press("enter")
+  }
+}
+
+pub fn add_interview(tab: BrowserTab, name: Str, budget: Str, needs: [Str] = []) {
+  begin_interview(tab, name, budget, needs: needs)
+  tab.click("Save")
+}
+
 // Gives each card that's dealt to the plan that's paired with its name.
 pub fn place_all(tab: BrowserTab, verdicts: [(Str, Str)]) {
   tab.click("Queue")
@@ -68,6 +90,24 @@ pub fn revenue_on_queue(tab: BrowserTab) -> Text {
 pub fn set_cushion(tab: BrowserTab, typed: Str) {
   tab.type("Cushion", typed)
   tab.press_in("Cushion", "enter")
+}
+
+// Whether each plan's price is kept, from the cheapest up.
+pub fn kept_prices(tab: BrowserTab) -> List<Bool> {
+  ["Starter", "Team", "Business"].map(plan => tab.is_checked("Keep this price for {plan}"))
+}
+
+pub fn saved_text(tab: BrowserTab) -> Text {
+  tab.stored(:local, "study") else panic("a study has been saved")
+}
+
+pub fn saved_study(tab: BrowserTab) -> Study {
+  read_saved(saved_text(tab)) else panic("the saved study can be read")
+}
+
+// A tab that's asleep doesn't hear of it.
+pub fn save_from_another_tab(tab: BrowserTab, text: Str, is_heard: Bool = true) {
+  tab.store(:local, "study", text, is_heard: is_heard)
 }
 
 pub fn choose_file(tab: BrowserTab, text: Str) {

@@ -1,13 +1,11 @@
 // How needs are entered, under "Won't buy without".
 import test_tabs { BrowserTab, css, open_tab, role }
 import ./helpers {
-  add_notes, look_away, open_finished_example, open_with_notes, paste_notes, place_all, press_keys,
-  revenue_on_queue,
+  add_notes, begin_interview, look_away, needs_label, open_finished_example, open_with_notes,
+  paste_notes, place_all, press_keys, revenue_on_queue,
 }
 
 with test_tabs
-
-const field = "Won't buy without"
 
 fn chips(tab: BrowserTab) -> List<Text> {
   tab.texts(css(".chip")).map(chip => chip.replace(" ×", ""))
@@ -23,13 +21,6 @@ fn edit_rosa() -> BrowserTab {
   tab
 }
 
-fn begin_interview(tab: BrowserTab, name: Str, budget: Str) {
-  tab.click("Interviews")
-  tab.click("Add an interview")
-  tab.type("Name", name)
-  tab.type("Monthly budget, $", budget)
-}
-
 // Each has its plan after it, as in "Audit log Team".
 fn needs_of(tab: BrowserTab, name: Str) -> List<Text> {
   tab.click("Interviews")
@@ -38,18 +29,18 @@ fn needs_of(tab: BrowserTab, name: Str) -> List<Text> {
 
 test "a suggestion is taken by a click, and isn't offered twice" {
   tab = edit_rosa()
-  tab.type(field, "ex")
+  tab.type(needs_label, "ex")
   expect suggestions(tab) == ["Payroll export"]
   tab.click(role(:option, "Payroll export"))
   expect chips(tab) == ["Text reminders", "Phone support", "Payroll export"]
-  expect tab.value(field) == "" and tab.is_focused(field) and suggestions(tab) == []
-  tab.type(field, "ex")
+  expect tab.value(needs_label) == "" and tab.is_focused(needs_label) and suggestions(tab) == []
+  tab.type(needs_label, "ex")
   expect suggestions(tab) == []
 }
 
 test "a comma or a semicolon ends a need as it's typed, and nobody has a need twice" {
   tab = edit_rosa()
-  tab.type(field, "Audit log,phone SUPPORT;API access,time")
+  tab.type(needs_label, "Audit log,phone SUPPORT;API access,time")
   expect chips(tab)[2..] == ["Audit log", "API access"] and suggestions(tab) == ["Time clock"]
   tab.click(role(:option, "Time clock"))
   expect chips(tab)[2..] == ["Audit log", "API access", "Time clock"]
@@ -57,9 +48,9 @@ test "a comma or a semicolon ends a need as it's typed, and nobody has a need tw
 
 test "a list that's pasted in the field is divided at its tabs and lines too, but not in quotes" {
   tab = edit_rosa()
-  tab.type(field, "Audit ")
-  tab.paste(field, "log\tAPI access\r\nTime clock, A \"big, red\" button")
-  expect tab.value(field) == ""
+  tab.type(needs_label, "Audit ")
+  tab.paste(needs_label, "log\tAPI access\r\nTime clock, A \"big, red\" button")
+  expect tab.value(needs_label) == ""
   tab.click("Save")
   expect tab.texts(css("tbody tr:last-child .tag"))[2..].map(tag => tag.replace(" undecided", ""))
     == ["Audit log", "API access", "Time clock", `A "big, red" button`]
@@ -68,47 +59,50 @@ test "a list that's pasted in the field is divided at its tabs and lines too, bu
 test "a chip is corrected in its place, after a click or Backspace, and Escape puts it back" {
   tab = edit_rosa()
   tab.click("Text reminders")
-  expect chips(tab) == ["Phone support"] and tab.value(field) == "Text reminders"
-  tab.type(field, "Audit log")
+  expect chips(tab) == ["Phone support"] and tab.value(needs_label) == "Text reminders"
+  tab.type(needs_label, "Audit log")
   tab.press("enter")
   expect chips(tab) == ["Audit log", "Phone support"]
   tab.press("backspace")
   tab.press("backspace")
-  expect chips(tab) == ["Audit log"] and tab.value(field) == "Phone suppor"
+  expect chips(tab) == ["Audit log"] and tab.value(needs_label) == "Phone suppor"
   tab.press("escape")  // The first only closes the list.
   tab.press("escape")
-  expect chips(tab) == ["Audit log", "Phone support"] and tab.value(field) == ""
+  expect chips(tab) == ["Audit log", "Phone support"] and tab.value(needs_label) == ""
   expect not tab.has_text(css("body"), "Discard what you've typed?")
 
   // One that's been rubbed out is gone.
   tab.click("Audit log")
-  tab.type(field, "")
+  tab.type(needs_label, "")
   tab.press("tab")
   expect chips(tab) == ["Phone support"]
 }
 
 test "a chip is removed by its ×, which the arrows reach and Tab skips" {
   tab = edit_rosa()
-  tab.press_in(field, "shift+tab")
+  tab.press_in(needs_label, "shift+tab")
   expect tab.is_focused("Monthly budget, $")
-  tab.press_in(field, "left")
+  tab.press_in(needs_label, "left")
   tab.press("left")
   expect tab.is_focused("Remove: Text reminders")
   tab.press("right")
   tab.press("right")
-  expect tab.is_focused(field)
+  expect tab.is_focused(needs_label)
   tab.press("left")
   tab.press("delete")
-  expect chips(tab) == ["Text reminders"] and tab.is_focused(field)
-  tab.type(field, "Audit log")
+  expect chips(tab) == ["Text reminders"] and tab.is_focused(needs_label)
+  tab.type(needs_label, "Audit log")
   tab.click("Remove: Text reminders")
-  expect chips(tab) == ["Audit log"] and tab.is_focused(field)
+  expect chips(tab) == ["Audit log"] and tab.is_focused(needs_label)
 }
 
 test "Save doesn't move away from a press while a typed need becomes a chip" {
   tab = edit_rosa()
   tab.resize(390, 800)
-  tab.type(field, "A need that is long enough to take several lines of its own on a small phone")
+  tab.type(
+    needs_label,
+    "A need that is long enough to take several lines of its own on a small phone",
+  )
   before = tab.bounding_box(css("dialog footer"))
   tab.hover("Save")
   tab.pointer_down()
@@ -120,7 +114,7 @@ test "Save doesn't move away from a press while a typed need becomes a chip" {
 test "a long need wraps inside its chip on a phone" {
   tab = edit_rosa()
   tab.resize(390, 800)
-  tab.type(field, "{"W".repeat(70)};{"Many words ".repeat(7)};")
+  tab.type(needs_label, "{"W".repeat(70)};{"Many words ".repeat(7)};")
   expect chips(tab).size == 4 and not tab.overflows_horizontally(css("dialog, .chip"))
 }
 
@@ -134,7 +128,7 @@ test "Enter takes the feature that's typed, and a suggestion only after the arro
   tab = open_with_two_reports()
   for typed in ["Reports", "reports"] {
     begin_interview(tab, "Cy", "40")
-    tab.type(field, typed)
+    tab.type(needs_label, typed)
     tab.press("enter")
     tab.click("Save")
     expect needs_of(tab, "Cy") == ["Reports Starter"] and revenue_on_queue(tab) == "$257"
@@ -142,7 +136,7 @@ test "Enter takes the feature that's typed, and a suggestion only after the arro
   }
 
   begin_interview(tab, "Cy", "40")
-  tab.type(field, "Reports")
+  tab.type(needs_label, "Reports")
   tab.press("down")
   tab.press("enter")
   tab.click("Save")
@@ -154,7 +148,7 @@ test "with nothing typed, Enter saves the form" {
   tab = open_finished_example()
   before = needs_of(tab, "Rosa")
   tab.click("Edit Rosa")
-  tab.click(field)
+  tab.click(needs_label)
   tab.press("enter")
   expect tab.count(css("dialog")) == 0
   expect needs_of(tab, "Rosa") == before and revenue_on_queue(tab) == "$1,070"
@@ -163,7 +157,7 @@ test "with nothing typed, Enter saves the form" {
 test "Enter takes part of a feature's name as a new need, and its chip says so" {
   tab = open_finished_example()
   begin_interview(tab, "Zed", "100")
-  tab.type(field, "Export")
+  tab.type(needs_label, "Export")
   tab.press("enter")
   expect chips(tab) == ["Export new"]
   tab.click("Save")
@@ -193,7 +187,7 @@ test "a comma in a number doesn't end a need, whether it's typed or pasted" {
   tab = open_with_feature(name, "Business")
   for presses_enter in [false, true] {
     begin_interview(tab, "Bo", "250")
-    tab.type(field, name)
+    tab.type(needs_label, name)
     if presses_enter { tab.press("enter") }
     tab.click("Save")
     expect_bo(tab, "{name} Business", "1 feature", "$228")
@@ -205,7 +199,7 @@ test "a comma in a number doesn't end a need, whether it's typed or pasted" {
   }
 
   begin_interview(tab, "Bo", "250")
-  tab.type(field, "Up to 5,000 users")
+  tab.type(needs_label, "Up to 5,000 users")
   tab.press("enter")
   tab.click("Save")
   expect_bo(tab, "Up to 5,000 users undecided", "2 features", "$58–$228")
@@ -217,7 +211,7 @@ test "a feature's name is that feature, whatever commas it has" {
   name = "Roles, teams and groups"
   tab = open_with_feature(name, "Team")
   begin_interview(tab, "Bo", "90")
-  tab.type(field, name)
+  tab.type(needs_label, name)
   tab.click("Save")
   expect_bo(tab, "{name} Team", "1 feature", "$108")
   add_notes(tab, "Bo\t90\t{name}")
@@ -227,7 +221,7 @@ test "a feature's name is that feature, whatever commas it has" {
 test "other commas still divide needs" {
   tab = open_finished_example()
   begin_interview(tab, "Zed", "100")
-  tab.type(field, "Audit log, Time clock")
+  tab.type(needs_label, "Audit log, Time clock")
   tab.click("Save")
   expect needs_of(tab, "Zed") == ["Audit log Team", "Time clock Starter"]
   expect tab.is_visible("12 features") and revenue_on_queue(tab) == "$1,149"
@@ -235,7 +229,7 @@ test "other commas still divide needs" {
 
 test "after a comma that might have been in a number, the next need is still suggested" {
   tab = edit_rosa()
-  tab.type(field, "Tier 1, aud")
+  tab.type(needs_label, "Tier 1, aud")
   expect suggestions(tab) == ["Audit log"]
   tab.click(role(:option, "Audit log"))
   expect chips(tab)[2..] == ["Tier 1 new", "Audit log"]
@@ -244,9 +238,9 @@ test "after a comma that might have been in a number, the next need is still sug
 test "half-typed words stay in the field while we're in another tab" {
   tab = open_finished_example()
   begin_interview(tab, "Zed", "100")
-  tab.type(field, "Payroll ")
-  look_away(tab, field)
-  expect tab.value(field) == "Payroll " and chips(tab) == []
+  tab.type(needs_label, "Payroll ")
+  look_away(tab, needs_label)
+  expect tab.value(needs_label) == "Payroll " and chips(tab) == []
   press_keys(tab, "export")
   tab.press("enter")
   tab.click("Save")
@@ -258,16 +252,16 @@ test "Escape and a reload ask before they drop half-typed words" {
   tab = open_tab("/")
   tab.click("Interviews")
   tab.click("Edit Ingrid")
-  tab.type(field, "Kiosk mode")
+  tab.type(needs_label, "Kiosk mode")
   tab.press("escape")
   expect tab.has_text(css("body"), "Discard what you've typed?")
   tab.click("Keep editing")
-  expect tab.value(field) == "Kiosk mode"
+  expect tab.value(needs_label) == "Kiosk mode"
   tab.click("Save")
   expect needs_of(tab, "Ingrid")[4..] == ["Kiosk mode undecided"]
 
   tab.click("Edit Ingrid")
-  tab.type(field, "Chat")
+  tab.type(needs_label, "Chat")
   tab.reload()
   expect tab.browser_messages() == ["Leave site?"]
 }
@@ -281,7 +275,7 @@ test "a picked need that another tab renames or removes isn't saved, and the for
     ("Time clock", "Save", false, "12 features", "$1,149"),
   ] {
     begin_interview(tab, "Zed", "100")
-    tab.click(field)
+    tab.click(needs_label)
     tab.click(role(:option, "Audit log"))
     other.click("Interviews")
     other.click("Edit {feature}")

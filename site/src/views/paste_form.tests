@@ -1,5 +1,8 @@
 import test_tabs { css, open_tab }
-import ./helpers { add_notes, open_with_notes, paste_notes, place_all, revenue_on_queue }
+import ./helpers {
+  add_interview, add_notes, open_with_notes, paste_notes, place_all, revenue_on_queue,
+  save_from_another_tab, saved_text,
+}
 
 with test_tabs
 
@@ -64,25 +67,22 @@ test "everyone who's left out or shares a name is named, and the interview form 
     "5 lines repeat someone, so Ada, Bo, Cy, Di and Ed are left out.",
   ]
   tab.click("Cancel")
-  tab.click("Add an interview")
-  tab.type("Name", "Ada")
-  tab.type("Monthly budget, $", "50")
-  tab.click("Save")
+  add_interview(tab, "Ada", "50")
   expect tab.is_visible("6 interviews")
 }
 
 test "two tabs that paste the same notes add them once" {
   tab = open_with_notes("Ada, 250, SSO")
-  before = tab.stored(:local, "study")
+  before = saved_text(tab)
   add_notes(tab, "Bo, 40")
-  with_bo = tab.stored(:local, "study")
+  with_bo = saved_text(tab)
 
   // This tab is asleep while the other adds Bo, so it still offers to.
-  tab.store(:local, "study", before)
+  save_from_another_tab(tab, before)
   paste_notes(tab, "Bo, 40\nCy, 90")
-  tab.store(:local, "study", with_bo, is_heard: false)
+  save_from_another_tab(tab, with_bo, is_heard: false)
   tab.click("Add them")
-  expect tab.stored(:local, "study") == with_bo and tab.has_text(css("dialog"), "nothing was added")
+  expect saved_text(tab) == with_bo and tab.has_text(css("dialog"), "nothing was added")
   expect tab.texts(css(".reading p"))
     == ["Adds Cy, with 0 new features.", "1 line repeats someone, so Bo is left out."]
   tab.click("Add them")

@@ -1,19 +1,7 @@
-import test_tabs { BrowserTab, becomes_true, css, open_tab }
-import ./helpers { open_and_place }
+import test_tabs { becomes_true, css, open_tab }
+import ./helpers { add_interview, add_notes, needs_label, open_and_place }
 
 with test_tabs
-
-fn add_interview(tab: BrowserTab, name: Str, budget: Str, needs: [Str]) {
-  tab.click("Add an interview")
-  tab.type("Name", name)
-  tab.type("Monthly budget, $", budget)
-  for need in needs {
-    tab.type("Won't buy without", need)
-    tab.press("enter")
-  }
-
-  tab.click("Save")
-}
 
 test "the table gives each prospect's needs and choice, and can be searched by need" {
   tab = open_and_place("3")
@@ -26,8 +14,7 @@ test "the table gives each prospect's needs and choice, and can be searched by n
 
 test "a new need joins the queue, and makes settled revenue uncertain again" {
   tab = open_and_place("111111111111")
-  tab.click("Interviews")
-  add_interview(tab, "Zoe", "250", ["time CLOCK", "Kiosk mode"])
+  add_interview(tab, "Zoe", "250", needs: ["time CLOCK", "Kiosk mode"])
   tab.click("Queue")
   expect tab.texts(css(".face .eyebrow, .face h2")) == ["Feature 13 of 13", "Kiosk mode"]
   expect tab.texts(css(".headline .uncertain")) == ["$377–$547"]
@@ -37,18 +24,17 @@ test "a need that's typed but not entered is still saved" {
   tab = open_tab("/")
   tab.click("Interviews")
   tab.click("Edit Rosa")
-  tab.type("Won't buy without", "Kiosk mode")
+  tab.type(needs_label, "Kiosk mode")
   tab.click("Save")
   expect tab.texts(css(".tag")).last() == "Kiosk mode undecided"
 }
 
 test "a half-filled interview isn't saved, and is gone after Cancel" {
   tab = open_tab("/")
-  tab.click("Interviews")
-  add_interview(tab, " ", "50", [])
+  add_interview(tab, " ", "50")
   expect tab.is_visible("Give the prospect a name.")
   tab.click("Cancel")
-  add_interview(tab, "Zoe", "", ["Kiosk mode"])
+  add_interview(tab, "Zoe", "", needs: ["Kiosk mode"])
   expect tab.is_visible("Say the most that they'd pay a month.")
   tab.click("Cancel")
   expect tab.is_visible("12 interviews") and tab.is_disabled("Undo")
@@ -83,11 +69,8 @@ test "someone who's renamed in the edit that moves them is still reported" {
 
 test "a need that's a long link doesn't push the Edit buttons out of sight" {
   tab = open_tab("/")
-  tab.click("Interviews")
-  tab.click("Paste notes")
   link = "https://example.com/notes/{"0123456789".repeat(8)}"
-  tab.paste(css("#notes"), "Zoe, 500, {link}")
-  tab.click("Add them")
+  add_notes(tab, "Zoe, 500, {link}")
   (button, panel) = (tab.bounding_box("Edit Zoe"), tab.bounding_box(css(".prospects")))
   expect button.x + button.width <= panel.x + panel.width
 }
