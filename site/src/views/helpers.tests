@@ -66,6 +66,17 @@ pub fn add_interview(tab: BrowserTab, name: Str, budget: Str, needs: [Str] = [])
   tab.click("Save")
 }
 
+// What the needs field holds.
+pub fn chips(tab: BrowserTab) -> List<Text> {
+  tab.texts(css(".chip")).map(chip => chip.replace(" ×", ""))
+}
+
+// Each has its plan after it, as in "Audit log Team".
+pub fn needs_of(tab: BrowserTab, name: Str) -> List<Text> {
+  tab.click("Interviews")
+  tab.texts(css("tr:has([aria-label='Edit {name}']) .tag"))
+}
+
 // Gives each card that's dealt to the plan that's paired with its name.
 pub fn place_all(tab: BrowserTab, verdicts: [(Str, Str)]) {
   tab.click("Queue")

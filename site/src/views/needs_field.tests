@@ -1,15 +1,11 @@
 // How needs are entered, under "Won't buy without".
 import test_tabs { BrowserTab, css, open_tab, role }
 import ./helpers {
-  add_notes, begin_interview, look_away, needs_label, open_finished_example, open_with_notes,
-  paste_notes, place_all, press_keys, revenue_on_queue,
+  add_notes, begin_interview, chips, look_away, needs_label, needs_of, open_finished_example,
+  open_with_notes, paste_notes, place_all, press_keys, revenue_on_queue,
 }
 
 with test_tabs
-
-fn chips(tab: BrowserTab) -> List<Text> {
-  tab.texts(css(".chip")).map(chip => chip.replace(" ×", ""))
-}
 
 fn suggestions(tab: BrowserTab) -> List<Text> { tab.texts(role(:option)) }
 
@@ -19,12 +15,6 @@ fn edit_rosa() -> BrowserTab {
   tab.click("Interviews")
   tab.click("Edit Rosa")
   tab
-}
-
-// Each has its plan after it, as in "Audit log Team".
-fn needs_of(tab: BrowserTab, name: Str) -> List<Text> {
-  tab.click("Interviews")
-  tab.texts(css("tr:has([aria-label='Edit {name}']) .tag"))
 }
 
 test "a suggestion is taken by a click, and isn't offered twice" {
@@ -264,32 +254,4 @@ test "Escape and a reload ask before they drop half-typed words" {
   tab.type(needs_label, "Chat")
   tab.reload()
   expect tab.browser_messages() == ["Leave site?"]
-}
-
-test "a picked need that another tab renames or removes isn't saved, and the form stays open" {
-  set_time_limit(120s)
-  (tab, other) = (open_finished_example(), open_tab("/"))
-  for (feature, button, is_refused, features, revenue) in [
-    ("Audit log", "Save", true, "12 features", "$1,070"),
-    ("Audit log", "Remove", true, "11 features", "$1,020"),
-    ("Time clock", "Save", false, "12 features", "$1,149"),
-  ] {
-    begin_interview(tab, "Zed", "100")
-    tab.click(needs_label)
-    tab.click(role(:option, "Audit log"))
-    other.click("Interviews")
-    other.click("Edit {feature}")
-    other.type("Name", "Audit trail")
-    other.click(button)
-    tab.click("Save")
-    if is_refused {
-      expect tab.has_text(css("dialog"), "Another tab has changed this since you opened it")
-      expect chips(tab) == ["Audit log"] and tab.value("Name") == "Zed"
-      tab.click("Cancel")
-    }
-
-    expect tab.is_visible(if is_refused { "12 interviews" } else { "13 interviews" })
-    expect tab.is_visible(features) and revenue_on_queue(tab) == revenue
-    if is_refused { other.click("Undo") }
-  }
 }
