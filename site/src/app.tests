@@ -1,5 +1,8 @@
 import test_tabs { css, open_tab }
-import ./views/helpers { open_with_notes, save_from_another_tab, saved_text }
+import ./views/helpers {
+  open_with_notes, paste_notes, place_all, revenue_on_queue, save_from_another_tab, saved_text,
+  shown_revenue,
+}
 
 with test_tabs
 
@@ -24,6 +27,17 @@ test "revenue is a range until nothing that it depends on is undecided" {
 
   expect tab.texts(css(".headline")) == ["$348 a month"]
   expect tab.is_visible("Settled") and tab.count(css(".uncertain")) == 0
+}
+
+test "README.md's example goes from three lines of notes to a settled $307" {
+  tab = open_tab("/")
+  tab.click("Use your own interviews")
+  paste_notes(tab, "Ada, 250, Single sign-on, Export\nBo, 90, Reports, Export\nCy, 40, Export")
+  expect tab.texts(css(".reading")) == ["Adds Ada, Bo and Cy, with 3 new features."]
+  tab.click("Add them")
+  expect revenue_on_queue(tab) == "$29–$307" and tab.is_visible("Uncertain")
+  place_all(tab, [("Single sign-on", "Business"), ("Reports", "Team"), ("Export", "Starter")])
+  expect shown_revenue(tab) == "$307" and tab.is_visible("Settled")
 }
 
 test "a feature that's put off comes back last" {

@@ -162,6 +162,19 @@ test "the offer names who'd move" {
   expect tab.texts(css(".news > *")) == ["The plans cost $64, $80 and $100.", "Ada comes back"]
 }
 
+test "the offer says so if revenue as stated wouldn't change" {
+  tab = open_with_notes("Ada, 85, SSO\nBo, 36, Export")
+  place_all(tab, [("SSO", "Team"), ("Export", "Starter")])
+  tab.click("Result")
+  expect offer(tab) == [
+    "Starter | $29 1 customer | $32 1 customer",
+    "Team | $79 1 customer | $76 1 customer",
+    "Business | $199 0 customers | $199 0 customers",
+    "Revenue as stated | $108 | $108 no change",
+    "Cautious revenue | $29 | $108 up $79",
+  ]
+}
+
 test "there's no offer if no prices are allowed" {
   tab = open_with_notes("Ada, 250, SSO\nBo, 39, Reports")
   place_all(tab, [("Reports", "Team"), ("SSO", "Business")])

@@ -1,5 +1,5 @@
 import test_tabs { css }
-import ./helpers { open_and_place }
+import ./helpers { open_and_place, open_finished_example, revenue_on_queue, shown_revenue }
 
 with test_tabs
 
@@ -36,4 +36,20 @@ test "a feature that nobody needs is dealt, but leaves revenue settled" {
   tab.click("Save")
   tab.click("Queue")
   expect tab.is_visible("Nobody has asked for it.") and tab.is_visible("$348 a month")
+}
+
+test "removing a prospect and then a feature says so each time, and two Undos bring both back" {
+  tab = open_finished_example(screen: "Interviews")
+  tab.click("Edit Rosa")
+  tab.click("Remove")
+  expect tab.is_visible("Rosa was removed. Undo brings them back.")
+  expect revenue_on_queue(tab) == "$1,041"
+  tab.click("Interviews")
+  tab.click("Edit Auto-scheduling")
+  tab.click("Remove")
+  expect tab.is_visible("Auto-scheduling was taken off everyone's needs. Undo brings it back.")
+  expect revenue_on_queue(tab) == "$950"
+  expect tab.texts(css(".news .move")) == ["Hannah comes back", "Tomas moves down"]
+  for _ in 0..2 { tab.click("Undo") }
+  expect shown_revenue(tab) == "$1,070"
 }

@@ -89,3 +89,24 @@ test "a picked need that another tab renames or removes isn't saved, and the for
     if is_refused { other.click("Undo") }
   }
 }
+
+test "a form that was refused can be saved once its need has the feature's new name" {
+  (tab, other) = (open_finished_example(), open_tab("/"))
+  begin_interview(tab, "Zed", "100")
+  tab.click(needs_label)
+  tab.click(role(:option, "Audit log"))
+  other.click("Interviews")
+  other.click("Edit Audit log")
+  other.type("Name", "Audit trail")
+  other.click("Save")
+  tab.click("Save")
+  expect tab.texts(css("dialog [role=alert]")) == [
+    "Another tab has changed this since you opened it, so nothing was saved. Copy what you need, and open it again.",
+  ]
+
+  tab.click("Remove: Audit log")
+  tab.type(needs_label, "audit trail")
+  tab.click("Save")
+  expect tab.is_visible("13 interviews") and tab.is_visible("12 features")
+  expect revenue_on_queue(tab) == "$1,149"
+}

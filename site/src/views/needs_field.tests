@@ -255,3 +255,28 @@ test "Escape and a reload ask before they drop half-typed words" {
   tab.reload()
   expect tab.browser_messages() == ["Leave site?"]
 }
+
+fn announced(tab: BrowserTab) -> List<Text> { tab.texts(css(".needs > [role=status]")) }
+
+test "a screen reader is told of each need that's added, removed or being corrected" {
+  tab = edit_rosa()
+  tab.type(needs_label, "audit LOG")
+  tab.press("enter")
+  expect announced(tab) == ["Added: Audit log"]
+  tab.click("Remove: Phone support")
+  expect announced(tab) == ["Removed: Phone support"]
+  tab.click("Text reminders")
+  expect announced(tab) == ["Editing: Text reminders"]
+  tab.click("Save")
+  expect needs_of(tab, "Rosa") == ["Text reminders undecided", "Audit log undecided"]
+}
+
+test "a screen reader is also told of a need that's picked, or ended by a comma" {
+  tab = edit_rosa()
+  tab.type(needs_label, "Kiosk,")
+  expect announced(tab) == ["Added: Kiosk"]
+  tab.type(needs_label, "Tier 1, aud")
+  expect announced(tab) == ["Added: Kiosk"]
+  tab.click(role(:option, "Audit log"))
+  expect announced(tab) == ["Added: Tier 1, Audit log"]
+}

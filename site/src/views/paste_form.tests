@@ -1,7 +1,7 @@
 import test_tabs { css, open_tab }
 import ./helpers {
-  add_interview, add_notes, open_with_notes, paste_notes, place_all, revenue_on_queue,
-  save_from_another_tab, saved_text,
+  add_interview, add_notes, needs_of, open_with_notes, paste_notes, place_all, revenue_on_queue,
+  save_from_another_tab, saved_study, saved_text,
 }
 
 with test_tabs
@@ -165,4 +165,33 @@ test "the buttons stay in sight on a phone when sixty lines are left out" {
   paste_notes(tab, "{notes}\nZoe, 50")
   (button, dialog) = (tab.bounding_box("Add them"), tab.bounding_box(css("dialog")))
   expect button.y + button.height <= dialog.y + dialog.height <= 640.0
+}
+
+test "a stray quotation mark, or a digit straight after the budget's comma, adds nobody" {
+  tab = open_tab("/")
+  tab.click("Use your own interviews")
+  for (notes, refusal) in [
+    ("Ada, 250, SSO\nBo, 40, a \"b\"", "Line 2 has a stray quotation mark."),
+    (
+      "Ada, 250, Up to 1,000 users\n\nBo,50,2FA",
+      "Line 3 has a digit straight after a comma. Write the amount without a comma, or put a space before the need.",
+    ),
+  ] {
+    paste_notes(tab, notes)
+    expect tab.texts(css(".reading")) == [refusal] and tab.is_disabled("Add them")
+    tab.click("Cancel")
+    expect tab.is_visible("0 interviews")
+  }
+}
+
+test "a grid's name, budget or heading keeps a comma that's in quotes" {
+  tab = open_with_notes(
+    [`Name,Budget,"Up to 1,000 users",SSO`, `"Lee, Inc.","1,200",1,0`, "Bo,49,0,1"].join("\n")
+  )
+  expect tab.is_visible("2 features")
+  expect saved_study(tab).prospects.map(prospect => "{prospect.name} {prospect.budget}")
+    == ["Lee, Inc. 1200.00", "Bo 49.00"]
+  expect tab.texts(css("tbody tr"))[0].starts_with("Lee, Inc. $1,200 ")
+  expect needs_of(tab, "Lee, Inc.") == ["Up to 1,000 users undecided"]
+  expect needs_of(tab, "Bo") == ["SSO undecided"]
 }

@@ -71,3 +71,15 @@ test "someone who can't afford the cheapest plan isn't said to be lost by a verd
   expect tab.texts(css(".leavers p"))
     == ["Bo would pay $29. They'd need Team for SSO, and it's $50 over their budget."]
 }
+
+test "with equal budgets a card has one tally, and nobody walks away, at first only so far" {
+  tab = open_with_notes("Ada, 50, SSO\nBo, 50, SSO, API")
+  tab.click("Queue")
+  expect tab.texts(css(".face h2")) == ["SSO"]
+  expect tab.texts(css(".tally > span:first-child, .tally b")) == ["Prospects all at $50", "2 of 2"]
+  tab.click("Result")
+  expect tab.texts(css(".leavers > *")) == ["Who walks away", "Nobody does, so far."]
+  place_all(tab, [("SSO", "Starter"), ("API", "Starter")])
+  tab.click("Result")
+  expect tab.texts(css(".leavers p")) == ["Nobody does."] and shown_revenue(tab) == "$58"
+}
