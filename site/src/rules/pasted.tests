@@ -267,3 +267,32 @@ test "a whole cell that's a feature's name or a heading is one need, unless it's
     expect needs_in(text, [name]) == ["Roles", "teams", "groups", "SSO"]
   }
 }
+
+fn refusal_of(text: Str) -> Text {
+  _ = read_interviews(text) catch bad { return "Line {bad.line} {bad.problem}" }
+  ""
+}
+
+test "of several problems, the first from the top and then from the left is the one that's given" {
+  for (text, start) in [
+    ("Ada, lots\nBo, 5, a \"b\"", "Line 1 needs an amount"),
+    (", lots, ?", "Line 1 has no name"),
+    ("Ada, lots,2FA", "Line 1 needs an amount"),
+    ("Ada, 1,200, Yes", "Line 1 has a number for a need"),
+    ("Ada, 50, Yes, 200", `Line 1 has "Yes" with no heading`),
+    ("Ada, 50, ?, 200", `Line 1 has "?", which has no letter`),
+    // A budget that may have been cut is only refused if nothing else in its line is.
+    ("Ada,50,2FA,?", `Line 1 has "?", which has no letter`),
+    ("Ada,50,\"2FA\"\nBo", "Line 1 has a digit straight after a comma"),
+  ] {
+    expect refusal_of(text).starts_with(start)
+  }
+}
+
+test "a number's comma is still found after blank rows, and after commas in quotes" {
+  text = ",,\n\n\"Lee, Inc.\",\"1,200\",\"SSO,\nAPI\",Tier 1,200 seats\nBo,9,Tier 1, 200 seats"
+  expect read_interviews(text) == [
+    Interview { name: "Lee, Inc.", budget: 1200, needs: ["SSO", "API", "Tier 1,200 seats"] },
+    Interview { name: "Bo", budget: 9, needs: ["Tier 1", "200 seats"] },
+  ]
+}
