@@ -1,13 +1,11 @@
 // Reads interviews that were typed or copied from a spreadsheet. Each line has a name, a budget and
-// then the needs, which may be ticks under a row of headings.
-import csv
+// then the needs, which may be ticks under a row of headings. pasted_rows.stet finds the cells.
 import unicode
-import ./dividing { divided, is_in_number }
+import ./dividing { divided }
 import ./money { Money, Price }
 import ./names { Name, look, read_name, tidied }
+import ./pasted_rows { BadLine, Row, Rows }
 import ./study { Feature, Interview }
-
-pub data BadLine { line: Int, problem: Text }
 
 type Mark = tick | cross
 
@@ -15,99 +13,57 @@ const first_headings: List<Text> = ["name", "prospect", "customer", "company", "
 const ticks: List<Text> = ["yes", "y", "x", "true", "✓", "✔", "✅", "1"]
 const crosses: List<Text> = ["no", "n", "false", "✗", "❌", "-", "–", "—", "0", "none", "n/a"]
 
-const digit_after_comma = "has a digit straight after a comma. Write the amount without a comma, or put a space before the need"
-
 // One bad line refuses them all, since a prospect who's quietly left out would skew every figure.
 pub fn read_interviews(text: Str, features: [Feature] = []) -> List<Interview> fails BadLine {
-  has_tabs = text.has('\t')
-  var reader = if has_tabs {
-    csv.reader(text, '\t')
-  } else {
-    csv.reader(with_numbers_flagged(text), ',')
-  }
-
-  var interviews = List<Interview>(), headings = List<Text>()
+  var rows = Rows(text), interviews = List<Interview>(), headings = List<Text>()
   var known = Set.of(features.map(feature => look(feature.name)))
-  while next_row(edit reader) {
-    row = if has_tabs { copy reader.row } else { rejoined(reader.row, from: 2) }
-    cells = trimmed(row)
-    if cells.all(cell => cell.is_empty()) { continue }
-    if interviews.is_empty() and is_heading(cells) {
-      // The budget's heading may have a number in it too.
-      headings = if has_tabs { cells } else { trimmed(rejoined(reader.row, from: 1)) }
-      for at in 2..headings.size { known.add(look(headings[at])) }
-      continue
-    }
-
-    interviews.push(read_interview(cells, headings, known, reader.line))
-
-    // In "Ada, $1,200 a month" the budget would otherwise be $1, with a need of "200 a month".
-    if not has_tabs and row.get(2) is some(next) and could_continue_amount(next) {
-      fail BadLine { line: reader.line, problem: digit_after_comma }
+  while rows.next() is some(row) {
+    if interviews.is_empty() and is_heading(row) {
+      headings = headings_of(row)
+      for heading in headings { known.add(look(heading)) }
+    } else {
+      interviews.push(read_interview(row, headings, known))
     }
   }
 
   interviews
 }
 
-// Puts a tab after each comma that's in a number, in text that has no tabs of its own. Only the csv
-// reader knows which commas are in quotes, and the tab shows where it has cut a number in two.
-fn with_numbers_flagged(text: Str) -> Text {
-  var flagged = "", start = 0
-  for at in 0..text.size {
-    if not is_in_number(text, at) { continue }
-    flagged.add("{text[start..at]},\t")
-    start = at + 1
-  }
-
-  flagged + text[start..]
+fn is_heading(row: Row) -> Bool {
+  first_headings.has(unicode.lower(row.name))
+    and read_price(row.budget) is none
+    and row.rest.all(cell => read_price(cell) is none)
 }
 
-// Takes those tabs out, and mends the numbers that were cut, starting with this column.
-fn rejoined(row: [Text], from: Int) -> List<Text> {
-  var cells = List<Text>()
-  for at, cell in row {
-    plain = cell.replace("\t", "")
-    if at > from and cell.starts_with("\t") {
-      cells[cells.size - 1].add(",{plain}")
-    } else {
-      cells.push(plain)
-    }
-  }
-
-  cells
-}
-
-fn trimmed(row: [Text]) -> List<Text> { row.map(cell => Text(unicode.trim(cell))) }
-
-fn could_continue_amount(cell: Str) -> Bool {
-  cell.bytes.first() is some('0'..='9') and read_mark(cell) is none
-}
-
-fn next_row(edit reader: csv.Reader) -> Bool fails BadLine {
-  reader.next() catch error {
-    fail BadLine { line: error.line, problem: "has a stray quotation mark" }
-  }
-}
-
-fn is_heading(cells: [Text]) -> Bool {
-  first_headings.has(unicode.lower(cells[0]))
-    and not cells.any(cell => read_price(cell) is not none)
+// The headings after the budget's. That one may run past a comma, as "Budget in 1,000s" does.
+fn headings_of(row: Row) -> List<Text> {
+  if row.seam == :in_number { row.rest[1..] } else { row.rest }
 }
 
 // `known` has how the names of the features and the headings look.
-fn read_interview(cells: [Text], headings: [Text], known: Set<Text>, line: Int) -> Interview
-    fails BadLine {
-  name = read_name(cells[0]) else fail BadLine { line, problem: "has no name" }
-  budget = read_price(cells.get(1) else "")
+fn read_interview(row: Row, headings: [Text], known: Set<Text>) -> Interview fails BadLine {
+  line = row.line
+  name = read_name(row.name) else fail BadLine { line, problem: "has no name" }
+  budget = read_price(row.budget)
     else fail BadLine { line, problem: "needs an amount after the name, such as 49 or $49.50" }
   var needs = List<Name>()
-  for column in 2..cells.size {
-    needs.append(read_cell(cells[column], headings.get(column) else "", known, line))
+  for column, cell in row.rest {
+    needs.append(read_cell(cell, headings.get(column) else "", known, line))
+  }
+
+  if may_have_cut_budget(row) {
+    fail BadLine {
+      line,
+      problem: "has a digit straight after a comma. Write the amount without a comma, or put a space before the need",
+    }
   }
 
   Interview { name, budget, needs }
 }
+
+// "Ada, $1,200 a month" mustn't give a budget of $1 and a need of "200 a month". A grid's 1 or 0
+// isn't taken for more of the amount.
+fn may_have_cut_budget(row: Row) -> Bool { row.seam != :clean and read_mark(row.rest[0]) is none }
 
 fn read_cell(cell: Str, heading: Str, known: Set<Text>, line: Int) -> List<Name> fails BadLine {
   if read_mark(cell) is some(mark) {
@@ -129,8 +85,6 @@ fn read_cell(cell: Str, heading: Str, known: Set<Text>, line: Int) -> List<Name>
   whole = read_name(cell) else return []
   if known.has(look(whole)) { return [whole] }
   needs = divided(cell, :cell).filter_map(part => read_name(part))
-
-  // In "Ada, 1,200, SSO" the budget would otherwise be $1.
   if needs.any(need => is_number(need)) {
     fail BadLine { line, problem: "has a number for a need. Write the amount without a comma" }
   }
@@ -138,6 +92,8 @@ fn read_cell(cell: Str, heading: Str, known: Set<Text>, line: Int) -> List<Name>
   needs
 }
 
+// A number alone is no need, in any column. It may be an amount that's out of place, as under the
+// headings Name, Seats and Budget.
 fn is_number(need: Str) -> Bool {
   digits = if need.has(',') { (need.strip_prefix("$") else need).replace(",", "") } else { need }
   Money.read(digits) is not none

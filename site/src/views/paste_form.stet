@@ -1,6 +1,7 @@
 import widgets/toasts
 import ../rules/intake { Intake, take_in }
-import ../rules/pasted { BadLine, read_interviews }
+import ../rules/pasted { read_interviews }
+import ../rules/pasted_rows { BadLine }
 import ../rules/study { Feature, Interview }
 import ../rules/words { listed, listed_in_full }
 import ../session
