@@ -4,18 +4,18 @@ import extra/undo
 import widgets/toasts
 import ./rules/comparison { verdict_after_press }
 import ./rules/cushion { Cushion }
+import ./rules/entered { EnteredInterview, EnteredNotes }
 import ./rules/example { example }
 import ./rules/forecast { forecast }
-import ./rules/intake { Outcome, has_outdated_need, take_in }
+import ./rules/intake { Outcome, take_in }
 import ./rules/ladder { standings }
 import ./rules/moves { Move, moves, moves_between_studies }
 import ./rules/names { Name }
-import ./rules/needs { Need }
 import ./rules/plans { FeatureId, NamedPlans, Plans, Tier }
 import ./rules/queue { queue }
 import ./rules/reading { read_saved }
 import ./rules/search { Change, with_changes }
-import ./rules/study { Feature, Interview, Study, Transcript }
+import ./rules/study { Feature, Study, Transcript }
 import ./rules/words { dollars, listed }
 
 // What was done last, and who it moved.
@@ -171,20 +171,19 @@ pub fn set_plans(seen: Plans, plans: NamedPlans) {
   })
 }
 
-// It adds a prospect if none was seen. `needs` are the interview's, as they were entered.
-pub fn record(seen: Transcript?, needs: [Need], interview: Interview) {
-  change("{interview.name}'s interview was saved.", it => {
+// It adds a prospect if none was seen.
+pub fn record(seen: Transcript?, entered: EnteredInterview) {
+  change("{entered.name}'s interview was saved.", it => {
     if seen is some(earlier) and not it.has_transcript(earlier) { fail Outdated {} }
-    if needs.any(need => need.is_outdated(it)) { fail Outdated {} }
-    it.record(interview, replacing: seen?.prospect.id)
+    if entered.has_outdated_need(it) { fail Outdated {} }
+    it.record(entered.interview(), replacing: seen?.prospect.id)
   })
 }
 
-// `features` are those that were listed when the notes were entered.
-pub fn record_all(seen: Outcome, features: [Feature], interviews: [Interview]) {
+pub fn record_all(seen: Outcome, entered: EnteredNotes) {
   change("Added {listed(seen.added)}.", it => {
-    intake = take_in(it, interviews)
-    if intake.outcome != seen or has_outdated_need(it, features, interviews) { fail Outdated {} }
+    intake = take_in(it, entered.interviews)
+    if intake.outcome != seen or entered.has_outdated_need(it) { fail Outdated {} }
     it = intake.study
   })
 }

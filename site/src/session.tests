@@ -1,5 +1,6 @@
 import json
 import test_tabs { css, open_tab }
+import ./rules/study { Interview }
 import ./views/helpers {
   finishing_keys, press_keys, save_from_another_tab, saved_text, shown_revenue,
 }

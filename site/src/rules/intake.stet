@@ -55,14 +55,6 @@ fn needs_just(study: Study, prospect: Prospect, names: [Name]) -> Bool {
     and needs.all(need => names.any(name => looks_like(need.name, name)))
 }
 
-// Whether a need is one of the `earlier` features that the study has since renamed or removed.
-pub fn has_outdated_need(study: Study, earlier: [Feature], interviews: [Interview]) -> Bool {
-  earlier.any(
-    feature => not study.lists(feature.id, feature.name)
-      and interviews.any(interview => interview.needs.any(need => looks_like(feature.name, need)))
-  )
-}
-
 // The names on the lines that were added and left out. `namesakes` are those of the added lines
 // that someone else already had.
 pub data Outcome { added: List<Text> = [], left_out: List<Text> = [], namesakes: List<Text> = [] }

@@ -8,15 +8,10 @@ import ./study { Feature, Study }
 // `feature` is the one that had this name when the need was entered, if any did.
 pub data Need { name: Name, feature: FeatureId? = none }
 
-fn need_for(feature: Feature) -> Need { Need { name: feature.name, feature: feature.id } }
+pub fn need_for(feature: Feature) -> Need { Need { name: feature.name, feature: feature.id } }
 
 pub fn Need.is_new(self, study: Study) -> Bool {
   @feature is none and study.feature_named(@name) is none
-}
-
-// Whether its feature has been renamed or removed since.
-pub fn Need.is_outdated(self, study: Study) -> Bool {
-  @feature is some(id) and not study.lists(id, @name)
 }
 
 // Of an older study's look-alikes, this is the one that's spelled so, or else the plainly spaced

@@ -104,10 +104,6 @@ pub fn Study.feature(self, id: FeatureId) -> read Feature? {
   @features.first_where(feature => feature.id == id)
 }
 
-pub fn Study.lists(self, id: FeatureId, name: Str) -> Bool {
-  @features.any(feature => feature.id == id and feature.name == name)
-}
-
 // Of an older study's look-alikes, this is the one that has the very name, or else the first.
 pub fn Study.feature_named(self, name: Str) -> read Feature? {
   wanted = look(name)

@@ -1,9 +1,10 @@
 import unicode
 import widgets/toasts
+import ../rules/entered { EnteredInterview }
 import ../rules/money { Price }
 import ../rules/names { read_name }
 import ../rules/needs { NeedsDraft }
-import ../rules/study { Interview, Transcript }
+import ../rules/study { Transcript }
 import ../session
 import ./form_dialog { FormDialog }
 import ./needs_field { NeedsField }
@@ -26,16 +27,15 @@ pub view InterviewForm(seen: Transcript?, on.close) {
     }
 
     if @budget is some(budget) {
-      needs = @draft.needs()
-      interview = Interview {
+      entered = EnteredInterview {
         name: new_name,
         company: unicode.trim(@company),
         quote: unicode.trim(@quote),
         budget,
-        needs: needs.map(need => need.name),
+        needs: @draft.needs(),
       }
 
-      session.record(seen, needs, interview) catch session.Outdated(_) {
+      session.record(seen, entered) catch session.Outdated(_) {
         @problem = session.outdated_message
         return
       }

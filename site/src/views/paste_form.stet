@@ -1,4 +1,5 @@
 import widgets/toasts
+import ../rules/entered { EnteredNotes }
 import ../rules/intake { Intake, take_in }
 import ../rules/pasted { read_interviews }
 import ../rules/pasted_rows { BadLine }
@@ -16,18 +17,23 @@ fn read_all(text: Str, features: [Feature]) -> Reading {
 pub view PasteForm(on.close) {
   var text = ""
   var was_outdated = false
+  var features_when_entered = copy session.study.features
 
-  // The features that were listed when the notes were last changed, or refused as outdated.
-  var features = copy session.study.features
-  live reading = read_all(@text, @features + session.study.features)
+  // A cell that's a feature's name is one need, even if another tab has just added that feature. It
+  // stays one if that tab renames or removes the feature, so that it's refused and not cut up.
+  live reading = read_all(@text, @features_when_entered + session.study.features)
   live interviews: List<Interview> = if @reading is :good(found) { found } else { [] }
   live intake = take_in(session.study, @interviews)
 
+  // A refusal counts as entering the notes again, so that the next press adds what's then shown.
+  fn enter_notes() { @features_when_entered = session.study.features }
+
   fn add() {
     seen = copy @intake.outcome
-    session.record_all(seen, @features, @interviews) catch session.Outdated(_) {
+    entered = EnteredNotes { interviews: @interviews, features: @features_when_entered }
+    session.record_all(seen, entered) catch session.Outdated(_) {
       @was_outdated = true
-      @features = session.study.features
+      enter_notes()
       return
     }
 
@@ -43,7 +49,7 @@ pub view PasteForm(on.close) {
         autofocus
         placeholder={"Ada, 250, Single sign-on, Audit log\nBo, 40, Export"}
         value={edit @text}
-        on.input={@features = session.study.features}
+        on.input={enter_notes()}
       ></textarea>
       <div class="reading" role="status">
         if @reading is :bad(bad) {
