@@ -160,13 +160,14 @@ pub fn add_feature(name: Name, summary: Str) {
 
 // A form can stay open while another tab changes what it shows, or gives its id to something else.
 // So each edit below takes what the form had `seen`, and fails with this if that's no longer there.
-pub data Outdated {}
-
-pub const outdated_message = "Another tab has changed this since you opened it, so nothing was saved. Copy what you need, and open it again."
+pub table Outdated | message: Str {
+  form             | "Another tab has changed this since you opened it, so nothing was saved. Copy what you need, and open it again."
+  notes            | "Another tab had changed the study, so nothing was added. Check who's added now, and try again."
+}
 
 pub fn set_plans(seen: Plans, plans: NamedPlans) {
   change(price_news(plans), it => {
-    if it.plans != seen { fail Outdated {} }
+    if it.plans != seen { fail Outdated.form }
     it = it.priced_at(plans)
   })
 }
@@ -174,8 +175,8 @@ pub fn set_plans(seen: Plans, plans: NamedPlans) {
 // It adds a prospect if none was seen.
 pub fn record(seen: Transcript?, entered: EnteredInterview) {
   change("{entered.name}'s interview was saved.", it => {
-    if seen is some(earlier) and not it.has_transcript(earlier) { fail Outdated {} }
-    if entered.has_outdated_need(it) { fail Outdated {} }
+    if seen is some(earlier) and not it.has_transcript(earlier) { fail Outdated.form }
+    if entered.has_outdated_need(it) { fail Outdated.form }
     it.record(entered.interview(), replacing: seen?.prospect.id)
   })
 }
@@ -183,28 +184,28 @@ pub fn record(seen: Transcript?, entered: EnteredInterview) {
 pub fn record_all(seen: Outcome, entered: EnteredNotes) {
   change("Added {listed(seen.added)}.", it => {
     intake = take_in(it, entered.interviews)
-    if intake.outcome != seen or entered.has_outdated_need(it) { fail Outdated {} }
+    if intake.outcome != seen or entered.has_outdated_need(it) { fail Outdated.notes }
     it = intake.study
   })
 }
 
 pub fn remove_prospect(seen: Transcript) {
   change("{seen.prospect.name} was removed.", it => {
-    if not it.has_transcript(seen) { fail Outdated {} }
+    if not it.has_transcript(seen) { fail Outdated.form }
     it.remove_prospect(seen.prospect.id)
   })
 }
 
 pub fn revise_feature(seen: Feature, name: Name, summary: Str) {
   change("{name} was edited.", it => {
-    if not it.features.has(seen) { fail Outdated {} }
+    if not it.features.has(seen) { fail Outdated.form }
     it.revise_feature(seen.id, name, summary)
   })
 }
 
 pub fn remove_feature(seen: Feature) {
   change("{seen.name} was removed.", it => {
-    if not it.features.has(seen) { fail Outdated {} }
+    if not it.features.has(seen) { fail Outdated.form }
     it.remove_feature(seen.id)
   })
 }

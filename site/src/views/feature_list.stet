@@ -4,7 +4,7 @@ import widgets/toasts
 import ../rules/names { read_name }
 import ../rules/study { Feature, NameTaken }
 import ../session
-import ./form_dialog { FormDialog }
+import ./form_dialog { FormDialog, Problem }
 
 type Editing = nothing | newcomer | feature(Feature)
 
@@ -72,14 +72,14 @@ view FeatureForm(feature: Feature?, on.close) {
     } catch refusal {
       @problem = match refusal {
         NameTaken(_) => "There's already a feature with that name."
-        session.Outdated(_) => session.outdated_message
+        session.Outdated(outdated) => outdated.message
       }
     }
   }
 
   fn remove(known: Feature) {
-    session.remove_feature(known) catch session.Outdated(_) {
-      @problem = session.outdated_message
+    session.remove_feature(known) catch session.Outdated(outdated) {
+      @problem = outdated.message
       return
     }
 
@@ -93,7 +93,7 @@ view FeatureForm(feature: Feature?, on.close) {
       <label>
         "What it does" <input maxlength="120" placeholder="Optional" value={edit @summary}/>
       </label>
-      if not @problem.is_empty() { <p class="danger" role="alert">{@problem}</p> }
+      <Problem message={@problem}/>
       <footer>
         if feature is some(known) {
           <button type="button" class="ghost danger apart" on.click={remove(known)}>

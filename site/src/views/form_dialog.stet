@@ -31,3 +31,8 @@ pub view FormDialog<T: Copy + Equal + Owned>(title: Str, entries: T, on.close, c
     children()
   </dialog.AlertDialog>
 }
+
+// Why a form's last press saved nothing. It's empty until one has been refused.
+pub view Problem(message: Str) {
+  if not message.is_empty() { <p class="danger" role="alert">{message}</p> }
+}

@@ -6,7 +6,7 @@ import ../rules/names { read_name }
 import ../rules/needs { NeedsDraft }
 import ../rules/study { Transcript }
 import ../session
-import ./form_dialog { FormDialog }
+import ./form_dialog { FormDialog, Problem }
 import ./needs_field { NeedsField }
 
 // Adds a prospect, or rewrites the one that it's given.
@@ -35,8 +35,8 @@ pub view InterviewForm(seen: Transcript?, on.close) {
         needs: @draft.needs(),
       }
 
-      session.record(seen, entered) catch session.Outdated(_) {
-        @problem = session.outdated_message
+      session.record(seen, entered) catch session.Outdated(outdated) {
+        @problem = outdated.message
         return
       }
 
@@ -47,8 +47,8 @@ pub view InterviewForm(seen: Transcript?, on.close) {
   }
 
   fn remove(known: Transcript) {
-    session.remove_prospect(known) catch session.Outdated(_) {
-      @problem = session.outdated_message
+    session.remove_prospect(known) catch session.Outdated(outdated) {
+      @problem = outdated.message
       return
     }
 
@@ -71,7 +71,7 @@ pub view InterviewForm(seen: Transcript?, on.close) {
       <label>
         "In their words" <textarea placeholder="Optional" value={edit @quote}></textarea>
       </label>
-      if not @problem.is_empty() { <p class="danger" role="alert">{@problem}</p> }
+      <Problem message={@problem}/>
       <footer>
         if seen is some(known) {
           <button type="button" class="ghost danger apart" on.click={remove(known)}>

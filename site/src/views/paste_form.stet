@@ -6,7 +6,7 @@ import ../rules/pasted_rows { BadLine }
 import ../rules/study { Feature, Interview }
 import ../rules/words { listed, listed_in_full }
 import ../session
-import ./form_dialog { FormDialog }
+import ./form_dialog { FormDialog, Problem }
 
 type Reading = good(List<Interview>) | bad(BadLine)
 
@@ -16,7 +16,7 @@ fn read_all(text: Str, features: [Feature]) -> Reading {
 
 pub view PasteForm(on.close) {
   var text = ""
-  var was_outdated = false
+  var problem = ""
   var features_when_entered = copy session.study.features
 
   // A cell that's a feature's name is one need, even if another tab has just added that feature. It
@@ -31,8 +31,8 @@ pub view PasteForm(on.close) {
   fn add() {
     seen = copy @intake.outcome
     entered = EnteredNotes { interviews: @interviews, features: @features_when_entered }
-    session.record_all(seen, entered) catch session.Outdated(_) {
-      @was_outdated = true
+    session.record_all(seen, entered) catch session.Outdated(outdated) {
+      @problem = outdated.message
       enter_notes()
       return
     }
@@ -60,11 +60,7 @@ pub view PasteForm(on.close) {
           <Summary intake={@intake}/>
         }
       </div>
-      if @was_outdated {
-        <p class="danger" role="alert">
-          "Another tab had changed the study, so nothing was added. Check who's added now, and try again."
-        </p>
-      }
+      <Problem message={@problem}/>
       <footer>
         <button type="button" on.click={on.close()}>"Cancel"</button>
         <button class="primary" disabled={@intake.outcome.added.is_empty()}>"Add them"</button>

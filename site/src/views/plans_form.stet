@@ -6,7 +6,7 @@ import ../rules/moves { moves }
 import ../rules/names { read_name }
 import ../rules/plans { Flaw, NamedPlans, Plan, Plans, Tier }
 import ../session
-import ./form_dialog { FormDialog }
+import ./form_dialog { FormDialog, Problem }
 import ./parts { Moves }
 import ./revenue { Revenue }
 
@@ -36,7 +36,7 @@ fn read_plans(seen: Plans, entries: [PlanEntry]) -> Reading {
 
 pub view PlansForm(focused: Tier, on.close) {
   var seen = session.study.plans
-  var is_outdated = false
+  var problem = ""
   var entries: List<PlanEntry> = Tier.all.map(tier => PlanEntry {
     name: session.study.plans.at(tier).name,
     price: session.study.plans.price(tier),
@@ -46,8 +46,8 @@ pub view PlansForm(focused: Tier, on.close) {
 
   fn save() {
     :good(plans) = @reading else return
-    session.set_plans(@seen, plans) catch session.Outdated(_) {
-      @is_outdated = true
+    session.set_plans(@seen, plans) catch session.Outdated(outdated) {
+      @problem = outdated.message
       return
     }
 
@@ -80,9 +80,7 @@ pub view PlansForm(focused: Tier, on.close) {
           :bad(message) => <span class="danger">{message}</span>
         }
       </div>
-      if @is_outdated {
-        <p class="danger" role="alert">{session.outdated_message}</p>
-      }
+      <Problem message={@problem}/>
       <footer>
         <button type="button" on.click={on.close()}>"Cancel"</button>
         <button class="primary" disabled={@reading is :bad(_)}>"Save"</button>
