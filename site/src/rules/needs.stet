@@ -14,13 +14,6 @@ pub fn Need.is_new(self, study: Study) -> Bool {
   @feature is none and study.feature_named(@name) is none
 }
 
-// Of an older study's look-alikes, this is the one that's spelled so, or else the plainly spaced
-// one.
-fn feature_typed(study: Study, typed: Str) -> Feature? {
-  exact = study.features.first_where(feature => is_same_name(feature.name, typed))
-  if exact is none { study.feature_named(try read_name(typed)) } else { exact }
-}
-
 // The need has those words for its name, but for their case and spacing.
 spec fn is_named_by(need: Need, words: Str) -> Bool {
   is_same_name(need.name, words) or need.name == words or looks_like(need.name, tidied(words))
@@ -34,7 +27,7 @@ spec fn is_written_in(need: Need, typed: Str) -> Bool {
 fn need_named(study: Study, typed: Str) -> Need? {
   claim if result is some(need) { is_named_by(need, typed) }
 
-  if feature_typed(study, typed) is some(feature) { return need_for(feature) }
+  if study.feature_typed(typed) is some(feature) { return need_for(feature) }
   Need { name: try read_name(typed) }
 }
 
@@ -48,7 +41,7 @@ fn read_typed(study: Study, typed: Str) -> List<Need> {
 
   claim every need in result { is_written_in(need, typed) }
 
-  if feature_typed(study, typed) is some(feature) { return [need_for(feature)] }
+  if study.feature_typed(typed) is some(feature) { return [need_for(feature)] }
   divided(typed, :field).filter_map(part => need_named(study, part))
 }
 

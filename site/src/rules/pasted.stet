@@ -16,13 +16,16 @@ const crosses: List<Text> = ["no", "n", "false", "✗", "❌", "-", "–", "—"
 // One bad line refuses them all, since a prospect who's quietly left out would skew every figure.
 pub fn read_interviews(text: Str, features: [Feature] = []) -> List<Interview> fails BadLine {
   var rows = Rows(text), interviews = List<Interview>(), headings = List<Text>()
-  var known = Set.of(features.map(feature => look(feature.name)))
+
+  // A cell that looks like a feature's name or a heading isn't divided. This only says where a need
+  // ends, and `Study.feature_named` says later which feature it is.
+  var whole_names = Set.of(features.map(feature => look(feature.name)))
   while rows.next() is some(row) {
     if interviews.is_empty() and is_heading(row) {
       headings = headings_of(row)
-      for heading in headings { known.add(look(heading)) }
+      for heading in headings { whole_names.add(look(heading)) }
     } else {
-      interviews.push(read_interview(row, headings, known))
+      interviews.push(read_interview(row, headings, whole_names))
     }
   }
 
@@ -40,15 +43,14 @@ fn headings_of(row: Row) -> List<Text> {
   if row.seam == :in_number { row.rest[1..] } else { row.rest }
 }
 
-// `known` has how the names of the features and the headings look.
-fn read_interview(row: Row, headings: [Text], known: Set<Text>) -> Interview fails BadLine {
+fn read_interview(row: Row, headings: [Text], whole_names: Set<Text>) -> Interview fails BadLine {
   line = row.line
   name = read_name(row.name) else fail BadLine { line, problem: "has no name" }
   budget = read_price(row.budget)
     else fail BadLine { line, problem: "needs an amount after the name, such as 49 or $49.50" }
   var needs = List<Name>()
   for column, cell in row.rest {
-    needs.append(read_cell(cell, headings.get(column) else "", known, line))
+    needs.append(read_cell(cell, headings.get(column) else "", whole_names, line))
   }
 
   if may_have_cut_budget(row) {
@@ -65,7 +67,8 @@ fn read_interview(row: Row, headings: [Text], known: Set<Text>) -> Interview fai
 // isn't taken for more of the amount.
 fn may_have_cut_budget(row: Row) -> Bool { row.seam != :clean and read_mark(row.rest[0]) is none }
 
-fn read_cell(cell: Str, heading: Str, known: Set<Text>, line: Int) -> List<Name> fails BadLine {
+fn read_cell(cell: Str, heading: Str, whole_names: Set<Text>, line: Int) -> List<Name>
+    fails BadLine {
   if read_mark(cell) is some(mark) {
     feature = read_name(heading) else fail BadLine {
       line,
@@ -83,7 +86,7 @@ fn read_cell(cell: Str, heading: Str, known: Set<Text>, line: Int) -> List<Name>
   }
 
   whole = read_name(cell) else return []
-  if known.has(look(whole)) { return [whole] }
+  if whole_names.has(look(whole)) { return [whole] }
   needs = divided(cell, :cell).filter_map(part => read_name(part))
   if needs.any(need => is_number(need)) {
     fail BadLine { line, problem: "has a number for a need. Write the amount without a comma" }

@@ -3,7 +3,7 @@ import json { Json }
 import ./choice { Prospect }
 import ./cushion { Cushion, usual_cushion }
 import ./money { Price }
-import ./names { Name, is_name, is_same_name, look, looks_like }
+import ./names { Name, is_name, is_same_name, look, looks_like, read_name }
 import ./plans { FeatureId, Kept, NamedPlans, Plans, Tier, Verdicts, are_named, includes }
 
 pub data Feature { key id: FeatureId, name: Text, summary: Text = "" }
@@ -104,12 +104,24 @@ pub fn Study.feature(self, id: FeatureId) -> read Feature? {
   @features.first_where(feature => feature.id == id)
 }
 
-// Of an older study's look-alikes, this is the one that has the very name, or else the first.
+// The feature that has this very name, but for its case and the spaces around it.
+fn Study.feature_spelled(self, name: Str) -> read Feature? {
+  @features.first_where(feature => is_same_name(feature.name, name))
+}
+
+// The feature that a need stands for when it's saved. That's the one that's spelled so, or else the
+// first that looks like it. Only an older study has look-alikes, so one pass is usually enough.
 pub fn Study.feature_named(self, name: Str) -> read Feature? {
   wanted = look(name)
   first = try @features.first_where(feature => look(feature.name) == wanted)
   if is_same_name(first.name, name) { return first }
-  @features.first_where(feature => is_same_name(feature.name, name)) else first
+  @feature_spelled(name) else first
+}
+
+// The same, for words in the needs field. A pasted need is tidied first, but these are tried as
+// they stand, so that a chip that's being corrected finds its own feature, however that's spaced.
+pub fn Study.feature_typed(self, typed: Str) -> read Feature? {
+  @feature_spelled(typed) else @feature_named(try read_name(typed))
 }
 
 // The features that this plan has and those below it don't.

@@ -39,3 +39,16 @@ test "rewriting an interview keeps the prospect's id and place" {
   expect study.prospects.map(prospect => prospect.name) == ["Ada L.", "Bo"]
   expect study.prospects[0].id == id and names(study.needs_of(study.prospects[0])) == ["API"]
 }
+
+test "of an older study's look-alikes, typed words find the one that's spelled so, or the plain one" {
+  text = json.encode(study_of([("Ada", 100, "Odd, Audit log")])).replace("Odd", "Audit  log")
+  study = json.try_decode<Study>(text) else panic("an older study opens")
+  for name in ["Audit  log", "Audit log"] {
+    words = name.upper_ascii()
+    expect study.feature_named(words)?.name == name and study.feature_typed(words)?.name == name
+  }
+
+  // Neither is spelled so.
+  expect study.feature_named("Audit   log")?.name == "Audit  log"
+  expect study.feature_typed("Audit   log")?.name == "Audit log"
+}
