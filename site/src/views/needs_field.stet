@@ -37,27 +37,19 @@ pub view NeedsField(edit draft: NeedsDraft) {
     if has_moved_on() { enter() }
   }
 
-  fn announce_added(before: [Need]) {
+  fn announce_added_by(change: fn()) {
+    before = copy @chips
+    change()
     added = @chips.filter(need => not before.has(need)).map(need => need.name)
     if not added.is_empty() { @announcement = "Added: {added.join(", ")}" }
   }
 
-  fn enter() {
-    before = copy @chips
-    @draft.enter()
-    announce_added(before)
-  }
+  fn enter() { announce_added_by(() => @draft.enter()) }
 
-  fn pick(need: Need) {
-    before = copy @chips
-    @draft.pick(session.study, need)
-    announce_added(before)
-  }
+  fn pick(need: Need) { announce_added_by(() => @draft.pick(session.study, need)) }
 
   fn hear_input(typed: Str) {
-    before = copy @chips
-    @draft.set_typed(session.study, typed)
-    announce_added(before)
+    announce_added_by(() => @draft.set_typed(session.study, typed))
   }
 
   // The browser would turn a pasted list's line breaks into spaces.
@@ -110,6 +102,7 @@ pub view NeedsField(edit draft: NeedsDraft) {
 
   <div class="needs">
     <label for="needs">"Won't buy without"</label>
+    // This borrows MultiSelect's classes, so that Stet's look draws chips and input as one field.
     <div class="multi-select" on.keydown={if event.in_text_field { press_in_field(event) }}>
       for at, need in @chips key need.name {
         // A press on a chip leaves the focus in the field.
