@@ -39,9 +39,9 @@ view Page() {
         match screens.current {
           :interviews => <InterviewsScreen/>
           :queue if not session.can_deal => <NothingToDeal/>
-          :outcome if not session.can_deal => <div class="stack"><NothingToDeal/><BestPrices/></div>
+          :result if not session.can_deal => <div class="stack"><NothingToDeal/><BestPrices/></div>
           :queue => <QueueScreen/>
-          :outcome => <ResultScreen/>
+          :result => <ResultScreen/>
         }
       </tabs.Panel>
     </main>

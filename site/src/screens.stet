@@ -3,7 +3,7 @@
 pub table Screen | label: Str {
   interviews     | "Interviews"
   queue          | "Queue"
-  outcome        | "Result"
+  result         | "Result"
 }
 
 pub var current = Screen.queue

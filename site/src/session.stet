@@ -14,8 +14,8 @@ import ./rules/names { Name }
 import ./rules/plans { FeatureId, NamedPlans, Plans, Tier }
 import ./rules/queue { queue }
 import ./rules/reading { read_saved }
-import ./rules/search { Change, with_changes }
 import ./rules/study { Feature, Study, Transcript }
+import ./rules/table_search { Change, with_changes }
 import ./rules/words { dollars, listed }
 
 // What was done last, and who it moved.

@@ -79,7 +79,7 @@ spec fn first_tick(line: Line) -> Tier? {
   if line.top { Tier.top } else { none }
 }
 
-spec fn reaches(verdict: Tier?, tier: Tier) -> Bool {
+spec fn is_ticked(verdict: Tier?, tier: Tier) -> Bool {
   verdict is some(lowest) and Int(lowest) <= Int(tier)
 }
 
@@ -87,15 +87,16 @@ spec fn reaches(verdict: Tier?, tier: Tier) -> Bool {
 pub fn verdict_after_press(verdicts: Verdicts, id: FeatureId, pressed: Tier) -> Tier? {
   // A plan that had the feature loses it, with those below. One that hadn't gets it, with those
   // above.
-  spec had = reaches(verdicts.get(id), pressed)
+  spec had = is_ticked(verdicts.get(id), pressed)
   claim every tier: Tier {
-    reaches(result, tier) == if had { Int(tier) > Int(pressed) } else { Int(tier) >= Int(pressed) }
+    is_ticked(result, tier)
+      == if had { Int(tier) > Int(pressed) } else { Int(tier) >= Int(pressed) }
   }
 
   // The cell always changes, and no other cell of its row goes the opposite way.
-  claim reaches(result, pressed) != had
+  claim is_ticked(result, pressed) != had
   claim every tier: Tier {
-    reaches(result, tier) == reaches(verdicts.get(id), tier) or reaches(result, tier) != had
+    is_ticked(result, tier) == is_ticked(verdicts.get(id), tier) or is_ticked(result, tier) != had
   }
 
   if not includes(verdicts, pressed, id) { return pressed }

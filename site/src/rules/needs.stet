@@ -85,7 +85,8 @@ pub fn NeedsDraft.chips(self) -> List<Need> { @entered.filter(need => need != @c
 // What Save takes, which includes words that are still in the field.
 pub fn NeedsDraft.needs(self) -> List<Need> {
   claim every need in result { @holds(need) }
-  claim covers(result, @pending) and covers(result, @entered.filter(need => need != @corrected))
+  claim has_each_name(result, @pending)
+    and has_each_name(result, @entered.filter(need => need != @corrected))
 
   at = @entered.find_where(need => need == @corrected) else @entered.size
   chips = @chips()
@@ -94,7 +95,7 @@ pub fn NeedsDraft.needs(self) -> List<Need> {
 
 fn without_repeats(needs: [Need]) -> List<Need> {
   claim every need in result { needs.has(need) }
-  claim covers(result, needs)
+  claim has_each_name(result, needs)
 
   var kept = List<Need>()
   for need in needs {
@@ -104,7 +105,7 @@ fn without_repeats(needs: [Need]) -> List<Need> {
   kept
 }
 
-spec fn covers(kept: [Need], needs: [Need]) -> Bool {
+spec fn has_each_name(kept: [Need], needs: [Need]) -> Bool {
   every need in needs {
     kept.has(need) or any other in kept { is_same_name(other.name, need.name) }
   }
@@ -115,7 +116,7 @@ pub fn NeedsDraft.set_typed(edit self, study: Study, typed: Str) {
 
   claim every feature in study.features {
     if is_same_name(feature.name, typed) {
-      covers(@entered + @pending, [Need { name: feature.name, feature: feature.id }])
+      has_each_name(@entered + @pending, [Need { name: feature.name, feature: feature.id }])
     }
   }
 
@@ -125,7 +126,7 @@ pub fn NeedsDraft.set_typed(edit self, study: Study, typed: Str) {
 }
 
 pub fn NeedsDraft.enter(edit self) {
-  claim gains_nothing(self, old self) and covers(@entered, old @pending)
+  claim gains_nothing(self, old self) and has_each_name(@entered, old @pending)
 
   needs = @needs()
   self = NeedsDraft { entered: needs }

@@ -59,7 +59,7 @@ spec fn are_better(study: Study, one: Plans, other: Plans) -> Bool {
 }
 
 // How many would take this plan at this price, whatever the others cost.
-spec fn takers(study: Study, prospects: [Prospect], tier: Tier, price: Price) -> Int {
+spec fn cautious_buyers(study: Study, prospects: [Prospect], tier: Tier, price: Price) -> Int {
   prospects.count(
     each => each.lowest_fit(study.verdicts) == tier and reaches(each.budget, study.cushion, price)
   )
@@ -69,7 +69,7 @@ spec fn is_market_for(market: Market, study: Study, tier: Tier) -> Bool {
   market.today == study.plans.price(tier)
     and market.is_kept == study.kept.has(tier)
     and every price: Price {
-      market.buyers(price) == takers(study, study.prospects, tier, price)
+      market.buyers(price) == cautious_buyers(study, study.prospects, tier, price)
     }
 }
 
@@ -86,9 +86,9 @@ fn market(study: Study, tier: Tier) -> Market {
 }
 
 proof fn choices_by_plan(study: Study, prospects: [Prospect], plans: Plans) {
-  spec low = takers(study, prospects, :low, plans.low.price)
-  spec middle = takers(study, prospects, :middle, plans.middle.price)
-  spec top = takers(study, prospects, :top, plans.top.price)
+  spec low = cautious_buyers(study, prospects, :low, plans.low.price)
+  spec middle = cautious_buyers(study, prospects, :middle, plans.middle.price)
+  spec top = cautious_buyers(study, prospects, :top, plans.top.price)
   claim prospects.count(
     each => cautious_choice(plans, study.verdicts, each, study.cushion) is not none
   ) == low + middle + top

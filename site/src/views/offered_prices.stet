@@ -13,7 +13,7 @@ pub view OfferedPrices() {
 
   if @found is some(offer) {
     <div class="offer">
-      <OfferTable offer={offer}/>
+      <TodayAndBest offer={offer}/>
       // Pressing this can set a cushion that was just typed, and so change the offer. The key then
       // drops the press, since nobody has seen those prices.
       <button
@@ -39,7 +39,7 @@ data Row { id: Text, label: Text }
 
 Row is fields.Fields
 
-view OfferTable(offer: PriceOffer) {
+view TodayAndBest(offer: PriceOffer) {
   live rows = Tier.all.map(tier => Row { id: tier.name, label: offer.plans.at(tier).name }) + [
     Row { id: "stated", label: "Revenue as stated" },
     Row { id: "cautious", label: "Cautious revenue" },

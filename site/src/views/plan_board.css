@@ -20,4 +20,4 @@
 }
 .feature { flex: 1; overflow-wrap: anywhere }
 
-.offer, .offer small { display: grid }
+.destination, .destination small { display: grid }

@@ -59,7 +59,7 @@ view Verdict(feature: Feature, tier: Tier) {
     for other in Tier.all.reversed() if other != tier key other {
       name = session.study.plans.at(other).name
       <menus.MenuItem aria-label="Move to {name}" on.click={session.place(feature.id, other)}>
-        <span class="offer">
+        <span class="destination">
           "Move to {name}"
           <small>
             <Moves moves={moves(session.study, supposing(session.study, feature.id, other))}/>

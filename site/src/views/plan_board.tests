@@ -15,7 +15,7 @@ test "a verdict's menu moves it down, and says who follows" {
   tab = open_tab("/")
   tab.click("Put it in Business")
   tab.click("Change Multiple locations")
-  expect tab.texts(css(".offer .move"))[..2]
+  expect tab.texts(css(".destination .move"))[..2]
     == ["Wen comes back", "Ingrid, Marcus and Priya move down"]
   tab.click("Move to Team")
   expect tab.texts(css(".rungs small"))

@@ -24,7 +24,7 @@ view QueueDone() {
     <p class="muted">
       "{buyers} of {session.ladder.size} would buy. See the table, and which verdicts are worth another look."
     </p>
-    <button class="primary" on.click={if is_first(event) { screens.show(:outcome) }}>
+    <button class="primary" on.click={if is_first(event) { screens.show(:result) }}>
       "See the result"
     </button>
     <button class="ghost" on.click={if is_first(event) { session.reopen_all() }}>

@@ -3,8 +3,8 @@ import icons { Icon }
 import ../rules/moves { moves, supposing }
 import ../rules/plans { FeatureId, Tier }
 import ../rules/reconsider { Doubt, Finding, advice }
-import ../rules/search { offer, with_changes }
 import ../rules/study { Study }
+import ../rules/table_search { table_offer, with_changes }
 import ../rules/words { dollars, signed_dollars }
 import ../session
 import ./parts { Moves, is_first }
@@ -28,7 +28,7 @@ pub view SecondThoughts() {
 }
 
 view BestTable() {
-  live best = offer(session.study)
+  live best = table_offer(session.study)
 
   <div class="best" class.reached={@best.gain == 0 and @best.is_complete}>
     if @best.gain > 0 {

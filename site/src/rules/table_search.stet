@@ -10,7 +10,7 @@ import ./study { Study }
 data Search { verdicts: Verdicts, earnings: Money, steps_left: Int, is_complete: Bool = true }
 
 // The table leaves no feature undecided that the study has decided.
-spec fn covers(table: Verdicts, study: Study) -> Bool {
+spec fn reopens_nothing(table: Verdicts, study: Study) -> Bool {
   every feature in study.features { table.has(feature.id) or not study.verdicts.has(feature.id) }
 }
 
@@ -24,7 +24,7 @@ fn Search.explore(edit self, study: Study, decided: Verdicts, open: [FeatureId])
   proved require every feature in study.features { decided.has(feature.id) or open.has(feature.id) }
 
   claim @earnings == earns(study, @verdicts) and @earnings >= old @earnings
-  claim if covers(old @verdicts, study) { covers(@verdicts, study) }
+  claim if reopens_nothing(old @verdicts, study) { reopens_nothing(@verdicts, study) }
   claim if @is_complete { old @is_complete }
   claim every table: Verdicts {
     if @is_complete and follows(table, decided) and open.all(id => table.has(id)) {
@@ -71,7 +71,7 @@ fn adding(verdicts: Verdicts, id: FeatureId, tier: Tier) -> Verdicts {
 fn Search.climb(edit self, study: Study) {
   proved require @earnings == earns(study, @verdicts)
   claim @earnings == earns(study, @verdicts) and @earnings >= old @earnings
-  claim if covers(old @verdicts, study) { covers(@verdicts, study) }
+  claim if reopens_nothing(old @verdicts, study) { reopens_nothing(@verdicts, study) }
 
   for _ in study.features {
     start = copy @verdicts
@@ -92,7 +92,7 @@ fn Search.consider(edit self, study: Study, table: Verdicts) {
 fn Search.keep_what_works(edit self, study: Study) {
   proved require @earnings == earns(study, @verdicts)
   claim @earnings == earns(study, @verdicts) and @earnings == old @earnings
-  claim if covers(old @verdicts, study) { covers(@verdicts, study) }
+  claim if reopens_nothing(old @verdicts, study) { reopens_nothing(@verdicts, study) }
   claim @is_complete == old @is_complete
 
   for id, tier in study.verdicts {
@@ -104,7 +104,7 @@ fn Search.keep_what_works(edit self, study: Study) {
 fn best_table(study: Study, max_steps: Int) -> Search {
   claim result.earnings == earns(study, result.verdicts)
   claim result.earnings >= earns(study, study.verdicts)
-  claim covers(result.verdicts, study)
+  claim reopens_nothing(result.verdicts, study)
   claim every table: Verdicts {
     if result.is_complete and study.features.all(feature => table.has(feature.id)) {
       earns(study, table) <= result.earnings
@@ -178,9 +178,9 @@ proof fn only_listed_features_count(study: Study, one: Verdicts, other: Verdicts
 }
 
 // What the page says of the best table, and the changes that "Use this table" makes.
-pub data Offer { earnings: Money, gain: Money, changes: List<Change>, is_complete: Bool }
+pub data TableOffer { earnings: Money, gain: Money, changes: List<Change>, is_complete: Bool }
 
-pub fn offer(study: Study) -> Offer {
+pub fn table_offer(study: Study) -> TableOffer {
   claim if with_changes(study, result.changes) returns changed {
     earns(changed, changed.verdicts) == result.earnings
   }
@@ -203,7 +203,7 @@ pub fn offer(study: Study) -> Offer {
     only_listed_features_count(study, table, best.verdicts)
   }
 
-  Offer {
+  TableOffer {
     earnings: best.earnings,
     gain: best.earnings - revenue(study.plans, study.verdicts, study.prospects),
     changes,
