@@ -254,7 +254,8 @@ test "the prices that are offered earn the most of all, and using them gives wha
   }
 }
 
-// The ticket's rule, on a row of three switches. It gives the feature's new rung.
+// A press turns its switch on with those above it, or off with those below. This gives the
+// feature's new rung.
 fn after_press(starts_at: Int, pressed: Int) -> Int {
   var has = List.filled_by(4, rung => 0 < starts_at <= rung)
   if has[pressed] { has[..pressed + 1].fill(false) } else { has[pressed..].fill(true) }

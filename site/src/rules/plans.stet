@@ -99,7 +99,6 @@ pub type FeatureId = Int
 pub type Verdicts = Map<FeatureId, Tier>
 
 pub fn includes(verdicts: Verdicts, tier: Tier, feature: FeatureId) -> Bool {
-  claim if verdicts.get(feature) == tier { result }
   claim if not verdicts.has(feature) { not result }
   claim if verdicts.get(feature) == Tier.low { result }
   claim if verdicts.get(feature) == Tier.middle { result == (tier != :low) }

@@ -112,13 +112,11 @@ fn share(group: [Prospect], id: FeatureId) -> Share {
   Share { needing: group.count(prospect => prospect.needs.has(id)), of: group.size }
 }
 
-// The big spenders' share less the small ones', multiplied by `full_lean` to keep it whole.
+// The big spenders' share less the small ones', multiplied by the size of each half to keep it
+// whole.
 pub fn Demand.lean(self) -> Int {
   Int(@big.needing) * @small.of - Int(@small.needing) * @big.of
 }
-
-// The lean of a feature that every big spender needs, and no small one.
-pub fn Demand.full_lean(self) -> Int { Int(@big.of) * @small.of }
 
 pub fn Demand.separation(self) -> Int { @lean().abs() }
 

@@ -30,7 +30,8 @@ test "what only one side needs comes first, and what everyone needs comes last" 
 test "groups of different sizes are compared by share, and not by count" {
   study = study_of([("Ada", 90, "SSO"), ("Bo", 10, "Chat"), ("Cy", 10, "Chat"), ("Di", 10, "")])
   expect dealt(study) == ["SSO", "Chat"]
-  expect queue(study)[1].demand.lean() == -2 and queue(study)[1].demand.full_lean() == 3
+  chat = queue(study)[1].demand
+  expect chat.lean() == -2 and chat.big.of == 1 and chat.small.of == 3
 }
 
 test "when budgets are all the same, the most needed feature comes first" {

@@ -105,7 +105,6 @@ fn alternative(study: Study, id: FeatureId) -> Doubt? {
 pub fn doubts(study: Study) -> List<Doubt> {
   spec is_finished = study.features.all(feature => study.verdicts.has(feature.id))
   claim is_finished or result.is_empty()
-  claim every found in result { found.gain == gain_from(study, found.id, found.to) }
   claim every found in result {
     study.features.any(feature => feature.id == found.id)
       and is_sound(found, study)
